@@ -1,0 +1,49 @@
+const two_intervals: List<Interval> = [
+  Interval { start: 0.0, live: 9.5, count: 1200 },
+  Interval { start: 10.0, live: 9.5, count: 0 },
+]
+
+test "fields are separated by commas or by blanks" {
+  text = each(
+    "0,9.5,1200\n10,9.5,0\n",
+    "0 9.5 1200\n  10\t9.5   0",
+    "\u{feff}Start, Live, Count\r\n0, 9.5, 1.2e3\r\n1e1, 9.5, 0.0\r\n",
+    "# run 7, shelf 2\nstart live count\n\n0 9.5 1200  # door open, briefly\n10 9.5 0\n\n",
+  )
+  expect parse(text).intervals == two_intervals
+}
+
+test "a comment needn't be UTF-8" {
+  expect parse(concat(["0 9.5 1200 # 5 ", [0xb5], "s\n10 9.5 0"])).intervals == two_intervals
+}
+
+test "a rejected line is named, counting comments and blank lines" {
+  (line, reason) = each(
+    ("10 0 5", "the live time must be above zero"),
+    ("10 1 -5", "the count is negative"),
+    ("9 1 5", "the interval starts before the previous one ends"),
+    ("-5 1 5", "the interval doesn't start after the previous one starts"),
+    ("10 1", "expected three numbers: start, live, count"),
+    ("10,1,5,", "expected three numbers: start, live, count"),
+    ("nan 1 5", "the start time isn't a number"),
+    ("start live count", "the start time isn't a number"),
+    ("10,,5", "the live time isn't a number"),
+    ("10 inf 5", "the live time isn't a number"),
+    ("10 1 5.5", "the count isn't a whole number that fits in 64 bits"),
+    ("10 1 1e19", "the count isn't a whole number that fits in 64 bits"),
+  )
+  expect parse("# run 7\n0 10 9\n\n{line}\n20 0 -1\n") fails RejectedLine { number: 4, reason }
+}
+
+test "a header with the columns in another order is rejected" {
+  expect parse("start,count,live\n0,100,10\n") fails RejectedLine { number: 1, .. }
+}
+
+test "damage to one line is never blamed on an earlier one" (position: u8, byte: u8) {
+  var line = copy "10, 9.5, 800".bytes
+  line[Int(position) % line.size] = byte
+  _ = parse(concat(["0, 9.5, 1200\n", line])) catch e {
+    expect e.number >= 2
+    return
+  }
+}
