@@ -1,0 +1,47 @@
+// How many counts a non-paralyzable detector expects from a decaying source.
+import extra/dual { Elementary }
+
+pub table Parameter | label: Str     | unit: Str {
+  initial_rate      | "initial rate" | "1/s"
+  half_life         | "half-life"    | "s"
+  dead_time         | "dead time"    | "s"
+}
+
+// T is a float, or a dual number where derivatives are wanted.
+pub data Parameters<T: Elementary> { initial_rate: T, half_life: T, dead_time: T }
+
+pub fn Parameters.get<T: Elementary>(self, parameter: Parameter) -> T {
+  match parameter {
+    :initial_rate => @initial_rate
+    :half_life => @half_life
+    :dead_time => @dead_time
+  }
+}
+
+const ln_2 = F64(2).ln()
+
+// Returns the logarithm of the count that's expected in `live` seconds that begin `elapsed` seconds
+// after the rate was the initial one. The count itself would underflow late in a long series.
+//
+// A true rate r is seen as r / (1 + load), where the load is r times the dead time. The integral of
+// that is ln((1 + load at start) / (1 + load at end)) / (decay constant * dead time). It's
+// rearranged here so that it and its derivatives stay accurate down to a dead time of zero.
+pub fn Parameters.log_expected<T: Elementary>(self, elapsed: F64, live: F64) -> T {
+  decay_constant = ln_2 / @half_life
+  log_remaining = -decay_constant * elapsed
+  fraction_decayed = -(-decay_constant * live).expm1()
+  start_load = @initial_rate * @dead_time * log_remaining.exp()
+  end_load = start_load * (-decay_constant * live).exp()
+
+  drop = fraction_decayed / (1.0 + end_load)
+  log_remaining + (@initial_rate * drop / decay_constant * log1p_ratio(start_load * drop)).ln()
+}
+
+// Returns ln(1 + x) / x. Near zero that quotient's derivatives cancel, so it sums the series.
+fn log1p_ratio<T: Elementary>(x: T) -> T {
+  if x.real() > 0.01 { return x.log1p() / x }
+
+  var sum = T(0.0)
+  for k in reverse 1..=10 { sum = 1.0 / F64(k) - x * sum }
+  sum
+}
