@@ -46,6 +46,11 @@ pub fn Series.add(edit self, interval: Interval) {
   @intervals.push(interval)
 }
 
+// Returns the time from the start of the series to the start of one of its intervals.
+pub fn Series.elapsed(self, interval: Interval) -> F64 { interval.start - @intervals[0].start }
+
+pub fn Series.total_count(self) -> F64 { @intervals.sum(interval => F64(interval.count)) }
+
 fn Interval.end(self) -> F64 { @start + @live }
 
 // Allows for the rounding of decimals to floats, by which 0.1 + 0.2 comes out later than 0.3.
