@@ -1,0 +1,134 @@
+// Finds the most likely parameters, by Newton's method on exact derivatives.
+import extra/dual { Dual, Elementary }
+import ./likelihood
+import ./model { Parameters }
+import ./series { Series }
+
+// The search moves in logarithms. They keep the rate and the half-life positive, and they
+// straighten the narrow valleys of the likelihood, along which all three change by one factor.
+data Estimate {
+  log_rate: F64,
+  log_half_life: F64,
+  log_undercount: F64,  // ln(true rate / observed rate) at the start, which is never below zero
+}
+
+Estimate is vector
+
+fn Estimate.components(self) -> [F64; 3] { [@log_rate, @log_half_life, @log_undercount] }
+
+fn Estimate.length(self) -> F64 { @components().sum(x => x * x).sqrt() }
+
+fn parameters_at<T: Elementary>(components: [T; 3]) -> Parameters<T> {
+  [log_rate, log_half_life, log_undercount] = components
+  initial_rate = log_rate.exp()
+  dead_time = log_undercount.expm1() / initial_rate
+  Parameters { initial_rate, half_life: log_half_life.exp(), dead_time }
+}
+
+// If it isn't settled, the likelihood was still rising or was flat, and `parameters` is only where
+// the search gave up.
+pub data Outcome { parameters: Parameters<F64>, is_settled: Bool }
+
+const settled_step = 1e-7  // Newton's method converges so fast that the next would be about 1e-14.
+const longest_step = 2.0
+const max_steps = 200
+const max_idle_steps = 5
+
+pub fn most_likely(series: Series) -> Outcome {
+  require series.intervals.any(interval => interval.count > 0)
+
+  var estimate = first_guess(series), idle_steps = 0
+  for _ in 0..max_steps {
+    here = expand(series, estimate)
+    if here.newton_step(damping: 0.0) is some(step) and step.length() <= settled_step {
+      return Outcome { parameters: parameters_at((estimate + step).components()), is_settled: true }
+    }
+
+    (step, gain) = here.downhill_step(series) else break
+    estimate = estimate + step
+    idle_steps = if gain > here.rounding { 0 } else { idle_steps + 1 }
+    if idle_steps == max_idle_steps { break }
+  }
+
+  Outcome { parameters: parameters_at(estimate.components()), is_settled: false }
+}
+
+// Assumes no dead time, and takes the mean time of the counts as the half-life.
+fn first_guess(series: Series) -> Estimate {
+  total = series.total_count()
+  half_life = series.intervals.sum(interval => {
+    F64(interval.count) / total * (series.elapsed(interval) + interval.live / 2.0)
+  })
+
+  unit_rate = Parameters { initial_rate: 1.0, half_life, dead_time: 0.0 }
+  rate = total / likelihood.compare(series, unit_rate).sum(each => each.expected)
+  Estimate { log_rate: rate.ln(), log_half_life: half_life.ln(), log_undercount: 0.0 }
+}
+
+// The misfit and its derivatives at one estimate.
+data Expansion {
+  at: Estimate,
+  misfit: F64,
+  rounding: F64,  // A smaller change in the misfit than this may be only rounding error.
+  gradient: [F64; 3],
+  hessian: [[F64; 3]; 3],
+}
+
+fn expand(series: Series, at: Estimate) -> Expansion {
+  misfit = likelihood.misfit(series, parameters_at(Dual.variables(Dual.variables(at.components()))))
+  value = misfit.real()
+  Expansion {
+    at,
+    misfit: value,
+    rounding: 1e-12 * (value + (value * series.total_count()).sqrt()),
+    gradient: misfit.v.d,
+    hessian: [misfit.d[0].d, misfit.d[1].d, misfit.d[2].d],
+  }
+}
+
+// Returns the least damped step that doesn't make the fit worse, and how far it lowers the misfit.
+// Damping shortens a step and turns it toward the steepest descent, as in Levenberg's method.
+fn Expansion.downhill_step(self, series: Series) -> (Estimate, F64)? {
+  scale = @gradient.sum(x => x.abs()) + @hessian.sum(row => row.sum(x => x.abs()))
+  var reach = longest_step
+  for doublings in 0..80 {
+    damping = F64.epsilon() * scale * (F64(doublings).exp2() - 1.0)
+    step = @newton_step(damping) else continue
+    if not (step.length() <= reach) { continue }
+
+    gain = @misfit - likelihood.misfit(series, parameters_at((@at + step).components()))
+    if gain >= -@rounding { return (step, gain) }
+    reach = step.length() / 2.0
+  }
+
+  none
+}
+
+// Returns the step to the minimum of the damped quadratic, among dead times of zero or more, or
+// none if the quadratic curves downward. The dead time's component is eliminated last, so that it
+// can be stopped at its bound before the other two are solved for.
+fn Expansion.newton_step(self, damping: F64) -> Estimate? {
+  var h = copy @hessian, g = copy @gradient
+  for i in 0..3 { h[i][i] += damping }
+  for pivot in 0..2 {
+    if not (h[pivot][pivot] > 0.0) { return none }
+    for row in pivot + 1..3 {
+      factor = h[row][pivot] / h[pivot][pivot]
+      g[row] -= factor * g[pivot]
+      for column in pivot..3 { h[row][column] -= factor * h[pivot][column] }
+    }
+  }
+
+  to_bound = -@at.log_undercount
+  log_undercount = if h[2][2] > 0.0 {
+    max(-g[2] / h[2][2], to_bound)
+  } else if g[2] >= 0.0 {
+    to_bound
+  } else {
+    return none
+  }
+
+  log_half_life = -(g[1] + h[1][2] * log_undercount) / h[1][1]
+  log_rate = -(g[0] + h[0][1] * log_half_life + h[0][2] * log_undercount) / h[0][0]
+  Estimate { log_rate, log_half_life, log_undercount }
+}

@@ -1,0 +1,59 @@
+import random
+import ./samples { source }
+
+test "recovers the source behind noiseless counts, on any time scale and at any load" {
+  half_life = each(1e-3, 153.0, 1e9)
+  load = each(0.001, 0.3, 5.0, 300.0)
+  half_lives = each(2.0, 10.0, 40.0)
+  rate = 1e16 / half_life
+  truth = source(rate, half_life, load / rate)
+
+  outcome = most_likely(samples.noiseless(truth, 40, half_lives * half_life / 40.0))
+  expect outcome.is_settled
+  for parameter in model.Parameter.all {
+    expect (outcome.parameters.get(parameter) / truth.get(parameter)).is_near(1.0, 1e-6)
+  }
+}
+
+test "counts that call for a negative dead time get exactly zero" {
+  series = samples.noiseless(source(1e4, 10.0, -1e-5), 20, 2.0)
+  outcome = most_likely(series)
+  expect outcome.is_settled and outcome.parameters.dead_time == 0.0
+  expect_peak(series, outcome.parameters)
+}
+
+// Checks by the textbook formula that no small change makes the counts more likely.
+fn expect_peak(series: Series, found: Parameters<F64>) {
+  peak = samples.log_likelihood(series, found)
+  nudges = [-1e-4, 0.0, 1e-4]
+  for rate in nudges {
+    for half_life in nudges {
+      for load in nudges {
+        nearby = source(
+          found.initial_rate * (1.0 + rate),
+          found.half_life * (1.0 + half_life),
+          max(found.dead_time + load / found.initial_rate, 0.0),
+        )
+        expect samples.log_likelihood(series, nearby) <= peak + 1e-14 * peak.abs()
+      }
+    }
+  }
+}
+
+test "noisy counts settle on a peak that's at least as likely as the truth" (seed: u32) {
+  var rng = random.new(seed)
+  rate = F64(10).pow(3.0 + 4.0 * rng.float())
+  load = if rng.chance(0.25) { 0.0 } else { F64(10).pow(4.0 * rng.float() - 3.0) }
+  truth = source(rate, 1.0, load / rate)
+  series = samples.noisy(edit rng, truth, rng.between(10, 40), 0.3 + rng.float())
+
+  outcome = most_likely(series)
+  expect outcome.is_settled
+  expect samples.log_likelihood(series, outcome.parameters) >= samples.log_likelihood(series, truth)
+  expect_peak(series, outcome.parameters)
+}
+
+test "counts that don't decay, or that vanish at once, have no peak to settle on" {
+  counts: List<Int> = each([500, 500, 500, 500], [100, 200, 400, 800], [900, 0, 0, 0])
+  expect not most_likely(samples.of_counts(1.0, counts)).is_settled
+}
