@@ -1,0 +1,44 @@
+import ./samples { source }
+
+fn of_finite(matrix: Matrix) -> Information { of_matrix(matrix) else panic("it's finite") }
+
+fn of_source(truth: Parameters<F64>, size: Size, live: F64) -> Information {
+  at(samples.noiseless(truth, size, live), truth) else panic("it's finite")
+}
+
+test "a matrix that can be inverted by hand" {
+  // The first two parameters have a correlation of 0.8, so the eigenvalues are 0.2, 1 and 1.8.
+  information = of_finite([[4.0, 16.0, 0.0], [16.0, 100.0, 0.0], [0.0, 0.0, 1e12]])
+  expect information.condition_number().is_near(9.0, 1e-12)
+  expect information.standard_error(:initial_rate).is_near(10.0 / 12.0, 1e-12)
+  expect information.standard_error(:half_life).is_near(2.0 / 12.0, 1e-12)
+  expect information.standard_error(:dead_time).is_near(1e-6, 1e-18)
+}
+
+test "the pair that's named is the one whose effects are alike" {
+  (a, b) = each((0, 1), (0, 2), (1, 2))
+  var matrix: Matrix = [[1.0, 0.1, 0.1], [0.1, 1.0, 0.1], [0.1, 0.1, 1.0]]
+  matrix[a][b] = each(0.9999, 1.0)
+  matrix[b][a] = matrix[a][b]
+  expect of_finite(matrix).confounded_pair() == (Parameter.all[a], Parameter.all[b])
+}
+
+test "a parameter that has no effect makes the matrix singular" {
+  information = of_finite([[1.0, 0.5, 0.0], [0.5, 1.0, 0.0], [0.0, 0.0, 0.0]])
+  expect information.condition_number() == F64.infinity()
+  expect information.confounded_pair().1 == :dead_time
+}
+
+test "fewer than three intervals make the matrix singular" {
+  expect of_source(source(1e4, 10.0, 1e-5), each(1, 2), 10.0).condition_number() == F64.infinity()
+}
+
+test "the unit of time doesn't change the condition number" {
+  seconds = of_source(source(1e4, 600.0, 1e-5), 30, 60.0)
+  minutes = of_source(source(6e5, 10.0, 1e-5 / 60.0), 30, 1.0)
+  expect (seconds.condition_number() / minutes.condition_number()).is_near(1.0, 1e-9)
+}
+
+test "a matrix that overflowed has no condition number" {
+  expect of_matrix([[each(F64.infinity(), F64.nan()); 3]; 3]) is none
+}
