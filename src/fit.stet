@@ -1,0 +1,66 @@
+// Decides whether a series has a fit that may be reported.
+import ./information
+import ./model { Parameter, Parameters }
+import ./search
+import ./series { Series }
+
+// Beyond 1e12, rounding error is a noticeable part of a condition number.
+pub type ConditionLimit = F64 where 1.0 <= it <= 1e12, "must be from 1 to 1e12"
+
+pub const default_limit: ConditionLimit = 1e6
+
+// Only this module can make a Fit, and a report needs one.
+pub type Fit {
+  pub readonly estimates: Parameters<F64>,
+  pub readonly standard_errors: Parameters<F64>,
+  pub readonly condition_number: F64,
+  pub readonly limit: ConditionLimit,
+}
+  claim @estimates.dead_time >= 0.0 and @estimates.dead_time.is_finite()
+  claim @estimates.half_life > 0.0 and @estimates.half_life.is_finite()
+  claim @estimates.initial_rate > 0.0 and @estimates.initial_rate.is_finite()
+  claim @condition_number <= @limit
+
+pub type Refusal =
+  | no_counts
+  | ill_conditioned(pair: (Parameter, Parameter), condition_number: F64)
+  | unsettled(pair: (Parameter, Parameter))
+  | out_of_range
+
+pub fn of(series: Series, limit: ConditionLimit) -> Fit {
+  // The limit is the caller's, and it's judged at the estimates that are returned.
+  claim if succeeds {
+    result.limit == limit
+      and information.at(series, result.estimates) is some(matrix)
+      and matrix.condition_number() == result.condition_number
+  }
+
+  if not series.intervals.any(interval => interval.count > 0) { fail Refusal.no_counts }
+
+  outcome = search.most_likely(series)
+  estimates = outcome.parameters
+  if not is_physical(estimates) { fail Refusal.out_of_range }
+
+  matrix = information.at(series, estimates) else fail Refusal.out_of_range
+  condition_number = matrix.condition_number()
+  if not (condition_number <= limit) {
+    fail Refusal.ill_conditioned(matrix.confounded_pair(), condition_number)
+  }
+
+  if not outcome.is_settled { fail Refusal.unsettled(matrix.confounded_pair()) }
+
+  standard_errors = Parameters {
+    initial_rate: matrix.standard_error(:initial_rate),
+    half_life: matrix.standard_error(:half_life),
+    dead_time: matrix.standard_error(:dead_time),
+  }
+
+  Fit { estimates, standard_errors, condition_number, limit }
+}
+
+// The search keeps to these bounds, unless its floats overflow or underflow.
+fn is_physical(estimates: Parameters<F64>) -> Bool {
+  0.0 < estimates.initial_rate < F64.infinity()
+    and 0.0 < estimates.half_life < F64.infinity()
+    and 0.0 <= estimates.dead_time < F64.infinity()
+}

@@ -1,0 +1,77 @@
+import random
+import ./samples { source }
+import ./series { Interval }
+
+test "over repeated experiments, estimates scatter about the truth by their standard errors" {
+  var rng = random.new(1)
+  truth = each(source(5e4, 153.0, 4e-6), source(2e3, 100.0, 2e-3))
+  var fits = List<Fit>()
+  for _ in 0..400 {
+    fits.push(of(samples.noisy(edit rng, truth, 20, 40.0), default_limit))
+  }
+
+  for parameter in Parameter.all {
+    pulls = fits.map(fit => {
+      (fit.estimates.get(parameter) - truth.get(parameter)) / fit.standard_errors.get(parameter)
+    })
+
+    // Each tolerance is three standard deviations, for 400 experiments.
+    expect (pulls.sum() / 400.0).is_near(0.0, 0.15)
+    expect (pulls.sum(pull => pull * pull) / 400.0).sqrt().is_near(1.0, 0.106)
+  }
+}
+
+test "the limit is inclusive" {
+  series = samples.noiseless(source(5e4, 153.0, 4e-6), 20, 40.0)
+  condition_number = of(series, default_limit).condition_number
+  expect of(series, condition_number).condition_number == condition_number
+  expect of(series, condition_number.nextafter(0.0)) fails :ill_conditioned(_, _)
+}
+
+test "a small part of one half-life can't tell the rate from the dead time" {
+  series = samples.noiseless(source(1e8, 1000.0, 2e-9), 20, 2.0)
+  expect of(series, default_limit) fails :ill_conditioned((:initial_rate, :dead_time), _)
+  expect of(series, 1e12).estimates.half_life.is_near(1000.0, 0.1)
+}
+
+test "a detector that's saturated until near the end can't tell the rate from the half-life" {
+  series = samples.noiseless(source(1e14, 10.0, 1e-9), 20, 7.0)
+  expect of(series, 100.0) fails :ill_conditioned((:initial_rate, :half_life), _)
+}
+
+test "counts that are too few, or that vanish at once, are ill-conditioned" {
+  counts: List<Int> = each([900], [900, 400], [900, 0, 0, 0])
+  expect of(samples.of_counts(1.0, counts), default_limit) fails :ill_conditioned(_, _)
+}
+
+test "rising counts are refused, since an ever more saturated detector explains them best" {
+  expect of(samples.of_counts(1.0, [1, 2, 4, 8]), default_limit) fails :unsettled(_)
+}
+
+test "constant counts can't tell the rate from the dead time" {
+  expect of(samples.of_counts(1.0, [500, 500, 500, 500]), default_limit) fails :ill_conditioned(
+    (:initial_rate, :dead_time),
+    _,
+  )
+}
+
+test "a series without counts is refused" {
+  expect of(samples.of_counts(1.0, List.filled(each(0, 5), 0)), default_limit) fails :no_counts
+}
+
+test "a drop from a plateau to nothing, somewhere in a gap, has no best fit" {
+  var series = samples.of_counts(1.0, [100, 100, 100])
+  series.add(Interval { start: 10.0, live: 1.0, count: 0 })
+  expect of(series, default_limit) fails :unsettled(_)
+}
+
+test "times beyond the range of floats are refused" {
+  expect of(samples.of_counts(1e-300, [900, 500, 260, 130]), default_limit) fails :out_of_range
+}
+
+test "any counts get a refusal, or a fit with usable errors" (counts: List<u16>) {
+  fit = of(samples.of_counts(1.0, counts.map(count => Int(count))), 1e12) catch _ { return }
+  for parameter in Parameter.all {
+    expect 0.0 < fit.standard_errors.get(parameter) < F64.infinity()
+  }
+}
