@@ -1,0 +1,83 @@
+// Puts a fit, or the reason that there's none, into words.
+import printf
+import unicode
+import ./fit { ConditionLimit, Fit, Refusal }
+import ./likelihood { Comparison }
+import ./model { Parameter }
+import ./series { Series }
+
+pub fn of_fit(series: Series, fit: Fit) -> Text {
+  comparisons = likelihood.compare(series, fit.estimates)
+  [
+    estimates_table(fit),
+    summary(series, fit, comparisons),
+    residuals_table(series, comparisons),
+  ].join("\n")
+}
+
+fn estimates_table(fit: Fit) -> Text {
+  var rows: List<List<Text>> = [["parameter", "estimate", "standard error", "unit"]]
+  for parameter in Parameter.all {
+    (estimate, error) = (fit.estimates.get(parameter), fit.standard_errors.get(parameter))
+    rows.push([parameter.label, measured(estimate, error), significant(error, 3), parameter.unit])
+  }
+
+  unicode.format_table(rows, [:left, :right, :right, :left])
+}
+
+fn summary(series: Series, fit: Fit, comparisons: [Comparison]) -> Text {
+  deviance = comparisons.sum(each => each.residual * each.residual)
+  freedom = (comparisons.size - Parameter.all.size).with_noun("degree", "degrees")
+
+  var text = "The initial rate is the true rate at {series.intervals[0].start} s.\n"
+  if fit.estimates.dead_time == 0.0 {
+    text += "The dead time is at its bound of zero, so the standard errors are only a guide.\n"
+  }
+
+  text += "The condition number is {significant(fit.condition_number, 4)}, and the limit is {fit.limit}.\n"
+  text + "The deviance is {deviance.to_fixed(2)}, with {freedom} of freedom.\n"
+}
+
+fn residuals_table(series: Series, comparisons: [Comparison]) -> Text {
+  var rows: List<List<Text>> = [["start", "live", "count", "expected", "residual"]]
+  for i, interval in series.intervals {
+    rows.push([
+      "{interval.start}",
+      "{interval.live}",
+      "{interval.count}",
+      comparisons[i].expected.to_fixed(2),
+      comparisons[i].residual.to_fixed(2),
+    ])
+  }
+
+  unicode.format_table(rows, [:right, :right, :right, :right, :right])
+}
+
+pub fn of_refusal(refusal: Refusal, limit: ConditionLimit) -> Text {
+  match refusal {
+    :no_counts => "{cannot_tell((:half_life, :dead_time))}: every count is zero"
+    :ill_conditioned(pair, condition_number) => {
+      number = if condition_number.is_finite() {
+        significant(condition_number, 4)
+      } else {
+        "infinite"
+      }
+
+      "{cannot_tell(pair)}: the condition number is {number}, and the limit is {limit}"
+    }
+    :unsettled(pair) => "{cannot_tell(pair)}: the search found no peak in the likelihood"
+    :out_of_range => "the times or rates are too large or too small to compute with"
+  }
+}
+
+fn cannot_tell(pair: (Parameter, Parameter)) -> Text {
+  "the data can't tell the {pair.0.label} from the {pair.1.label}"
+}
+
+// Shows six digits, or more if it takes more to reach the third digit of the standard error.
+fn measured(estimate: F64, error: F64) -> Text {
+  digits = estimate.log10().floor() - error.log10().floor() + 3.0
+  significant(estimate, digits.to_int_clamped(6, 17))
+}
+
+fn significant(x: F64, digits: Size) -> Text { printf.format_double(x, 'g', digits) }
