@@ -27,21 +27,60 @@ fn parameters_at<T: Elementary>(components: [T; 3]) -> Parameters<T> {
 
 // If it isn't settled, the likelihood was still rising or was flat, and `parameters` is only where
 // the search gave up.
-pub data Outcome { parameters: Parameters<F64>, is_settled: Bool }
+pub data Outcome { parameters: Parameters<F64>, misfit: F64, is_settled: Bool }
 
-const settled_step = 1e-7  // Newton's method converges so fast that the next would be about 1e-14.
-const longest_step = 2.0
-const max_steps = 200
-const max_idle_steps = 5
+// Counts that fall slowly may come from a long half-life, or from a short one behind a saturated
+// detector, and each can have a peak of its own. So the search starts again at these saturations.
+const saturated_log_undercounts = [4.0, 16.0]
 
 pub fn most_likely(series: Series) -> Outcome {
   require series.intervals.any(interval => interval.count > 0)
 
-  var estimate = first_guess(series), idle_steps = 0
+  var best = climb(series, guess(series, log_undercount: 0.0))
+  for log_undercount in saturated_log_undercounts {
+    other = climb(series, guess(series, log_undercount))
+    gain = best.misfit - other.misfit
+    is_tie = gain.abs() <= negligible_misfit + rounding_error(series, best.misfit)
+    is_better = if is_tie { other.is_settled and not best.is_settled } else { gain > 0.0 }
+    if is_better { best = other }
+  }
+
+  best
+}
+
+const negligible_misfit = 1e-6
+
+// Matches the total count, and roughly the mean time of the counts. A saturated detector's counts
+// stay level for about log_undercount half-lives and then fall.
+fn guess(series: Series, log_undercount: F64) -> Estimate {
+  total = series.total_count()
+  mean_time = series.intervals.sum(interval => {
+    F64(interval.count) / total * (series.elapsed(interval) + interval.live / 2.0)
+  })
+
+  log_half_life = (mean_time / (1.0 + log_undercount / 2.0)).ln()
+  unit_rate = parameters_at([0.0, log_half_life, log_undercount])
+  rate = total / likelihood.compare(series, unit_rate).sum(each => each.expected)
+  Estimate { log_rate: rate.ln(), log_half_life, log_undercount }
+}
+
+const settled_step = 1e-7  // Newton's method converges so fast that the next would be about 1e-14.
+
+// On a very flat peak, rounding error keeps the steps from shrinking.
+const settled_idle_step = 1e-4
+const longest_step = 2.0
+const max_steps = 200
+const max_idle_steps = 5  // A step is idle if it gains no more than rounding error.
+
+fn climb(series: Series, start: Estimate) -> Outcome {
+  var estimate = start, idle_steps = 0, is_settled = false
   for _ in 0..max_steps {
     here = expand(series, estimate)
-    if here.newton_step(damping: 0.0) is some(step) and step.length() <= settled_step {
-      return Outcome { parameters: parameters_at((estimate + step).components()), is_settled: true }
+    tolerance = if idle_steps == 0 { settled_step } else { settled_idle_step }
+    if here.newton_step(damping: 0.0) is some(step) and step.length() <= tolerance {
+      estimate = estimate + step
+      is_settled = true
+      break
     }
 
     (step, gain) = here.downhill_step(series) else break
@@ -50,37 +89,30 @@ pub fn most_likely(series: Series) -> Outcome {
     if idle_steps == max_idle_steps { break }
   }
 
-  Outcome { parameters: parameters_at(estimate.components()), is_settled: false }
+  parameters = parameters_at(estimate.components())
+  Outcome { parameters, misfit: likelihood.misfit(series, parameters), is_settled }
 }
 
-// Assumes no dead time, and takes the mean time of the counts as the half-life.
-fn first_guess(series: Series) -> Estimate {
-  total = series.total_count()
-  half_life = series.intervals.sum(interval => {
-    F64(interval.count) / total * (series.elapsed(interval) + interval.live / 2.0)
-  })
-
-  unit_rate = Parameters { initial_rate: 1.0, half_life, dead_time: 0.0 }
-  rate = total / likelihood.compare(series, unit_rate).sum(each => each.expected)
-  Estimate { log_rate: rate.ln(), log_half_life: half_life.ln(), log_undercount: 0.0 }
+// A smaller change in the misfit than this may be only rounding error.
+fn rounding_error(series: Series, misfit: F64) -> F64 {
+  1e-12 * (misfit + (misfit * series.total_count()).sqrt())
 }
 
 // The misfit and its derivatives at one estimate.
 data Expansion {
   at: Estimate,
   misfit: F64,
-  rounding: F64,  // A smaller change in the misfit than this may be only rounding error.
+  rounding: F64,
   gradient: [F64; 3],
   hessian: [[F64; 3]; 3],
 }
 
 fn expand(series: Series, at: Estimate) -> Expansion {
   misfit = likelihood.misfit(series, parameters_at(Dual.variables(Dual.variables(at.components()))))
-  value = misfit.real()
   Expansion {
     at,
-    misfit: value,
-    rounding: 1e-12 * (value + (value * series.total_count()).sqrt()),
+    misfit: misfit.real(),
+    rounding: rounding_error(series, misfit.real()),
     gradient: misfit.v.d,
     hessian: [misfit.d[0].d, misfit.d[1].d, misfit.d[2].d],
   }

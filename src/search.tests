@@ -1,4 +1,5 @@
 import random
+import ./input
 import ./samples { source }
 
 test "recovers the source behind noiseless counts, on any time scale and at any load" {
@@ -56,4 +57,23 @@ test "noisy counts settle on a peak that's at least as likely as the truth" (see
 test "counts that don't decay, or that vanish at once, have no peak to settle on" {
   counts: List<Int> = each([500, 500, 500, 500], [100, 200, 400, 800], [900, 0, 0, 0])
   expect not most_likely(samples.of_counts(1.0, counts)).is_settled
+}
+
+// The expected values in the next two tests come from a separate Nelder-Mead search.
+test "finds a higher peak that lies behind a saturated detector" {
+  outcome = most_likely(input.parse("""
+    0                  0.3400763935001973  4072695
+    0.3400763935001973 0.20865611403019318 2501959
+    0.5487325075303905 0.1951078864450882  2336327
+    0.8930419097343736 0.1951078864450882  2336583
+    """))
+  expect outcome.is_settled and outcome.misfit.is_near(2.982809 / 2.0, 1e-6)
+  expect outcome.parameters.half_life.is_near(0.12459, 1e-5)
+}
+
+test "settles on a peak that's so flat that rounding error moves the steps" {
+  counts = [96155463, 96169375, 96150638, 96126222]
+  outcome = most_likely(samples.of_counts(0.31393387036525544, counts))
+  expect outcome.is_settled and outcome.misfit.is_near(1.380736 / 2.0, 1e-6)
+  expect outcome.parameters.half_life.is_near(0.14777, 1e-5)
 }
