@@ -4,7 +4,7 @@
 
 - **What is "the stated limit" on the condition number?** The spec states none. It's 1e6 unless
   `--max-condition` gives another, and every report prints it. A raw condition number changes with
-  the units, so the limit applies to the matrix scaled to a unit diagonal.
+  the units, so each parameter is first measured against its own size, as README.md describes.
 - **Which kind of dead time?** We take the detector to be non-paralyzable, and fit no background.
   A paralyzable detector agrees with that only while its losses are small.
 - **What is a "live duration"?** We take it as the time that the counter was switched on, so an

@@ -4,7 +4,7 @@ half-life         153.214           0.185  s
 dead time     3.97024e-06        7.25e-08  s
 
 The initial rate is the true rate at 0 s.
-The condition number is 204.2, and the limit is 1000000.
+The condition number is 286.5, and the limit is 1000000.
 The deviance is 6.32, with 7 degrees of freedom.
 
 start  live    count    expected  residual

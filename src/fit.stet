@@ -37,7 +37,10 @@ pub fn of(series: Series, limit: ConditionLimit) -> Fit {
 
   if not series.intervals.any(interval => interval.count > 0) { fail Refusal.no_counts }
 
-  outcome = search.most_likely(series)
+  judge(series, search.most_likely(series), limit)
+}
+
+fn judge(series: Series, outcome: search.Outcome, limit: ConditionLimit) -> Fit {
   estimates = outcome.parameters
   if not is_physical(estimates) { fail Refusal.out_of_range }
 

@@ -45,7 +45,10 @@ test "counts that are too few, or that vanish at once, are ill-conditioned" {
 }
 
 test "rising counts are refused, since an ever more saturated detector explains them best" {
-  expect of(samples.of_counts(1.0, [1, 2, 4, 8]), default_limit) fails :unsettled(_)
+  expect of(samples.of_counts(1.0, [1, 2, 4, 8]), default_limit) fails :ill_conditioned(
+    (:initial_rate, :dead_time),
+    _,
+  )
 }
 
 test "constant counts can't tell the rate from the dead time" {
@@ -55,6 +58,12 @@ test "constant counts can't tell the rate from the dead time" {
   )
 }
 
+test "a source that doesn't decay is refused, whatever its noise looks like" {
+  var rng = random.new(each(0..100))
+  series = samples.noisy(edit rng, source(1e6, 1e9, 1e-7), 20, 1.0)
+  expect of(series, default_limit) fails :ill_conditioned(_, _)
+}
+
 test "a series without counts is refused" {
   expect of(samples.of_counts(1.0, List.filled(each(0, 5), 0)), default_limit) fails :no_counts
 }
@@ -62,11 +71,26 @@ test "a series without counts is refused" {
 test "a drop from a plateau to nothing, somewhere in a gap, has no best fit" {
   var series = samples.of_counts(1.0, [100, 100, 100])
   series.add(Interval { start: 10.0, live: 1.0, count: 0 })
-  expect of(series, default_limit) fails :unsettled(_)
+  expect of(series, default_limit) fails :ill_conditioned((:initial_rate, :half_life), _)
+}
+
+test "a search that didn't settle, or that left the physical range, is refused" {
+  series = samples.of_counts(1.0, [900, 500, 260, 130])
+  found = search.most_likely(series)
+  expect judge(
+    series,
+    search.Outcome { ..found, is_settled: false },
+    default_limit,
+  ) fails :unsettled(_)
+
+  parameters = each(source(1e3, 1.0, -1e-9), source(1e3, 0.0, 0.0), source(F64.nan(), 1.0, 0.0))
+  expect judge(series, search.Outcome { ..found, parameters }, default_limit) fails :out_of_range
 }
 
 test "times beyond the range of floats are refused" {
-  expect of(samples.of_counts(1e-300, [900, 500, 260, 130]), default_limit) fails :out_of_range
+  counts = [900, 500, 260, 130]
+  expect of(samples.of_counts(1e-300, counts), default_limit).condition_number.is_near(653.9, 0.1)
+  expect of(samples.of_counts(1e-310, counts), default_limit) fails :out_of_range
 }
 
 test "any counts get a refusal, or a fit with usable errors" (counts: List<u16>) {

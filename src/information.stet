@@ -1,28 +1,35 @@
 // How well a series determines the parameters, judged by its Fisher information matrix.
-import arrays
 import extra/dual { Dual }
 import ./eigen { Matrix, Mode }
 import ./model { Parameter, Parameters }
 import ./series { Series }
 
-// The matrix is kept scaled to a unit diagonal, so that the units of the parameters don't change
-// its condition number. Its rows are in the order of Parameter's cases.
+// Each parameter is measured in a unit of its own size, so the unit of time doesn't change the
+// condition number. Scaling to a unit diagonal would do that too, but it would hide a parameter
+// that has almost no effect on the counts. Rows are in the order of Parameter's cases.
 pub type Information {
-  scales: [F64; 3],  // the square roots of the diagonal, before scaling
-  modes: [Mode; 3],  // of the scaled matrix, weakest first
+  units: [F64; 3],
+  matrix: Matrix,
+  modes: [Mode; 3],  // weakest first
 }
 
 // Returns none if the matrix is beyond the range of floats.
 pub fn at(series: Series, parameters: Parameters<F64>) -> Information? {
-  of_matrix(expected_information(series, parameters))
+  // The dead time may be zero, so its unit is the mean time between counts at the start.
+  between_counts = parameters.dead_time + 1.0 / parameters.initial_rate
+  units = [parameters.initial_rate, parameters.half_life, between_counts]
+  of_matrix(expected_information(series, parameters, units), units)
 }
 
 // Unlike the likelihood's Hessian, this can't have a negative eigenvalue when the best dead time
 // lies on its bound of zero.
-fn expected_information(series: Series, parameters: Parameters<F64>) -> Matrix {
-  [initial_rate, half_life, dead_time] =
-    Dual.variables([parameters.initial_rate, parameters.half_life, parameters.dead_time])
-  variables = Parameters { initial_rate, half_life, dead_time }
+fn expected_information(series: Series, parameters: Parameters<F64>, units: [F64; 3]) -> Matrix {
+  changes = Dual.variables([0.0, 0.0, 0.0])
+  variables = Parameters {
+    initial_rate: parameters.initial_rate + units[0] * changes[0],
+    half_life: parameters.half_life + units[1] * changes[1],
+    dead_time: parameters.dead_time + units[2] * changes[2],
+  }
 
   var matrix = [[0.0; 3]; 3]
   for interval in series.intervals {
@@ -38,46 +45,39 @@ fn expected_information(series: Series, parameters: Parameters<F64>) -> Matrix {
   matrix
 }
 
-fn of_matrix(matrix: Matrix) -> Information? {
+fn of_matrix(matrix: Matrix, units: [F64; 3]) -> Information? {
   if not matrix.all(row => row.all(entry => entry.is_finite())) { return none }
-
-  // A parameter that has no effect keeps its row of zeros, which makes the matrix singular.
-  scales = arrays.map([0, 1, 2], i => matrix[i][i].sqrt())
-  var scaled = [[0.0; 3]; 3]
-  for i in 0..3 {
-    for j in 0..3 {
-      if scales[i] > 0.0 and scales[j] > 0.0 { scaled[i][j] = matrix[i][j] / scales[i] / scales[j] }
-    }
-  }
-
-  Information { scales, modes: eigen.modes(scaled) }
+  Information { units, matrix, modes: eigen.modes(matrix) }
 }
 
-// An eigenvalue below this can't be told from rounding error.
+// An eigenvalue below this fraction of the largest can't be told from rounding error.
 const resolution = 1e-14
 
 // This is infinite if the matrix is singular.
 pub fn Information.condition_number(self) -> F64 {
-  [weakest, _, strongest] = @modes
-  if weakest.value > resolution { strongest.value / weakest.value } else { F64.infinity() }
+  (weakest, strongest) = (@modes[0].value, @modes[2].value)
+  if weakest > resolution * strongest { strongest / weakest } else { F64.infinity() }
 }
 
-// Returns the two parameters that move most along the direction that the data determine least.
+// Returns the two parameters whose effects on the counts are most alike.
 pub fn Information.confounded_pair(self) -> (Parameter, Parameter) {
   claim result.0 != result.1
 
-  [rate, half_life, dead_time] = arrays.map(@modes[0].vector, x => x.abs())
-  if half_life <= min(rate, dead_time) {
-    (:initial_rate, :dead_time)
-  } else if dead_time <= rate {
-    (:initial_rate, :half_life)
-  } else {
-    (:half_life, :dead_time)
-  }
+  var pair = (Parameter.initial_rate, Parameter.dead_time)
+  if @likeness((:initial_rate, :half_life)) > @likeness(pair) { pair = (:initial_rate, :half_life) }
+  if @likeness((:half_life, :dead_time)) > @likeness(pair) { pair = (:half_life, :dead_time) }
+  pair
+}
+
+// This runs from 0 to 1. A parameter that has no effect can't be told from any other.
+fn Information.likeness(self, pair: (Parameter, Parameter)) -> F64 {
+  (i, j) = (Int(pair.0), Int(pair.1))
+  size = @matrix[i][i].sqrt() * @matrix[j][j].sqrt()
+  if size > 0.0 { @matrix[i][j].abs() / size } else { 1.0 }
 }
 
 // Returns the square root of the parameter's entry on the diagonal of the inverse matrix.
 pub fn Information.standard_error(self, parameter: Parameter) -> F64 {
   i = Int(parameter)
-  @modes.sum(mode => mode.vector[i] * mode.vector[i] / mode.value).sqrt() / @scales[i]
+  @modes.sum(mode => mode.vector[i] * mode.vector[i] / mode.value).sqrt() * @units[i]
 }

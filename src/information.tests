@@ -1,18 +1,46 @@
+import arrays
 import ./samples { source }
 
-fn of_finite(matrix: Matrix) -> Information { of_matrix(matrix) else panic("it's finite") }
+fn of_finite(matrix: Matrix) -> Information {
+  of_matrix(matrix, [1.0; 3]) else panic("it's finite")
+}
 
 fn of_source(truth: Parameters<F64>, size: Size, live: F64) -> Information {
   at(samples.noiseless(truth, size, live), truth) else panic("it's finite")
 }
 
 test "a matrix that can be inverted by hand" {
-  // The first two parameters have a correlation of 0.8, so the eigenvalues are 0.2, 1 and 1.8.
-  information = of_finite([[4.0, 16.0, 0.0], [16.0, 100.0, 0.0], [0.0, 0.0, 1e12]])
+  // The eigenvalues are 0.2, 1 and 1.8.
+  information = of_matrix([[1.0, 0.8, 0.0], [0.8, 1.0, 0.0], [0.0, 0.0, 1.0]], [0.5, 0.1, 1e-6])
+    else panic("it's finite")
   expect information.condition_number().is_near(9.0, 1e-12)
   expect information.standard_error(:initial_rate).is_near(10.0 / 12.0, 1e-12)
   expect information.standard_error(:half_life).is_near(2.0 / 12.0, 1e-12)
   expect information.standard_error(:dead_time).is_near(1e-6, 1e-18)
+}
+
+test "the matrix matches one from finite differences of the textbook count" {
+  (rate, half_life, dead_time) = (2e3, 100.0, 2e-3)
+  truth = source(rate, half_life, dead_time)
+  moved = arrays.map([-1e-5, 1e-5], h => [
+    source(rate * (1.0 + h), half_life, dead_time),
+    source(rate, half_life * (1.0 + h), dead_time),
+    source(rate, half_life, dead_time + h * (dead_time + 1.0 / rate)),
+  ])
+
+  (i, j) = (each(0..3), each(0..3))
+  var entry = 0.0
+  for interval in 0..20 {
+    start = 40.0 * F64(interval)
+    slopes = arrays.map([i, j], k => {
+      counts = arrays.map(moved, side => samples.mean_count(side[k], start, 40.0))
+      (counts[1] - counts[0]) / 2e-5
+    })
+
+    entry += slopes[0] * slopes[1] / samples.mean_count(truth, start, 40.0)
+  }
+
+  expect (of_source(truth, 20, 40.0).matrix[i][j] / entry).is_near(1.0, 1e-8)
 }
 
 test "the pair that's named is the one whose effects are alike" {
@@ -40,5 +68,5 @@ test "the unit of time doesn't change the condition number" {
 }
 
 test "a matrix that overflowed has no condition number" {
-  expect of_matrix([[each(F64.infinity(), F64.nan()); 3]; 3]) is none
+  expect of_matrix([[each(F64.infinity(), F64.nan()); 3]; 3], [1.0; 3]) is none
 }

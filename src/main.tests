@@ -36,7 +36,7 @@ test "a refusal names the pair, and prints no fit" with scenarios {
   rate_and_dead_time = "no fit: the data can't tell the initial rate from the dead time"
   with_tool(() => {
     expect run_command("counts --max-condition 200")
-      == stopped(3, "{rate_and_dead_time}: the condition number is 204.2, and the limit is 200")
+      == stopped(3, "{rate_and_dead_time}: the condition number is 286.5, and the limit is 200")
     expect run_command("", input: "0 10 500\n10 10 500\n20 10 500\n30 10 500\n") == stopped(
       3,
       "{rate_and_dead_time}: the condition number is infinite, and the limit is 1000000",
