@@ -46,11 +46,16 @@ fn residuals_table(series: Series, comparisons: [Comparison]) -> Text {
       "{interval.live}",
       "{interval.count}",
       comparisons[i].expected.to_fixed(2),
-      comparisons[i].residual.to_fixed(2),
+      residual_text(comparisons[i].residual),
     ])
   }
 
   unicode.format_table(rows, [:right, :right, :right, :right, :right])
+}
+
+fn residual_text(residual: F64) -> Text {
+  text = residual.to_fixed(2)
+  if text == "-0.00" { "0.00" } else { text }
 }
 
 pub fn of_refusal(refusal: Refusal, limit: ConditionLimit) -> Text {

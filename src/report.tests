@@ -18,6 +18,7 @@ test "a fit through every point has residuals that are numbers" (extra: u8) {
   series = samples.of_counts(10.0, [7000 + Int(extra), 4000, 2000])
   text = of_fit(series, fit.of(series, fit.default_limit))
   expect text.contains("The deviance is 0.00, with 0 degrees of freedom")
+  expect text.count(" 0.00\n") == 3
 }
 
 test "a refusal names its pair" {
