@@ -22,6 +22,30 @@ printf '0 10 900\n10 0 500\n' > in
 expect_exit 1 "$PROGRAM" in
 expect_text err 'line 2'
 
+printf '0 10 500\n10 10 500\n20 10 500\n' > constant
+expect_exit 3 "$PROGRAM" constant
+expect_text err "can't tell the initial rate from the dead time"
+
+# A long series without noise: 5e7 counts a second, a half-life of 20,000 s and a dead time of 4 ns.
+awk 'BEGIN {
+  decay = log(2) / 20000
+  for (t = 0; t < 100000; t++) {
+    ratio = (1 + 0.2 * exp(-decay * t)) / (1 + 0.2 * exp(-decay * (t + 1)))
+    printf "%d,1,%.0f\n", t, log(ratio) / (decay * 4e-9)
+  }
+}' > long
+expect_exit 0 "$PROGRAM" long
+grep -q '^initial rate  *50000000 ' out
+grep -q '^half-life  *20000 ' out
+grep -q '^dead time  *4e-09 ' out
+[ "$(wc -l < out)" -eq 100010 ]
+
+printf '0 10 7000\n10 10 4000\n20 10 2100\n' > short
+if [ -w /dev/full ]; then
+  expect_exit 4 sh -c '"$PROGRAM" short > /dev/full'
+  expect_text err 'the output is incomplete'
+fi
+
 expect_exit 2 "$PROGRAM" missing
 expect_text err 'no such file or folder'
 
