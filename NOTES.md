@@ -23,3 +23,15 @@
 5. I never get a fit whose condition number is over the limit. I'm told instead which two
    parameters my data can't tell apart.
 6. I never get a negative dead time, or a half-life that isn't positive.
+
+## Other rules
+
+- Only the first rejected line is reported. Line numbers count blank lines and comments.
+- A count may be written as `12.0` or `1.2e3`, but must be a whole number that fits in 64 bits.
+- A header with other names, or in another order, is rejected like any line that isn't numbers.
+- If the counts call for a negative dead time, it's reported as exactly zero, with a remark. The
+  standard errors still treat all three parameters as free.
+- Fewer than three intervals give a singular matrix, and are refused as any other singular fit is.
+- A fit is also refused, with exit code 3, if every count is zero, if the search finds no peak, or
+  if the numbers overflow. Only the last of these names no pair.
+- A poor fit isn't refused. Its deviance and residuals show it.

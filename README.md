@@ -1,3 +1,70 @@
 # deadtime
 
-Fits dead time, half-life and initial rate to the counts from a decaying source.
+Fits the initial rate, the half-life and the detector's dead time together to the counts from a
+decaying source, by Poisson likelihood. It prints the estimates, their standard errors and a
+residual for each interval, or refuses if the data can't tell two of the parameters apart.
+
+## Running it
+
+    stet build -o tmp/deadtime
+    tmp/deadtime examples/barium-137m.txt
+
+That prints the following, with [seven more residuals](examples/barium-137m.out).
+
+    parameter        estimate  standard error  unit
+    initial rate      49945.8             147  1/s
+    half-life         153.214           0.185  s
+    dead time     3.97024e-06        7.25e-08  s
+
+    The initial rate is the true rate at 0 s.
+    The condition number is 286.5, and the limit is 1000000.
+    The deviance is 6.32, with 7 degrees of freedom.
+
+    start  live    count    expected  residual
+        0    60  2233931  2234399.51     -0.31
+       90    60  1566118  1564814.31      1.04
+      180    60  1077832  1078996.51     -1.12
+
+Each line of the input has a start time, a live time (both in seconds) and a count, separated by
+blanks or commas. `#` begins a comment, and a header of `start live count` is allowed. Intervals
+must be in order and not overlap, and may have gaps between them. With no file, or `-`, it reads
+standard input:
+
+    $ printf '0 10 500\n10 10 500\n20 10 500\n' | tmp/deadtime
+    deadtime: no fit: the data can't tell the initial rate from the dead time: the condition number is infinite, and the limit is 1000000
+
+`--max-condition N` sets the limit on the condition number, from 1 to 1e12.
+
+The exit code is 0 for a fit, 1 for a rejected line or an empty series, 2 for a bad option or an
+unreadable file, 3 for a refused fit and 4 if the output couldn't be written.
+
+## What the numbers mean
+
+- **The model.** The true rate r halves with each half-life, and a non-paralyzable detector sees
+  r / (1 + r × dead time). That's integrated exactly over each interval. There's no background.
+- **Standard errors** come from the inverse of the expected (Fisher) information matrix.
+- **The condition number** is that matrix's largest eigenvalue over its smallest, with the rate and
+  the half-life in units of their estimates, and the dead time in units of the mean time between
+  counts at the start. A refusal names the two parameters whose effects on the counts are most
+  alike. Counting for several half-lives usually mends it. A fit that passes can still be imprecise
+  if it has few counts, so read its standard errors.
+- **Residuals** are deviance residuals, and are roughly standard normal if the model holds and the
+  counts aren't tiny. The deviance is the sum of their squares. If it's far above the degrees of
+  freedom, the model doesn't describe the data, and the standard errors are too small.
+
+## What's proved and what's tested
+
+**Proved:** an interval is accepted exactly when its live time is above zero, its count isn't
+negative, its end is finite, it starts after the previous one starts, and it doesn't overlap that
+one by more than rounding (1e-15 of the times). Accepted intervals are kept unchanged and in order.
+A refusal's pair is two different parameters.
+
+**Checked on every run,** with a proof that no fit can skip the check: the dead time is zero or
+more, the half-life and the rate are positive, and the condition number that's computed at the
+estimates is within the limit.
+
+**Only tested:** reading the text and naming the rejected line, the expected counts and their
+derivatives, the condition number's value, the choice of pair, the standard errors (against the
+scatter of simulated experiments), the printed report, and that the estimates are the most likely
+ones. The search takes the best of three starts, so on a series that barely decays it could miss a
+higher peak.
