@@ -1,7 +1,5 @@
 // Eigenvalues and eigenvectors of a symmetric 3 by 3 matrix.
 
-import arrays
-
 pub type Matrix = [[F64; 3]; 3]
 
 // The vector has a length of one.
@@ -25,7 +23,11 @@ pub fn modes(symmetric: Matrix) -> [Mode; 3] {
     }
   }
 
-  var found = arrays.map([0, 1, 2], i => Mode { value: matrix[i][i], vector: vectors[i] })
+  var found = [
+    Mode { value: matrix[0][0], vector: vectors[0] },
+    Mode { value: matrix[1][1], vector: vectors[1] },
+    Mode { value: matrix[2][2], vector: vectors[2] },
+  ]
   found.sort_by(mode => mode.value)
   found
 }
@@ -42,5 +44,6 @@ fn rotate_rows(matrix: Matrix, p: Int, q: Int, angle: F64) -> Matrix {
 }
 
 fn transpose(matrix: Matrix) -> Matrix {
-  arrays.map([0, 1, 2], k => [matrix[0][k], matrix[1][k], matrix[2][k]])
+  [[a, b, c], [d, e, f], [g, h, i]] = matrix
+  [[a, d, g], [b, e, h], [c, f, i]]
 }

@@ -1,7 +1,5 @@
-import arrays
-
 test "the modes are in order, are orthonormal and add up to the matrix" (entries: [i8; 6]) {
-  [a, b, c, d, e, f] = arrays.map(entries, entry => F64(entry))
+  [a, b, c, d, e, f] = entries.map(entry => F64(entry)) else panic("there are six")
   matrix: Matrix = [[a, b, c], [b, d, e], [c, e, f]]
 
   found = modes(matrix)

@@ -1,4 +1,3 @@
-import arrays
 import ./samples { source }
 
 fn of_finite(matrix: Matrix) -> Information {
@@ -22,7 +21,7 @@ test "a matrix that can be inverted by hand" {
 test "the matrix matches one from finite differences of the textbook count" {
   (rate, half_life, dead_time) = (2e3, 100.0, 2e-3)
   truth = source(rate, half_life, dead_time)
-  moved = arrays.map([-1e-5, 1e-5], h => [
+  moved = [-1e-5, 1e-5].map(h => [
     source(rate * (1.0 + h), half_life, dead_time),
     source(rate, half_life * (1.0 + h), dead_time),
     source(rate, half_life, dead_time + h * (dead_time + 1.0 / rate)),
@@ -32,8 +31,8 @@ test "the matrix matches one from finite differences of the textbook count" {
   var entry = 0.0
   for interval in 0..20 {
     start = 40.0 * F64(interval)
-    slopes = arrays.map([i, j], k => {
-      counts = arrays.map(moved, side => samples.mean_count(side[k], start, 40.0))
+    slopes = [i, j].map(k => {
+      counts = moved.map(side => samples.mean_count(side[k], start, 40.0))
       (counts[1] - counts[0]) / 2e-5
     })
 
