@@ -8,8 +8,15 @@ pub data Mode { value: F64, vector: [F64; 3] }
 // Jacobi's method converges quadratically, and at this size is done after about five sweeps.
 const sweeps = 10
 
+// An eigenvalue that isn't a number goes last.
+pub spec fn is_weakest_first(modes: [Mode; 3]) -> Bool {
+  modes[2].value.is_nan() or modes[0].value <= modes[1].value <= modes[2].value
+}
+
 // Returns the three modes, with the smallest eigenvalue first.
 pub fn modes(symmetric: Matrix) -> [Mode; 3] {
+  claim is_weakest_first(result)
+
   var matrix = copy symmetric
   var vectors: Matrix = [[1.0, 0.0, 0.0], [0.0, 1.0, 0.0], [0.0, 0.0, 1.0]]
   for _ in 0..sweeps {

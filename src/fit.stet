@@ -35,12 +35,48 @@ pub fn of(series: Series, limit: ConditionLimit) -> Fit {
       and matrix.condition_number() == result.condition_number
   }
 
+  claim (fails :no_counts) == every interval in series.intervals { interval.count == 0 }
+
+  // Every other refusal has a true reason too, so a fit that may be reported always is.
+  claim if fails refusal and refusal is not :no_counts {
+    is_reason_against(series, search.most_likely(series), limit, refusal)
+  }
+
   if not series.intervals.any(interval => interval.count > 0) { fail Refusal.no_counts }
 
   judge(series, search.most_likely(series), limit)
 }
 
+// What the refusal says is true of the place where the search ended.
+spec fn is_reason_against(
+  series: Series,
+  found: search.Outcome,
+  limit: ConditionLimit,
+  refusal: Refusal,
+) -> Bool {
+  matrix = information.at(series, found.parameters) else return refusal is :out_of_range
+  match refusal {
+    :ill_conditioned(pair, condition_number) => condition_number > limit
+      and condition_number == matrix.condition_number()
+      and matrix.is_most_alike(pair)
+    :unsettled(pair) => not found.is_settled and matrix.is_most_alike(pair)
+    :out_of_range => not is_possible(found.parameters)
+    :no_counts => false
+  }
+}
+
+spec fn is_possible(source: Parameters<F64>) -> Bool {
+  source.initial_rate > 0.0
+    and source.half_life > 0.0
+    and source.dead_time >= 0.0
+    and source.initial_rate.is_finite()
+    and source.half_life.is_finite()
+    and source.dead_time.is_finite()
+}
+
 fn judge(series: Series, outcome: search.Outcome, limit: ConditionLimit) -> Fit {
+  claim if fails refusal { is_reason_against(series, outcome, limit, refusal) }
+
   estimates = outcome.parameters
   if not is_physical(estimates) { fail Refusal.out_of_range }
 

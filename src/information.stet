@@ -7,11 +7,12 @@ import ./series { Series }
 // Each parameter is measured in a unit of its own size, so the unit of time doesn't change the
 // condition number. Scaling to a unit diagonal would do that too, but it would hide a parameter
 // that has almost no effect on the counts. Rows are in the order of Parameter's cases.
-pub type Information {
-  units: [F64; 3],
-  matrix: Matrix,
-  modes: [Mode; 3],  // weakest first
-}
+pub type Information { units: [F64; 3], matrix: Matrix, modes: [Mode; 3] }
+  claim identical(@modes, eigen.modes(@matrix))
+  claim eigen.is_weakest_first(@modes)
+  claim every i in 0..3 {
+    every j in 0..3 { @matrix[i][j].is_finite() }
+  }
 
 // Returns none if the matrix is beyond the range of floats.
 pub fn at(series: Series, parameters: Parameters<F64>) -> Information? {
@@ -50,23 +51,49 @@ fn of_matrix(matrix: Matrix, units: [F64; 3]) -> Information? {
   Information { units, matrix, modes: eigen.modes(matrix) }
 }
 
-// An eigenvalue below this fraction of the largest can't be told from rounding error.
-const resolution = 1e-14
+// From this ratio on, the smallest eigenvalue can't be told from rounding error.
+const singular_ratio = 1e14
 
 // This is infinite if the matrix is singular.
 pub fn Information.condition_number(self) -> F64 {
-  (weakest, strongest) = (@modes[0].value, @modes[2].value)
-  if weakest > resolution * strongest { strongest / weakest } else { F64.infinity() }
+  spec smallest = @modes[0].value
+  spec largest = @modes[2].value
+  claim if smallest > 0.0 and largest / smallest < 1e14 {
+    result == largest / smallest and smallest <= @modes[1].value <= largest
+  } else {
+    result == F64.infinity()
+  }
+
+  [weakest, _, strongest] = @modes
+  ratio = strongest.value / weakest.value
+  if weakest.value > 0.0 and ratio < singular_ratio { ratio } else { F64.infinity() }
 }
 
 // Returns the two parameters whose effects on the counts are most alike.
 pub fn Information.confounded_pair(self) -> (Parameter, Parameter) {
   claim result.0 != result.1
+  claim @is_most_alike(result)
 
   var pair = (Parameter.initial_rate, Parameter.dead_time)
   if @likeness((:initial_rate, :half_life)) > @likeness(pair) { pair = (:initial_rate, :half_life) }
   if @likeness((:half_life, :dead_time)) > @likeness(pair) { pair = (:half_life, :dead_time) }
   pair
+}
+
+// No two parameters are more alike than these two.
+pub spec fn Information.is_most_alike(self, pair: (Parameter, Parameter)) -> Bool {
+  named = @cosine(pair.0, pair.1)
+  pair.0 != pair.1
+    and named >= @cosine(:initial_rate, :half_life)
+    and named >= @cosine(:initial_rate, :dead_time)
+    and named >= @cosine(:half_life, :dead_time)
+}
+
+// The matrix holds the inner products of the parameters' effects on the counts, so this is the
+// cosine of the angle between two effects, without its sign.
+spec fn Information.cosine(self, a: Parameter, b: Parameter) -> F64 {
+  lengths = @matrix[Int(a)][Int(a)].sqrt() * @matrix[Int(b)][Int(b)].sqrt()
+  if lengths > 0.0 { @matrix[Int(a)][Int(b)].abs() / lengths } else { 1.0 }
 }
 
 // This runs from 0 to 1. A parameter that has no effect can't be told from any other.

@@ -69,3 +69,24 @@ test "the unit of time doesn't change the condition number" {
 test "a matrix that overflowed has no condition number" {
   expect of_matrix([[each(F64.infinity(), F64.nan()); 3]; 3], [1.0; 3]) is none
 }
+
+test "the closest of three likenesses is named, whatever its sign and the parameters' scales" {
+  (a, b) = each((0, 1), (0, 2), (1, 2))
+  var cosines: Matrix = [[1.0, 0.6, 0.6], [0.6, 1.0, 0.6], [0.6, 0.6, 1.0]]
+  cosines[a][b] = 0.7
+  cosines[b][a] = 0.7
+
+  scales = each([1e3, 1.0, -1e-3], [-1e-3, 1e3, 1.0], [1.0, -1e-3, 1e3])
+  var matrix = copy cosines
+  for i in 0..3 {
+    for j in 0..3 { matrix[i][j] *= scales[i] * scales[j] }
+  }
+
+  expect of_finite(matrix).confounded_pair() == (Parameter.all[a], Parameter.all[b])
+}
+
+test "a matrix is singular only where rounding error hides its smallest eigenvalue" {
+  (smallest, expected) = each((2e-14, 5e13), (5e-15, F64.infinity()), (-1e-3, F64.infinity()))
+  information = of_finite([[1.0, 0.0, 0.0], [0.0, smallest, 0.0], [0.0, 0.0, 0.5]])
+  expect information.condition_number() == expected
+}
