@@ -35,6 +35,7 @@ pub fn of(series: Series, limit: ConditionLimit) -> Fit {
       and matrix.condition_number() == result.condition_number
   }
 
+  claim if succeeds { is_fit_at(series, search.most_likely(series), result) }
   claim (fails :no_counts) == every interval in series.intervals { interval.count == 0 }
 
   // Every other refusal has a true reason too, so a fit that may be reported always is.
@@ -45,6 +46,17 @@ pub fn of(series: Series, limit: ConditionLimit) -> Fit {
   if not series.intervals.any(interval => interval.count > 0) { fail Refusal.no_counts }
 
   judge(series, search.most_likely(series), limit)
+}
+
+// The search settled on the estimates, and each standard error is its own parameter's, from the
+// information matrix at those estimates.
+spec fn is_fit_at(series: Series, found: search.Outcome, fit: Fit) -> Bool {
+  matrix = information.at(series, fit.estimates) else return false
+  found.is_settled
+    and identical(fit.estimates, found.parameters)
+    and identical(fit.standard_errors.initial_rate, matrix.standard_error(:initial_rate))
+    and identical(fit.standard_errors.half_life, matrix.standard_error(:half_life))
+    and identical(fit.standard_errors.dead_time, matrix.standard_error(:dead_time))
 }
 
 // What the refusal says is true of the place where the search ended.
@@ -75,6 +87,7 @@ spec fn is_possible(source: Parameters<F64>) -> Bool {
 }
 
 fn judge(series: Series, outcome: search.Outcome, limit: ConditionLimit) -> Fit {
+  claim if succeeds { is_fit_at(series, outcome, result) }
   claim if fails refusal { is_reason_against(series, outcome, limit, refusal) }
 
   estimates = outcome.parameters

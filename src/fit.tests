@@ -1,4 +1,5 @@
 import random
+import ./reference
 import ./samples { source }
 import ./series { Interval }
 
@@ -19,6 +20,31 @@ test "over repeated experiments, estimates scatter about the truth by their stan
     expect (pulls.sum() / 400.0).is_near(0.0, 0.15)
     expect (pulls.sum(pull => pull * pull) / 400.0).sqrt().is_near(1.0, 0.106)
   }
+}
+
+test "a fit's standard errors and condition number match the reference's" (seed: u32) {
+  series = samples.experiment(seed).series
+  fit = of(series, default_limit)
+  expected = reference.fisher(series, fit.estimates)
+  expect (fit.condition_number / expected.condition_number()).is_near(1.0, 1e-6)
+  for parameter in Parameter.all {
+    expect (fit.standard_errors.get(parameter) / expected.standard_error(parameter)).is_near(
+      1.0,
+      1e-6,
+    )
+  }
+}
+
+test "a refusal's condition number and pair match the reference's" (seed: u32) {
+  series = samples.experiment(seed).series
+  expected = reference.fisher(series, of(series, default_limit).estimates)
+  _ = of(series, 0.999 * expected.condition_number()) catch :ill_conditioned(pair, number) {
+    expect (number / expected.condition_number()).is_near(1.0, 1e-6)
+    expect expected.likeness(pair.0, pair.1).is_near(expected.greatest_likeness(), 1e-9)
+    return
+  }
+
+  panic("a fit over the limit wasn't refused")
 }
 
 test "the limit is inclusive" {

@@ -47,6 +47,14 @@ fn expected_information(series: Series, parameters: Parameters<F64>, units: [F64
 }
 
 fn of_matrix(matrix: Matrix, units: [F64; 3]) -> Information? {
+  claim (result is none) == any i in 0..3 {
+    any j in 0..3 { not matrix[i][j].is_finite() }
+  }
+
+  claim if result is some(made) {
+    identical(made.matrix, matrix) and identical(made.units, units)
+  }
+
   if not matrix.all(row => row.all(entry => entry.is_finite())) { return none }
   Information { units, matrix, modes: eigen.modes(matrix) }
 }
@@ -105,6 +113,16 @@ fn Information.likeness(self, pair: (Parameter, Parameter)) -> F64 {
 
 // Returns the square root of the parameter's entry on the diagonal of the inverse matrix.
 pub fn Information.standard_error(self, parameter: Parameter) -> F64 {
+  claim identical(result, @inverse_diagonal(parameter).sqrt() * @units[Int(parameter)])
+
   i = Int(parameter)
   @modes.sum(mode => mode.vector[i] * mode.vector[i] / mode.value).sqrt() * @units[i]
+}
+
+// The inverse has the same eigenvectors as the matrix, and the reciprocals of its eigenvalues.
+spec fn Information.inverse_diagonal(self, parameter: Parameter) -> F64 {
+  i = Int(parameter)
+  var entry = 0.0
+  for mode in @modes { entry += mode.vector[i] * mode.vector[i] / mode.value }
+  entry
 }

@@ -39,6 +39,30 @@ pub fn noisy(edit rng: random.Rng, truth: Parameters<F64>, size: Size, live: F64
   of_counts(live, counts)
 }
 
+pub data Experiment { truth: Parameters<F64>, series: Series }
+
+// A lab's run, from no dead time to a heavy load. Its intervals have unequal lengths and some gaps,
+// and the clock doesn't start at zero.
+pub fn experiment(seed: u32) -> Experiment {
+  var rng = random.new(seed)
+  half_life = F64(10).pow(8.0 * rng.float() - 3.0)
+  rate = F64(10).pow(4.0 + 4.0 * rng.float()) / half_life
+  load = if rng.chance(0.25) { 0.0 } else { F64(10).pow(4.0 * rng.float() - 2.0) }
+  truth = source(rate, half_life, load / rate)
+
+  first_start = half_life * (200.0 * rng.float() - 100.0)
+  var series = Series(), start = first_start
+  for _ in 0..rng.between(8, 16) {
+    live = half_life * (0.2 + 0.8 * rng.float())
+    count = poisson(edit rng, mean_count(truth, start - first_start, live))
+    series.add(Interval { start, live, count })
+    start += live
+    if rng.chance(0.5) { start += half_life * rng.float() }
+  }
+
+  Experiment { truth, series }
+}
+
 // A large mean is drawn from the normal distribution that approximates it.
 fn poisson(edit rng: random.Rng, mean: F64) -> Int {
   if mean > 200.0 { return nearest(mean + mean.sqrt() * rng.normal()) }
