@@ -33,5 +33,6 @@
   standard errors still treat all three parameters as free.
 - Fewer than three intervals give a singular matrix, and are refused as any other singular fit is.
 - A fit is also refused, with exit code 3, if every count is zero, if the search finds no peak, or
-  if the numbers overflow. Only the last of these names no pair.
+  if an estimate or a standard error is beyond the range of floats. Only the last of these names
+  no pair.
 - A poor fit isn't refused. Its deviance and residuals show it.

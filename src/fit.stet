@@ -20,6 +20,11 @@ pub type Fit {
   claim @estimates.half_life > 0.0 and @estimates.half_life.is_finite()
   claim @estimates.initial_rate > 0.0 and @estimates.initial_rate.is_finite()
   claim @condition_number <= @limit
+  claim is_usable_error(@standard_errors.initial_rate)
+    and is_usable_error(@standard_errors.half_life)
+    and is_usable_error(@standard_errors.dead_time)
+
+spec fn is_usable_error(error: F64) -> Bool { error > 0.0 and error.is_finite() }
 
 pub type Refusal =
   | no_counts
@@ -73,6 +78,7 @@ spec fn is_reason_against(
       and matrix.is_most_alike(pair)
     :unsettled(pair) => not found.is_settled and matrix.is_most_alike(pair)
     :out_of_range => not is_possible(found.parameters)
+      or any parameter in Parameter.all { not is_usable_error(matrix.standard_error(parameter)) }
     :no_counts => false
   }
 }
@@ -107,6 +113,8 @@ fn judge(series: Series, outcome: search.Outcome, limit: ConditionLimit) -> Fit 
     dead_time: matrix.standard_error(:dead_time),
   }
 
+  if not is_in_range(standard_errors) { fail Refusal.out_of_range }
+
   Fit { estimates, standard_errors, condition_number, limit }
 }
 
@@ -115,4 +123,11 @@ fn is_physical(estimates: Parameters<F64>) -> Bool {
   0.0 < estimates.initial_rate < F64.infinity()
     and 0.0 < estimates.half_life < F64.infinity()
     and 0.0 <= estimates.dead_time < F64.infinity()
+}
+
+// An error can be many times its estimate, so it may overflow where the estimate doesn't.
+fn is_in_range(errors: Parameters<F64>) -> Bool {
+  0.0 < errors.initial_rate < F64.infinity()
+    and 0.0 < errors.half_life < F64.infinity()
+    and 0.0 < errors.dead_time < F64.infinity()
 }

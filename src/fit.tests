@@ -119,6 +119,35 @@ test "times beyond the range of floats are refused" {
   expect of(samples.of_counts(1e-310, counts), default_limit) fails :out_of_range
 }
 
+test "a standard error that overflows is refused, though its estimate doesn't" {
+  expect of(samples.of_counts(1e-306, [53, 36, 22]), default_limit) fails :out_of_range
+}
+
+test "another unit of time gives the same fit, or at the ends of the range a refusal" {
+  exponent = each(-307, -306, -305, -304, -300, -150, -9, 9, 150, 300, 305, 306, 307)
+  unit = F64(10).powi(exponent)
+  counts: List<Int> = each([53, 36, 22], [9, 5, 2, 1], [8200, 4000, 2000, 1000])
+  plain = of(samples.of_counts(1.0, counts), default_limit)
+  scaled = of(samples.of_counts(unit, counts), default_limit) catch refusal {
+    // A search can't settle on a peak whose rate would overflow.
+    expect exponent < -300 and refusal is :out_of_range | :unsettled(_)
+    return
+  }
+
+  for (parameter, factor) in [
+    (Parameter.initial_rate, unit),
+    (Parameter.half_life, 1.0 / unit),
+    (Parameter.dead_time, 1.0 / unit),
+  ] {
+    error = plain.standard_errors.get(parameter)
+    expect (scaled.estimates.get(parameter) * factor).is_near(
+      plain.estimates.get(parameter),
+      1e-6 * error,
+    )
+    expect (scaled.standard_errors.get(parameter) * factor).is_near(error, 1e-6 * error)
+  }
+}
+
 test "any counts get a refusal, or a fit with usable errors" (counts: List<u16>) {
   fit = of(samples.of_counts(1.0, counts.map(count => Int(count))), 1e12) catch _ { return }
   for parameter in Parameter.all {
