@@ -1,5 +1,8 @@
 // Reads a series from text that has a start time, a live time and a count on each line.
 import decimal
+import ./format {
+  fields_of, interval_of, intervals_on, is_first_bad, is_good_until, lines_of, names_columns,
+}
 import ./series { Interval, Series }
 
 // Lines count from 1, and blank lines and comments count too.
@@ -13,12 +16,25 @@ table Malformed | message: Str {
 }
 
 const byte_order_mark = "\u{feff}"
-const header: List<Text> = ["start", "live", "count"]
 
 // This takes bytes so that a comment may be in any encoding.
 pub fn parse(input: [u8]) -> Series {
+  spec lines = lines_of(input)
+
+  // Every data line becomes an interval, in order, and nothing else does.
+  claim if succeeds {
+    is_good_until(lines, lines.size) and identical(result.intervals, intervals_on(lines))
+  }
+
+  claim if fails rejected { is_first_bad(lines, rejected.number) }
+  claim never panics
+
   var series = Series(), number = 0
   for line in (input.strip_prefix(byte_order_mark) else input).split('\n') {
+    invariant 0 <= number <= lines.size and _rest.remaining() == lines[number..]
+    invariant is_good_until(lines, number)
+    invariant identical(series.intervals, intervals_on(lines[..number]))
+
     number += 1
     fields = split_fields(line)
     if fields.is_empty() or (series.intervals.is_empty() and is_header(fields)) { continue }
@@ -31,6 +47,8 @@ pub fn parse(input: [u8]) -> Series {
 }
 
 fn split_fields(line: [u8]) -> List<[u8]> {
+  claim result == fields_of(line)
+
   (content, _) = line.cut('#')
   if content.has(',') {
     content.split(',').map(field => field.trim())
@@ -41,14 +59,24 @@ fn split_fields(line: [u8]) -> List<[u8]> {
 
 // Only these names will do, since any others might be for columns in another order.
 fn is_header(fields: [[u8]]) -> Bool {
-  fields.map(field => field.utf8_lossy().lower_ascii()) == header
+  claim result == names_columns(fields)
+
+  [start, live, count] = fields else return false
+  start.equals_no_case_ascii("start")
+    and live.equals_no_case_ascii("live")
+    and count.equals_no_case_ascii("count")
 }
 
 fn parse_interval(fields: [[u8]]) -> Interval {
+  claim succeeds == (interval_of(fields) is not none)
+  claim if succeeds { identical(interval_of(fields), some(result)) }
+
   [start, live, count] = fields else fail Malformed.fields
   Interval {
     start: start.to_float() else fail Malformed.start,
     live: live.to_float() else fail Malformed.live,
-    count: decimal.read(count.utf8_lossy(), 0) else fail Malformed.count,
+    count: parse_count(count) else fail Malformed.count,
   }
 }
+
+fn parse_count(field: [u8]) -> Int? { decimal.read(try field.utf8(), 0) }

@@ -47,3 +47,38 @@ test "damage to one line is never blamed on an earlier one" (position: u8, byte:
     return
   }
 }
+
+type Line = blank | comment | spaced(Count) | with_commas(Count) | no_live_time | negative | words
+type Count = Int where it >= 0
+
+test "each data line becomes an interval, until the first bad line is named" (lines: List<Line>) {
+  var text = "", intervals = List<Interval>(), first_bad: Int? = none
+  for i, line in lines {
+    (start, live) = (F64(i) / 10.0 - 0.5, 0.1)
+    text += match line {
+      :blank => " \t\r\n"
+      :comment => "# {start}, {live}, 7\n"
+      :spaced(count) => "{start} {live}\t{count} # door open, briefly\n"
+      :with_commas(count) => "{start},{live} , {count}\r\n"
+      :no_live_time => "{start} 0 7\n"
+      :negative => "{start} {live} -7\n"
+      :words => "power cut here\n"
+    }
+
+    match line {
+      :blank | :comment => {}
+      :spaced(count) | :with_commas(count) => intervals.push(Interval { start, live, count })
+      :no_live_time | :negative | :words => first_bad = first_bad else i + 1
+    }
+
+    if first_bad is some(number) {
+      expect parse(text) fails RejectedLine { number, .. }
+    } else {
+      expect parse(text).intervals == intervals
+    }
+  }
+}
+
+test "a count that isn't UTF-8 is rejected" {
+  expect parse(concat(["0 9.5 12", [0xb5]])) fails RejectedLine { number: 1, .. }
+}

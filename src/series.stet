@@ -24,15 +24,17 @@ spec fn follows(earlier: Interval, later: Interval) -> Bool {
   earlier.start < later.start and overlap <= 1e-15 * earlier.start.abs() + 1e-15 * earlier.live
 }
 
+pub spec fn may_come_after(earlier: [Interval], interval: Interval) -> Bool {
+  is_usable(interval) and match earlier.last() {
+    some(previous) => follows(previous, interval)
+    none => true
+  }
+}
+
 pub fn Series.new() -> Series { Series {} }
 
 pub fn Series.add(edit self, interval: Interval) {
-  claim succeeds
-    == (is_usable(interval) and match (old @intervals).last() {
-      some(previous) => follows(previous, interval)
-      none => true
-    })
-
+  claim succeeds == may_come_after(old @intervals, interval)
   claim if succeeds { identical(@intervals, old @intervals + [interval]) }
 
   if not (interval.live > 0.0) { fail Problem.no_live_time }
