@@ -36,3 +36,5 @@
   if an estimate or a standard error is beyond the range of floats. Only the last of these names
   no pair.
 - A poor fit isn't refused. Its deviance and residuals show it.
+- A condition number is shown to four digits, or to more if it takes more to keep it on its own side
+  of the limit.

@@ -34,7 +34,7 @@ fn summary(series: Series, fit: Fit, comparisons: [Comparison]) -> Text {
     text += "The dead time is at its bound of zero, so the standard errors are only a guide.\n"
   }
 
-  text += "The condition number is {significant(fit.condition_number, 4)}, and the limit is {fit.limit}.\n"
+  text += "The condition number is {condition_text(fit.condition_number, fit.limit)}, and the limit is {fit.limit}.\n"
   text + "The deviance is {deviance.to_fixed(2)}, with {freedom} of freedom.\n"
 }
 
@@ -62,12 +62,7 @@ pub fn of_refusal(refusal: Refusal, limit: ConditionLimit) -> Text {
   match refusal {
     :no_counts => "{cannot_tell((:half_life, :dead_time))}: every count is zero"
     :ill_conditioned(pair, condition_number) => {
-      number = if condition_number.is_finite() {
-        significant(condition_number, 4)
-      } else {
-        "infinite"
-      }
-
+      number = condition_text(condition_number, limit)
       "{cannot_tell(pair)}: the condition number is {number}, and the limit is {limit}"
     }
     :unsettled(pair) => "{cannot_tell(pair)}: the search found no peak in the likelihood"
@@ -77,6 +72,17 @@ pub fn of_refusal(refusal: Refusal, limit: ConditionLimit) -> Text {
 
 fn cannot_tell(pair: (Parameter, Parameter)) -> Text {
   "the data can't tell the {pair.0.label} from the {pair.1.label}"
+}
+
+// Shows four digits, or more if rounding would put the number on the other side of the limit.
+fn condition_text(number: F64, limit: ConditionLimit) -> Text {
+  if not number.is_finite() { return "infinite" }
+  for digits in 4..17 {
+    text = significant(number, digits)
+    if text.to_float() is some(shown) and (shown > limit) == (number > limit) { return text }
+  }
+
+  "{number}"
 }
 
 // Shows six digits, or more if it takes more to reach the third digit of the standard error.

@@ -29,3 +29,20 @@ test "a refusal names its pair" {
     == "the data can't tell the half-life from the dead time: "
       + "the search found no peak in the likelihood"
 }
+
+test "a condition number is never rounded to the other side of the limit" {
+  series = samples.of_counts(1.0, [900, 500, 260, 130])
+  expect of_fit(series, fit.of(series, 653.895)).contains("is 653.89, and the limit is 653.895.")
+
+  (number, limit, shown) = each((286.54, 286.52, "286.54"), (1000000.5, 1e6, "1000000.5"))
+  expect of_refusal(:ill_conditioned((:initial_rate, :dead_time), number), limit)
+    .ends_with("the condition number is {shown}, and the limit is {limit}")
+}
+
+test "a condition number one float from the limit is shown on its own side" (thousandths: u32) {
+  limit = 1.0 + F64(thousandths) / 1000.0
+  number = limit.nextafter(each(0.0, limit, F64.infinity()))
+  shown = condition_text(number, limit).to_float() else panic("it's a number")
+  expect (shown > limit) == (number > limit)
+  expect (shown / number).is_near(1.0, 5e-4)
+}
