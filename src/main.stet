@@ -31,13 +31,58 @@ fn read_all(file: cli.FileOrDash?) -> List<u8> {
 }
 
 fn main() -> u8 {
+  // Nothing but the help and a fit's report goes to standard output.
+  claim never uses Stdout except [cli.read, cli.report, fit_and_print]
+
+  // The input and the limit are those that the command line gave.
+  claim before fit_and_print(bytes, limit) {
+    any cli.read<Options>(_, _, _, _, _) returned options {
+      limit == options.max_condition and any read_all(file) returned contents {
+        identical(file, options.file) and contents == bytes
+      }
+    }
+  }
+
+  claim after read_all(_) returned _ { fit_and_print called }
+  claim every fit_and_print(_, _) returned code { result == code }
+
   options = cli.read<Options>("deadtime") catch e { return cli.report(e) }
   bytes = read_all(options.file) catch e { return stop(:unreadable, "{e}") }
+  fit_and_print(bytes, options.max_condition)
+}
+
+// Returns the exit code.
+fn fit_and_print(bytes: [u8], limit: fit.ConditionLimit) -> u8 {
+  claim never uses Stdout except [io.with_stdout]
+
+  // It succeeds only by printing the report of this input's fit.
+  claim if result == 0 {
+    input.parse(bytes) returns series
+      and fit.of(series, limit) returns best
+      and io.printed() == report.of_fit(series, best).bytes
+  }
+
+  claim if input.parse(bytes) fails rejected {
+    result == 1
+      and io.with_stdout never called
+      and any stop(_, message) returned _ { message == "line {rejected.number}: {rejected.reason}" }
+  }
+
+  claim if input.parse(bytes) returns series and not series.intervals.is_empty() {
+    if fit.of(series, limit) fails refusal {
+      result == 3 and io.with_stdout never called and any stop(_, message) returned _ {
+        message == "no fit: {report.of_refusal(refusal, limit)}"
+      }
+    } else {
+      io.with_stdout called
+    }
+  }
+
   series = input.parse(bytes) catch e { return stop(:bad_series, "line {e.number}: {e.reason}") }
   if series.intervals.is_empty() { return stop(:bad_series, "there are no intervals") }
 
-  best = fit.of(series, options.max_condition) catch refusal {
-    return stop(:no_fit, "no fit: {report.of_refusal(refusal, options.max_condition)}")
+  best = fit.of(series, limit) catch refusal {
+    return stop(:no_fit, "no fit: {report.of_refusal(refusal, limit)}")
   }
 
   io.with_stdout(add => add(report.of_fit(series, best))) catch e {

@@ -48,6 +48,19 @@ test "a refusal names the pair, and prints no fit" with scenarios {
   })
 }
 
+test "a search that finds no peak, and numbers that overflow, print no fit" with scenarios {
+  with_tool(() => {
+    expect run_command("--max-condition 1e12", input: "0 0.68 3\n0.68 0.65 2\n1.33 0.93 0\n")
+      == stopped(
+        3,
+        "no fit: the data can't tell the initial rate from the half-life: "
+          + "the search found no peak in the likelihood",
+      )
+    expect run_command("", input: "0 1e-306 53\n1e-306 1e-306 36\n2e-306 1e-306 22\n")
+      == stopped(3, "no fit: the times or rates are too large or too small to compute with")
+  })
+}
+
 test "a limit that's out of range is a usage error" with scenarios {
   limit = each("0.5", "1e13")
   with_tool(() => {
