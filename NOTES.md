@@ -35,6 +35,8 @@
 - A fit is also refused, with exit code 3, if every count is zero, if the search finds no peak, or
   if an estimate or a standard error is beyond the range of floats. Only the last of these names
   no pair.
+- The search counts as having found no peak if a level count rate that drops to nothing at once is
+  more likely than its best fit. The model only nears that, as the detector gets ever more saturated.
 - A poor fit isn't refused. Its deviance and residuals show it.
 - A condition number is shown to four digits, or to more if it takes more to keep it on its own side
   of the limit.

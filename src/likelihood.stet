@@ -1,7 +1,7 @@
 // The Poisson likelihood of a series, and what follows from it.
 import extra/dual { Elementary }
 import ./model { Parameters }
-import ./series { Series }
+import ./series { Interval, Series }
 
 // Returns the negative log-likelihood, less that of a model that matches every count. That's half
 // of the deviance, and it stays small enough to compare precisely however large the counts are.
@@ -20,6 +20,24 @@ fn interval_misfit<T: Elementary>(count: Int, log_expected: T) -> T {
 
   log_ratio = log_expected - F64(count).ln()
   F64(count) * (log_ratio.expm1() - log_ratio)
+}
+
+// An ever more saturated detector and an ever shorter half-life come to give a level count rate
+// that drops to nothing at once. No parameters reach that cliff, but they come as near as you like.
+// This returns the misfit of the best one, which drops during the last interval that has counts.
+pub fn cliff_misfit(series: Series) -> F64 {
+  last = series.intervals.find_last_where(interval => interval.count > 0) else return 0.0
+  (earlier, through_last) = (series.intervals[..last], series.intervals[..last + 1])
+
+  // If the last one has fewer counts than the level gives, a drop partway through matches it.
+  is_cut_short = last > 0 and mean_rate(through_last) < mean_rate(earlier)
+  level = if is_cut_short { earlier } else { through_last }
+  log_rate = mean_rate(level).ln()
+  level.sum(interval => interval_misfit(interval.count, log_rate + interval.live.ln()))
+}
+
+fn mean_rate(intervals: [Interval]) -> F64 {
+  intervals.sum(interval => F64(interval.count)) / intervals.sum(interval => interval.live)
 }
 
 // `residual` is the deviance residual, which is positive if there were more counts than expected.

@@ -25,8 +25,8 @@ fn parameters_at<T: Elementary>(components: [T; 3]) -> Parameters<T> {
   Parameters { initial_rate, half_life: log_half_life.exp(), dead_time }
 }
 
-// If it isn't settled, the likelihood was still rising or was flat, and `parameters` is only where
-// the search gave up.
+// If it isn't settled, the likelihood was still rising, was flat or is higher toward a cliff, and
+// `parameters` is only where the search gave up.
 pub data Outcome { parameters: Parameters<F64>, misfit: F64, is_settled: Bool }
 
 // Counts that fall slowly may come from a long half-life, or from a short one behind a saturated
@@ -36,19 +36,34 @@ const saturated_log_undercounts = [4.0, 16.0]
 pub fn most_likely(series: Series) -> Outcome {
   require series.intervals.any(interval => interval.count > 0)
 
+  claim identical(result.misfit, likelihood.misfit(series, result.parameters))
+
+  // It never settles for a peak that the cliff beats by more than rounding.
+  spec margin = 1e-6 + 1e-12 * (result.misfit + (result.misfit * series.total_count()).sqrt())
+  claim if result.misfit - likelihood.cliff_misfit(series) > margin { not result.is_settled }
+
   var best = climb(series, guess(series, log_undercount: 0.0))
   for log_undercount in saturated_log_undercounts {
     other = climb(series, guess(series, log_undercount))
     gain = best.misfit - other.misfit
-    is_tie = gain.abs() <= negligible_misfit + rounding_error(series, best.misfit)
+    is_tie = gain.abs() <= tie_margin(series, best.misfit)
     is_better = if is_tie { other.is_settled and not best.is_settled } else { gain > 0.0 }
     if is_better { best = other }
+  }
+
+  // A peak that's lower than the cliff is only a local one.
+  if best.misfit - likelihood.cliff_misfit(series) > tie_margin(series, best.misfit) {
+    best.is_settled = false
   }
 
   best
 }
 
 const negligible_misfit = 1e-6
+
+fn tie_margin(series: Series, misfit: F64) -> F64 {
+  negligible_misfit + rounding_error(series, misfit)
+}
 
 // Matches the total count, and roughly the mean time of the counts. A saturated detector's counts
 // stay level for about log_undercount half-lives and then fall.
@@ -73,6 +88,8 @@ const max_steps = 200
 const max_idle_steps = 5  // A step is idle if it gains no more than rounding error.
 
 fn climb(series: Series, start: Estimate) -> Outcome {
+  claim identical(result.misfit, likelihood.misfit(series, result.parameters))
+
   var estimate = start, idle_steps = 0, is_settled = false
   for _ in 0..max_steps {
     here = expand(series, estimate)

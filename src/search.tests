@@ -77,3 +77,19 @@ test "settles on a peak that's so flat that rounding error moves the steps" {
   expect outcome.is_settled and outcome.misfit.is_near(1.380736 / 2.0, 1e-6)
   expect outcome.parameters.half_life.is_near(0.14777, 1e-5)
 }
+
+test "a peak isn't the best fit if a level rate that stops at once is more likely" {
+  series = input.parse("""
+    0     0.049 6
+    0.275 0.047 3
+    1.009 0.251 9
+    1.26  0.061 2
+    1.322 0.176 16
+    1.499 0.255 19
+    1.755 0.036 1
+    """)
+  outcome = most_likely(series)
+  steep = source(64.0 * F64(900).exp2(), 1.7706 / 900.0, 1.0 / 64.0)
+  expect likelihood.misfit(series, steep) < outcome.misfit - 0.1
+  expect not outcome.is_settled
+}
