@@ -22,9 +22,19 @@ test "over repeated experiments, estimates scatter about the truth by their stan
   }
 }
 
+// A few experiments have no peak, or are over the limit by the reference's own account.
+fn fit_if_identified(series: Series) -> Fit? {
+  of(series, default_limit) catch _ {
+    found = search.most_likely(series)
+    expect not found.is_settled
+      or reference.fisher(series, found.parameters).condition_number() > default_limit
+    return none
+  }
+}
+
 test "a fit's standard errors and condition number match the reference's" (seed: u32) {
   series = samples.experiment(seed).series
-  fit = of(series, default_limit)
+  fit = fit_if_identified(series) else return
   expected = reference.fisher(series, fit.estimates)
   expect (fit.condition_number / expected.condition_number()).is_near(1.0, 1e-6)
   for parameter in Parameter.all {
@@ -37,7 +47,8 @@ test "a fit's standard errors and condition number match the reference's" (seed:
 
 test "a refusal's condition number and pair match the reference's" (seed: u32) {
   series = samples.experiment(seed).series
-  expected = reference.fisher(series, of(series, default_limit).estimates)
+  fit = fit_if_identified(series) else return
+  expected = reference.fisher(series, fit.estimates)
   _ = of(series, 0.999 * expected.condition_number()) catch :ill_conditioned(pair, number) {
     expect (number / expected.condition_number()).is_near(1.0, 1e-6)
     expect expected.likeness(pair.0, pair.1).is_near(expected.greatest_likeness(), 1e-9)
@@ -152,5 +163,27 @@ test "any counts get a refusal, or a fit with usable errors" (counts: List<u16>)
   fit = of(samples.of_counts(1.0, counts.map(count => Int(count))), 1e12) catch _ { return }
   for parameter in Parameter.all {
     expect 0.0 < fit.standard_errors.get(parameter) < F64.infinity()
+  }
+}
+
+test "across sources and schedules, the standard errors cover the truth as often as they should" {
+  var fits = List<(Parameters<F64>, Fit)>()
+  for seed in 0..600 {
+    samples.Experiment { truth, series } = samples.experiment(u32(seed))
+
+    // Near its bound, the dead time's error is only a guide.
+    if truth.dead_time > 5.0 * reference.fisher(series, truth).standard_error(:dead_time) {
+      fits.push((truth, of(series, default_limit)))
+    }
+  }
+
+  expect fits.size >= 300
+  for parameter in Parameter.all {
+    covered = fits.count(((truth, fit)) => {
+      fit.estimates.get(parameter).is_near(truth.get(parameter), fit.standard_errors.get(parameter))
+    })
+
+    // The tolerance is three standard deviations, for 300 experiments.
+    expect (F64(covered) / F64(fits.size)).is_near(0.683, 0.081)
   }
 }

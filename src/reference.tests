@@ -1,5 +1,5 @@
-// A slow, plain account of a series' information, to judge the program's by. It shares no code with
-// the program: it integrates hand-made derivatives, and inverts the matrix by cofactors.
+// A slow, plain account of a fit's slopes and information, to judge the program by. The two share
+// no code: it integrates hand-made derivatives, and inverts the matrix by cofactors.
 import ./model { Parameter, Parameters }
 import ./samples
 import ./series { Series }
@@ -24,6 +24,21 @@ pub fn fisher(series: Series, source: Parameters<F64>) -> Fisher {
   }
 
   Fisher { units, matrix }
+}
+
+// Returns the log-likelihood's derivative by a parameter, in standard deviations of that
+// derivative.
+pub fn score(series: Series, source: Parameters<F64>, parameter: Parameter) -> F64 {
+  var rise = 0.0, variance = 0.0
+  for interval in series.intervals {
+    start = interval.start - series.intervals[0].start
+    mean = samples.mean_count(source, start, interval.live)
+    slope = count_slopes(source, start, interval.live)[Int(parameter)]
+    rise += (F64(interval.count) / mean - 1.0) * slope
+    variance += slope * slope / mean
+  }
+
+  rise / variance.sqrt()
 }
 
 // Returns the expected count's derivative by each parameter, by Simpson's rule.

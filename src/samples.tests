@@ -83,7 +83,7 @@ fn nearest(x: F64) -> Int {
 // The textbook form of the log-likelihood, without the factorials.
 pub fn log_likelihood(series: Series, parameters: Parameters<F64>) -> F64 {
   series.intervals.sum(interval => {
-    mean = mean_count(parameters, interval.start, interval.live)
+    mean = mean_count(parameters, interval.start - series.intervals[0].start, interval.live)
     F64(interval.count) * mean.ln() - mean
   })
 }

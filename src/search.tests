@@ -1,5 +1,6 @@
 import random
 import ./input
+import ./reference
 import ./samples { source }
 
 test "recovers the source behind noiseless counts, on any time scale and at any load" {
@@ -54,6 +55,35 @@ test "noisy counts settle on a peak that's at least as likely as the truth" (see
   expect_peak(series, outcome.parameters)
 }
 
+test "with gaps and unequal intervals, the likelihood is level at the estimates" (seed: u32) {
+  samples.Experiment { truth, series } = samples.experiment(seed)
+  outcome = most_likely(series)
+  found = outcome.parameters
+  expect samples.log_likelihood(series, found) >= samples.log_likelihood(series, truth)
+
+  // Now and then, a run that ends while the detector is saturated looks most like a cliff.
+  if not outcome.is_settled {
+    expect likelihood.cliff_misfit(series) <= outcome.misfit + 1e-6
+    return
+  }
+
+  for parameter in model.Parameter.all {
+    score = reference.score(series, found, parameter)
+    is_on_bound = parameter == :dead_time and found.dead_time == 0.0
+    expect score <= 1e-6 and (is_on_bound or score >= -1e-6)
+  }
+}
+
+test "a Newton step lands on the minimum of a quadratic, or on the dead time's bound" {
+  // The free minimum is a step of (1, -2, -3) away.
+  hessian = [[4.0, 1.0, 2.0], [1.0, 3.0, -1.0], [2.0, -1.0, 5.0]]
+  (log_undercount, expected) = each((7.0, [1.0, -2.0, -3.0]), (0.8, [-0.4, -0.8, -0.8]))
+  at = Estimate { log_rate: 0.0, log_half_life: 0.0, log_undercount }
+  quadratic = Expansion { at, misfit: 0.0, rounding: 0.0, gradient: [4.0, 2.0, 11.0], hessian }
+  step = quadratic.newton_step(damping: 0.0) else panic("it curves upward")
+  for i in 0..3 { expect step.components()[i].is_near(expected[i], 1e-12) }
+}
+
 test "counts that don't decay, or that vanish at once, have no peak to settle on" {
   counts: List<Int> = each([500, 500, 500, 500], [100, 200, 400, 800], [900, 0, 0, 0])
   expect not most_likely(samples.of_counts(1.0, counts)).is_settled
@@ -92,4 +122,11 @@ test "a peak isn't the best fit if a level rate that stops at once is more likel
   steep = source(64.0 * F64(900).exp2(), 1.7706 / 900.0, 1.0 / 64.0)
   expect likelihood.misfit(series, steep) < outcome.misfit - 0.1
   expect not outcome.is_settled
+}
+
+test "a saturated run whose last interval alone falls has no peak, and the search nears the cliff" {
+  series = samples.experiment(902687882).series
+  outcome = most_likely(series)
+  expect not outcome.is_settled
+  expect outcome.misfit.is_near(likelihood.cliff_misfit(series), 1e-4)
 }
