@@ -45,6 +45,8 @@ pub data Comparison { expected: F64, residual: F64 }
 
 // Returns a comparison for each interval, in order.
 pub fn compare(series: Series, parameters: Parameters<F64>) -> List<Comparison> {
+  claim result.size == series.intervals.size
+
   series.intervals.map(interval => {
     log_expected = parameters.log_expected(series.elapsed(interval), interval.live)
     expected = log_expected.exp()

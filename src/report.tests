@@ -46,3 +46,47 @@ test "a condition number one float from the limit is shown on its own side" (tho
   expect (shown > limit) == (number > limit)
   expect (shown / number).is_near(1.0, 5e-4)
 }
+
+fn numbers_in(line: Str) -> List<F64> {
+  line.words().filter_map(word => word.trim_suffix(",").to_float())
+}
+
+test "the report reads back as the fit, with the textbook residual for each interval" (seed: u32) {
+  series = samples.experiment(seed).series
+  best = fit.of(series, fit.default_limit) catch _ { return }  // fit.tests checks these refusals.
+  text = of_fit(series, best)
+  lines = text.lines()
+
+  (estimates, errors) = (best.estimates, best.standard_errors)
+  expect_row(lines[1], "initial rate", estimates.initial_rate, errors.initial_rate)
+  expect_row(lines[2], "half-life", estimates.half_life, errors.half_life)
+  expect_row(lines[3], "dead time", estimates.dead_time, errors.dead_time)
+  expect text.contains("at its bound of zero") == (estimates.dead_time == 0.0)
+
+  heading = lines.find_where(line => line.ends_with("residual")) else panic("there's a table")
+  expect lines.size - heading - 1 == series.intervals.size
+  var deviance = 0.0
+  for i, interval in series.intervals {
+    mean = samples.mean_count(estimates, interval.start - series.intervals[0].start, interval.live)
+    count = F64(interval.count)
+    square =
+      2.0 * (mean - count + if count > 0.0 { count * ((count - mean) / mean).log1p() } else { 0.0 })
+    deviance += square
+
+    [start, live, shown_count, expected, residual] =
+      numbers_in(lines[heading + 1 + i]) else panic("a row has five numbers")
+    expect (start, live, shown_count) == (interval.start, interval.live, count)
+    expect expected.is_near(mean, 0.0051)
+    expect residual.is_near(square.abs().sqrt().copysign(count - mean), 0.0051)
+  }
+
+  [shown_deviance, freedom] = numbers_in(lines[heading - 2]) else panic("the line has two numbers")
+  expect shown_deviance.is_near(deviance, 0.0051) and freedom == F64(series.intervals.size - 3)
+}
+
+fn expect_row(line: Str, label: Str, estimate: F64, error: F64) {
+  [shown_estimate, shown_error] = numbers_in(line) else panic("a row has two numbers")
+  expect line.starts_with(label)
+  expect shown_estimate.is_near(estimate, 0.0051 * error)
+  expect shown_error.is_near(error, 0.0051 * error)
+}
