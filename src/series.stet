@@ -15,6 +15,11 @@ pub type Series { pub readonly intervals: List<Interval> = [] }
   claim every interval in @intervals { is_usable(interval) }
   claim every i in 1..@intervals.size { follows(@intervals[i - 1], @intervals[i]) }
 
+  // The rule between neighbors keeps the whole series in order.
+  claim every j in 0..@intervals.size {
+    every i in 0..j { @intervals[i].start < @intervals[j].start }
+  }
+
 spec fn is_usable(interval: Interval) -> Bool {
   interval.live > 0.0 and interval.count >= 0 and (interval.start + interval.live).is_finite()
 }
@@ -36,6 +41,19 @@ pub fn Series.new() -> Series { Series {} }
 pub fn Series.add(edit self, interval: Interval) {
   claim succeeds == may_come_after(old @intervals, interval)
   claim if succeeds { identical(@intervals, old @intervals + [interval]) }
+
+  // The problem that's named is one that the interval has.
+  claim if fails problem {
+    match problem {
+      :no_live_time => not (interval.live > 0.0)
+      :negative_count => interval.count < 0
+      :endless => not (interval.start + interval.live).is_finite()
+      :out_of_order => @intervals.last() is some(previous) and not (previous.start < interval.start)
+      :overlap => @intervals.last() is some(previous)
+        and previous.start < interval.start
+        and not follows(previous, interval)
+    }
+  }
 
   if not (interval.live > 0.0) { fail Problem.no_live_time }
   if interval.count < 0 { fail Problem.negative_count }
