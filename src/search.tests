@@ -84,6 +84,14 @@ test "a Newton step lands on the minimum of a quadratic, or on the dead time's b
   for i in 0..3 { expect step.components()[i].is_near(expected[i], 1e-12) }
 }
 
+test "where the misfit curves down along the dead time, only its bound can stop a step" {
+  hessian = [[1.0, 0.0, 0.0], [0.0, 1.0, 0.0], [0.0, 0.0, -1.0]]
+  at = Estimate { log_rate: 0.0, log_half_life: 0.0, log_undercount: 0.5 }
+  rising = Expansion { at, misfit: 0.0, rounding: 0.0, gradient: [0.0, 0.0, 1.0], hessian }
+  expect rising.newton_step(damping: 0.0) == Estimate { ..at, log_undercount: -0.5 }
+  expect Expansion { ..rising, gradient: [0.0, 0.0, -1.0] }.newton_step(damping: 0.0) is none
+}
+
 test "counts that don't decay, or that vanish at once, have no peak to settle on" {
   counts: List<Int> = each([500, 500, 500, 500], [100, 200, 400, 800], [900, 0, 0, 0])
   expect not most_likely(samples.of_counts(1.0, counts)).is_settled
@@ -106,6 +114,13 @@ test "settles on a peak that's so flat that rounding error moves the steps" {
   outcome = most_likely(samples.of_counts(0.31393387036525544, counts))
   expect outcome.is_settled and outcome.misfit.is_near(1.380736 / 2.0, 1e-6)
   expect outcome.parameters.half_life.is_near(0.14777, 1e-5)
+}
+
+// A separate grid search put this peak at a load of about e^18.
+test "finds a higher peak that only the most saturated start leads to" {
+  outcome = most_likely(input.parse("0 8 115\n8 3 30\n15 2 16\n17 8 75\n25 1 2"))
+  expect outcome.is_settled and outcome.misfit <= 7.4013 / 2.0
+  expect (outcome.parameters.initial_rate * outcome.parameters.dead_time).ln().is_near(18.0, 2.0)
 }
 
 test "a peak isn't the best fit if a level rate that stops at once is more likely" {
