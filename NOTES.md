@@ -17,24 +17,26 @@
 
 1. A series is fitted only if its intervals are in order and don't overlap, and each has a live
    time above zero and a count of zero or more. No such series is turned away as malformed.
-2. When a line is rejected, the message names that line.
+2. Every data line is fitted, or else the first bad line is rejected and the message names it.
 3. The estimates are the ones that make my counts most likely.
 4. The standard errors say how far the estimates really scatter.
 5. I never get a fit whose condition number is over the limit. I'm told instead which two
-   parameters my data can't tell apart.
+   parameters my data can't tell apart. The reason that I'm given for a refusal is true.
 6. I never get a negative dead time, or a half-life that isn't positive.
 
 ## Other rules
 
-- Only the first rejected line is reported. Line numbers count blank lines and comments.
+- Line numbers count blank lines and comments.
 - A count may be written as `12.0` or `1.2e3`, but must be a whole number that fits in 64 bits.
-- A header with other names, or in another order, is rejected like any line that isn't numbers.
+- A header with other names, or in another order, is rejected like any line that isn't numbers. So
+  is one below the first interval.
 - If the counts call for a negative dead time, it's reported as exactly zero, with a remark. The
   standard errors still treat all three parameters as free.
 - Fewer than three intervals give a singular matrix, and are refused as any other singular fit is.
 - A fit is also refused, with exit code 3, if every count is zero, if the search finds no peak, or
   if an estimate or a standard error is beyond the range of floats. Only the last of these names
   no pair.
+- If every count is zero, the pair that's named is always the half-life and the dead time.
 - The search counts as having found no peak if a level count rate that drops to nothing at once is
   more likely than its best fit. The model only nears that, as the detector gets ever more saturated.
 - A poor fit isn't refused. Its deviance and residuals show it.

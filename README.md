@@ -54,17 +54,40 @@ unreadable file, 3 for a refused fit and 4 if the output couldn't be written.
 
 ## What's proved and what's tested
 
-**Proved:** an interval is accepted exactly when its live time is above zero, its count isn't
-negative, its end is finite, it starts after the previous one starts, and it doesn't overlap that
-one by more than rounding (1e-15 of the times). Accepted intervals are kept unchanged and in order.
-A refusal's pair is two different parameters.
+**Proved,** for every run that ends without a panic:
+
+- **Reading.** Every data line becomes an interval, unchanged and in order, and nothing else does.
+  The input is rejected exactly when it has a bad line, and the line that's named is the first bad
+  one. [src/format.stet](src/format.stet) says what a bad line is. It leaves the meaning of a number
+  to the standard library. Parsing never panics.
+- **Intervals.** One is accepted exactly when its live time is above zero, its count isn't negative,
+  its end is finite, it starts after the previous one starts, and it doesn't overlap that one by
+  more than rounding (1e-15 of the times).
+- **Fits.** The estimates are where the search settled. The condition number and each parameter's
+  standard error come from the information matrix at those estimates, by the formulas above, applied
+  to its computed eigenvalues and eigenvectors. A ratio of 1e14 or more counts as infinite.
+- **Refusals.** The reason is true of the place where the search ended. A condition number that's
+  refused is the one there, and is over the limit. For that refusal, or a search that found no peak,
+  no two parameters are more alike in the matrix than the pair that's named. "Every count is zero"
+  is said exactly when it's so. A fit is otherwise refused only if its numbers are out of range.
+- **The command.** It fits the input and uses the limit that the command line gives. Once it has
+  read the input, it exits with 0 only after printing that fit's report and nothing else. A rejected
+  line exits with 1 and a refused fit with 3, and neither prints anything on standard output.
 
 **Checked on every run,** with a proof that no fit can skip the check: the dead time is zero or
-more, the half-life and the rate are positive, and the condition number that's computed at the
-estimates is within the limit.
+more, the half-life, the rate and the standard errors are positive, and all are finite. The computed
+condition number is within the limit. A level rate that drops to nothing at once, which the model
+nears as the detector saturates, isn't more likely than the fit by more than a tie (1e-6 in the
+log-likelihood, plus rounding).
 
-**Only tested:** reading the text and naming the rejected line, the expected counts and their
-derivatives, the condition number's value, the choice of pair, the standard errors (against the
-scatter of simulated experiments), the printed report, and that the estimates are the most likely
-ones. The search takes the best of three starts, so on a series that barely decays it could miss a
-higher peak.
+**Only tested:** the proofs stop at the numerical work, and at the wording.
+
+- The expected counts, their derivatives and the likelihoods are tested against textbook formulas.
+- The information matrix, its eigenvalues and its eigenvectors decide the values of the condition
+  number, the standard errors and the pair. Those are tested against a separate reference, and the
+  errors also against the scatter of simulated experiments that have plenty of counts.
+- The messages, and the report's digits and residuals, are tested by reading them back.
+- That the search finds a peak, and the highest one, is tested too. It takes the best of three
+  starts, so it can miss a slightly higher peak in a series that barely decays or has few counts.
+  Against a grid search it missed 2 in about 22,000 random fits. Both had under 100 counts, and the
+  deviance was off by under 0.2.
