@@ -56,7 +56,11 @@ test "noisy counts settle on a peak that's at least as likely as the truth" (see
 }
 
 test "with gaps and unequal intervals, the likelihood is level at the estimates" (seed: u32) {
-  samples.Experiment { truth, series } = samples.experiment(seed)
+  expect_most_likely(samples.experiment(seed))
+}
+
+fn expect_most_likely(experiment: samples.Experiment) {
+  samples.Experiment { truth, series } = experiment
   outcome = most_likely(series)
   found = outcome.parameters
   expect samples.log_likelihood(series, found) >= samples.log_likelihood(series, truth)
@@ -140,7 +144,10 @@ test "a peak isn't the best fit if a level rate that stops at once is more likel
 }
 
 test "a saturated run whose last interval alone falls has no peak, and the search nears the cliff" {
-  series = samples.experiment(902687882).series
+  experiment = samples.experiment(902687882)
+  expect_most_likely(experiment)
+
+  series = experiment.series
   outcome = most_likely(series)
   expect not outcome.is_settled
   expect outcome.misfit.is_near(likelihood.cliff_misfit(series), 1e-4)
