@@ -80,13 +80,14 @@ condition number is within the limit. A level rate that drops to nothing at once
 nears as the detector saturates, isn't more likely than the fit by more than a tie (1e-6 in the
 log-likelihood, plus rounding).
 
-**Only tested:** the proofs stop at the numerical work, and at the wording.
+**Only tested:** the proofs stop at the numerical work, the wording and the reading of files.
 
 - The expected counts, their derivatives and the likelihoods are tested against textbook formulas.
-- The information matrix, its eigenvalues and its eigenvectors decide the values of the condition
-  number, the standard errors and the pair. Those are tested against a separate reference, and the
-  errors also against the scatter of simulated experiments that have plenty of counts.
-- The messages, and the report's digits and residuals, are tested by reading them back.
+- The information matrix, its units, its eigenvalues and its eigenvectors decide the values of the
+  condition number, the standard errors and the pair. Those are tested against a separate reference,
+  and the errors also against the scatter of simulated experiments that have plenty of counts.
+- The messages, and the report's digits and residuals, are tested by reading them back. Opening and
+  reading the input is tested through the whole command.
 - That the search finds a peak, and the highest one, is tested too. It takes the best of three
   starts, so it can miss a slightly higher peak in a series that barely decays or has few counts.
   Against a grid search it missed 2 in about 22,000 random fits. Both had under 100 counts, and the
