@@ -1,4 +1,5 @@
 import random
+import ./input
 import ./reference
 import ./samples { source }
 import ./series { Interval }
@@ -186,4 +187,19 @@ test "across sources and schedules, the standard errors cover the truth as often
     // The tolerance is three standard deviations, for 300 experiments.
     expect (F64(covered) / F64(fits.size)).is_near(0.683, 0.081)
   }
+}
+
+// A separate grid search found deviances of 20.36 and 1164.92, at loads of about e^51 and e^113.
+test "a lesser peak isn't reported where the highest one is over the limit" {
+  (text, deviance) = each(
+    ("0 8 1172;8 16 2424;317 16 2243;333 17 2358;350 16 2141;417 8 957;425 12 1062", 20.36),
+    (
+      "0 17 116872;17 19 130525;164 14 90264;178 11 70853;189 19 122384;"
+        + "1035 5 30149;1040 6 35832;1162 15 84423;1177 8 35700",
+      1164.92,
+    ),
+  )
+  series = input.parse(text.replace(";", "\n"))
+  expect (2.0 * search.most_likely(series).misfit).is_near(deviance, 0.01)
+  expect of(series, default_limit) fails :ill_conditioned((:initial_rate, :half_life), _)
 }
