@@ -1,4 +1,4 @@
-// A slow, plain account of a fit's slopes and information, to judge the program by. The two share
+// A slow, plain account of a fit's peak, slopes and information, to judge the program by. They share
 // no code: it integrates hand-made derivatives, and inverts the matrix by cofactors.
 import ./model { Parameter, Parameters }
 import ./samples
@@ -39,6 +39,34 @@ pub fn score(series: Series, source: Parameters<F64>, parameter: Parameter) -> F
   }
 
   rise / variance.sqrt()
+}
+
+// Returns the highest log-likelihood on a grid of sources, from no dead time to a load of e^200.
+pub fn best_on_grid(series: Series) -> F64 {
+  first = series.intervals[0].start
+  last = series.intervals[series.intervals.size - 1]
+  span = last.start + last.live - first
+
+  var best = -F64.infinity()
+  for rung in 0..=24 {
+    log_undercount = (F64(rung) * 0.221).expm1()
+    load = log_undercount.expm1()
+
+    // This steps through the load that's left at the end, where the counts begin to fall.
+    for tenths in -40..=40 {
+      mean_lives = log_undercount + F64(tenths) / 10.0
+      if mean_lives <= 0.0 { continue }
+
+      // At a given load and half-life, the best rate is the one that matches the total count.
+      half_life = span * F64(2).ln() / mean_lives
+      unit_rate = samples.source(1.0, half_life, load)
+      rate = series.total_count()
+        / series.intervals.sum(each => samples.mean_count(unit_rate, each.start - first, each.live))
+      best = max(best, samples.log_likelihood(series, samples.source(rate, half_life, load / rate)))
+    }
+  }
+
+  best
 }
 
 // Returns the expected count's derivative by each parameter, by Simpson's rule.

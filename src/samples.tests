@@ -63,6 +63,27 @@ pub fn experiment(seed: u32) -> Experiment {
   Experiment { truth, series }
 }
 
+// Short batches with long waits between them. The rate sinks slowly from one batch to the next, and
+// may fall fast within the last, so the likelihood often has more than one peak.
+pub fn batches(seed: u32) -> Series {
+  var rng = random.new(seed), series = Series(), start = 0.0
+  var rate = F64(10).pow(4.0 * rng.float())
+  for batches_left in reverse 0..rng.between(3, 4) {
+    fall = if batches_left == 0 { 1.0 - 0.3 * rng.float() } else { 1.0 }
+    for _ in 0..rng.between(2, 3) {
+      live = F64(rng.between(5, 20))
+      series.add(Interval { start, live, count: poisson(edit rng, rate * live) })
+      start += live
+      rate *= fall
+    }
+
+    start += F64(10).pow(1.5 + 1.5 * rng.float())
+    rate *= 1.0 - 0.2 * rng.float()
+  }
+
+  series
+}
+
 // A large mean is drawn from the normal distribution that approximates it.
 fn poisson(edit rng: random.Rng, mean: F64) -> Int {
   if mean > 200.0 { return nearest(mean + mean.sqrt() * rng.normal()) }

@@ -78,6 +78,14 @@ fn expect_most_likely(experiment: samples.Experiment) {
   }
 }
 
+test "no source on a wide grid is more likely than the search's best, or the cliff" (seed: u32) {
+  series = if each(true, false) { samples.batches(seed) } else { samples.experiment(seed).series }
+  outcome = most_likely(series)
+  cliff_gain = max(outcome.misfit - likelihood.cliff_misfit(series), 0.0)
+  highest = samples.log_likelihood(series, outcome.parameters) + cliff_gain
+  expect reference.best_on_grid(series) <= highest + 0.005
+}
+
 test "a Newton step lands on the minimum of a quadratic, or on the dead time's bound" {
   // The free minimum is a step of (1, -2, -3) away.
   hessian = [[4.0, 1.0, 2.0], [1.0, 3.0, -1.0], [2.0, -1.0, 5.0]]
