@@ -38,7 +38,7 @@
   no pair.
 - If every count is zero, the pair that's named is always the half-life and the dead time.
 - The search counts as having found no peak if a level count rate that drops to nothing at once is
-  more likely than its best fit. The model only nears that, as the detector saturates ever more.
+  as likely as its best fit. The model only nears that, as the detector saturates ever more.
 - A poor fit isn't refused. Its deviance and residuals show it.
 - A condition number is shown to four digits, or to more if it takes more to keep it on its own side
   of the limit.

@@ -76,9 +76,9 @@ unreadable file, 3 for a refused fit and 4 if the output couldn't be written.
 
 **Checked on every run,** with a proof that no fit can skip the check: the dead time is zero or
 more, the half-life, the rate and the standard errors are positive, and all are finite. The computed
-condition number is within the limit. A level rate that drops to nothing at once, which the model
-nears as the detector saturates, isn't more likely than the fit by more than a tie (1e-6 in the
-log-likelihood, plus rounding).
+condition number is within the limit. The fit is more likely, by more than a tie (1e-6 in the
+log-likelihood, plus rounding), than a level rate that drops to nothing at once, which the model
+nears as the detector saturates.
 
 **Only tested:** the proofs stop at the numerical work, the wording and the reading of files.
 
@@ -88,7 +88,7 @@ log-likelihood, plus rounding).
   and the errors also against the scatter of simulated experiments that have plenty of counts.
 - The messages, and the report's digits and residuals, are tested by reading them back. Opening and
   reading the input is tested through the whole command.
-- That the search finds a peak, and the highest one, is tested too. It takes the best of three
-  starts, so it can miss a slightly higher peak in a series that barely decays or has few counts.
-  Against a grid search it missed 2 in about 22,000 random fits. Both had under 100 counts, and the
-  deviance was off by under 0.2.
+- That the search finds a peak, and the highest one, is tested against a grid of sources. It looks
+  from no dead time to a true rate that's e^256 times the observed one. It can still miss a peak
+  that's narrow, is further out, or all but ties with another. Against a separate search, none of
+  about 24,000 random fits was off by more than 0.01 in the deviance.

@@ -1,5 +1,5 @@
-// A slow, plain account of a fit's peak, slopes and information, to judge the program by. They share
-// no code: it integrates hand-made derivatives, and inverts the matrix by cofactors.
+// A slow, plain account of a fit's peak, slopes and information, to judge the program by. The two
+// share no code: it tries a grid, integrates hand-made derivatives, and inverts by cofactors.
 import ./model { Parameter, Parameters }
 import ./samples
 import ./series { Series }

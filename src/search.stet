@@ -1,4 +1,5 @@
 // Finds the most likely parameters, by Newton's method on exact derivatives.
+import parallel
 import extra/dual { Dual, Elementary }
 import ./likelihood
 import ./model { Parameters }
@@ -25,34 +26,34 @@ fn parameters_at<T: Elementary>(components: [T; 3]) -> Parameters<T> {
   Parameters { initial_rate, half_life: log_half_life.exp(), dead_time }
 }
 
+fn Estimate.misfit(self, series: Series) -> F64 {
+  likelihood.misfit(series, parameters_at(@components()))
+}
+
 // If it isn't settled, the likelihood was still rising, was flat or is higher toward a cliff, and
 // `parameters` is only where the search gave up.
 pub data Outcome { parameters: Parameters<F64>, misfit: F64, is_settled: Bool }
-
-// Counts that fall slowly may come from a long half-life, or from a short one behind a saturated
-// detector, and each can have a peak of its own. So the search starts again at these saturations.
-const saturated_log_undercounts = [4.0, 16.0]
 
 pub fn most_likely(series: Series) -> Outcome {
   require series.intervals.any(interval => interval.count > 0)
 
   claim identical(result.misfit, likelihood.misfit(series, result.parameters))
 
-  // It never settles for a peak that the cliff beats by more than rounding.
+  // It only settles for a peak that beats the cliff by more than a tie.
   spec margin = 1e-6 + 1e-12 * (result.misfit + (result.misfit * series.total_count()).sqrt())
-  claim if result.misfit - likelihood.cliff_misfit(series) > margin { not result.is_settled }
+  claim if result.misfit - likelihood.cliff_misfit(series) > -margin { not result.is_settled }
 
   var best = climb(series, guess(series, log_undercount: 0.0))
-  for log_undercount in saturated_log_undercounts {
-    other = climb(series, guess(series, log_undercount))
+  for start in saturated_starts(series) {
+    other = climb(series, start)
     gain = best.misfit - other.misfit
     is_tie = gain.abs() <= tie_margin(series, best.misfit)
     is_better = if is_tie { other.is_settled and not best.is_settled } else { gain > 0.0 }
     if is_better { best = other }
   }
 
-  // A peak that's lower than the cliff is only a local one.
-  if best.misfit - likelihood.cliff_misfit(series) > tie_margin(series, best.misfit) {
+  // A peak that's lower than the cliff is only a local one, and one that ties is the cliff itself.
+  if best.misfit - likelihood.cliff_misfit(series) > -tie_margin(series, best.misfit) {
     best.is_settled = false
   }
 
@@ -65,15 +66,55 @@ fn tie_margin(series: Series, misfit: F64) -> F64 {
   negligible_misfit + rounding_error(series, misfit)
 }
 
+// The next of these would come near to the largest float, which is about e^709.
+const surveyed_log_undercounts = [1.0, 2.0, 4.0, 8.0, 16.0, 32.0, 64.0, 128.0, 256.0]
+
+// Counts that fall slowly may come from a long half-life, or from a short one behind a saturated
+// detector, and each can have a peak of its own. So this finds the best fit at each saturation. It
+// leaves out those whose slope leads to a better neighbor, and so keeps one beside each peak.
+fn saturated_starts(series: Series) -> List<Estimate> {
+  survey = parallel.map(surveyed_log_undercounts, saturation => best_at(series, saturation))
+
+  var starts = List<Estimate>()
+  for i, estimate in survey {
+    here = expand(series, estimate)
+    (step, _) = here.downhill_step(series) else continue
+    neighbor = survey.get(if step.log_undercount > 0.0 { i + 1 } else { i - 1 })
+    if neighbor is some(next) and next.misfit(series) < here.misfit { continue }
+    starts.push(estimate)
+  }
+
+  starts
+}
+
+const rough_gain = 1e-3  // A start needn't be exact, so it stops at a step that gains this little.
+
+// Fits the rate and the half-life at one saturation.
+fn best_at(series: Series, log_undercount: F64) -> Estimate {
+  var estimate = guess(series, log_undercount)
+  for _ in 0..max_steps {
+    here = expand(series, estimate).at_fixed_saturation()
+    (step, gain) = here.downhill_step(series) else break
+    estimate = estimate + step
+    if gain <= rough_gain + here.rounding { break }
+  }
+
+  estimate
+}
+
 // Matches the total count, and roughly the mean time of the counts. A saturated detector's counts
-// stay level for about log_undercount half-lives and then fall.
+// stay level for log_undercount / ln 2 half-lives and then fall. That has to be before the last
+// count, or every expected count would be the same, and the search would have no slope to follow.
 fn guess(series: Series, log_undercount: F64) -> Estimate {
   total = series.total_count()
   mean_time = series.intervals.sum(interval => {
     F64(interval.count) / total * (series.elapsed(interval) + interval.live / 2.0)
   })
 
-  log_half_life = (mean_time / (1.0 + log_undercount / 2.0)).ln()
+  last = series.intervals.last_where(interval => interval.count > 0) else panic("there are counts")
+  last_time = series.elapsed(last) + last.live
+  by_mean_time = mean_time / (1.0 + log_undercount / 2.0)
+  log_half_life = min(by_mean_time, last_time / log_undercount * F64(2).ln()).ln()
   unit_rate = parameters_at([0.0, log_half_life, log_undercount])
   rate = total / likelihood.compare(series, unit_rate).sum(each => each.expected)
   Estimate { log_rate: rate.ln(), log_half_life, log_undercount }
@@ -135,6 +176,16 @@ fn expand(series: Series, at: Estimate) -> Expansion {
   }
 }
 
+// With no slope along the saturation, and no coupling to it, a step leaves it alone.
+fn Expansion.at_fixed_saturation(self) -> Expansion {
+  (g, h) = (@gradient, @hessian)
+  Expansion {
+    ..self,
+    gradient: [g[0], g[1], 0.0],
+    hessian: [[h[0][0], h[0][1], 0.0], [h[1][0], h[1][1], 0.0], [0.0, 0.0, 1.0]],
+  }
+}
+
 // Returns the least damped step that doesn't make the fit worse, and how far it lowers the misfit.
 // Damping shortens a step and turns it toward the steepest descent, as in Levenberg's method.
 fn Expansion.downhill_step(self, series: Series) -> (Estimate, F64)? {
@@ -145,7 +196,7 @@ fn Expansion.downhill_step(self, series: Series) -> (Estimate, F64)? {
     step = @newton_step(damping) else continue
     if not (step.length() <= reach) { continue }
 
-    gain = @misfit - likelihood.misfit(series, parameters_at((@at + step).components()))
+    gain = @misfit - (@at + step).misfit(series)
     if gain >= -@rounding { return (step, gain) }
     reach = step.length() / 2.0
   }

@@ -129,7 +129,7 @@ test "settles on a peak that's so flat that rounding error moves the steps" {
 }
 
 // A separate grid search put this peak at a load of about e^18.
-test "finds a higher peak that only the most saturated start leads to" {
+test "finds a higher peak that only a heavily saturated start leads to" {
   outcome = most_likely(input.parse("0 8 115\n8 3 30\n15 2 16\n17 8 75\n25 1 2"))
   expect outcome.is_settled and outcome.misfit <= 7.4013 / 2.0
   expect (outcome.parameters.initial_rate * outcome.parameters.dead_time).ln().is_near(18.0, 2.0)
@@ -145,10 +145,10 @@ test "a peak isn't the best fit if a level rate that stops at once is more likel
     1.499 0.255 19
     1.755 0.036 1
     """)
-  outcome = most_likely(series)
+  peak = climb(series, guess(series, log_undercount: 0.0))
   steep = source(64.0 * F64(900).exp2(), 1.7706 / 900.0, 1.0 / 64.0)
-  expect likelihood.misfit(series, steep) < outcome.misfit - 0.1
-  expect not outcome.is_settled
+  expect peak.is_settled and likelihood.misfit(series, steep) < peak.misfit - 0.1
+  expect not most_likely(series).is_settled
 }
 
 test "a saturated run whose last interval alone falls has no peak, and the search nears the cliff" {
