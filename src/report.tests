@@ -14,6 +14,18 @@ test "a dead time on its bound is pointed out" {
   expect text.contains("with 1 degree of freedom")
 }
 
+fn warns_of_errors(report: Str) -> Bool { report.contains("so the standard errors") }
+
+// These were drawn with a half-life of 80 s and a dead time of 1 ms, and from a steady source.
+test "a fit that's many standard errors from the truth comes with a warning" {
+  counts: List<Int> =
+    each([508, 463, 453, 424, 420, 396, 320, 264], [500, 505, 533, 505, 485, 519, 478, 456])
+  series = samples.of_counts(10.0, counts)
+  best = fit.of(series, fit.default_limit)
+  expect best.estimates.dead_time - 1e-3 > 15.0 * best.standard_errors.dead_time
+  expect warns_of_errors(of_fit(series, best))
+}
+
 test "a fit through every point has residuals that are numbers" (extra: u8) {
   series = samples.of_counts(10.0, [7000 + Int(extra), 4000, 2000])
   text = of_fit(series, fit.of(series, fit.default_limit))
