@@ -1,3 +1,4 @@
+import random
 import ./samples
 
 test "an estimate shows enough digits for its standard error" {
@@ -24,6 +25,30 @@ test "a fit that's many standard errors from the truth comes with a warning" {
   best = fit.of(series, fit.default_limit)
   expect best.estimates.dead_time - 1e-3 > 15.0 * best.standard_errors.dead_time
   expect warns_of_errors(of_fit(series, best))
+}
+
+test "however few the counts or short the run, errors without a warning cover the truth" {
+  set_time_limit(120s)
+  var rng = random.new(1), worst_pulls = List<F64>()
+  for _ in 0..800 {
+    rate = F64(10).pow(1.0 + 6.0 * rng.float())
+    truth = samples.source(rate, 1.0, F64(10).pow(3.0 * rng.float() - 2.0) / rate)
+    (size, half_lives) = (rng.between(4, 12), F64(10).pow(2.0 * rng.float() - 1.0))
+    series = samples.noisy(edit rng, truth, size, half_lives / F64(size))
+    best = fit.of(series, fit.default_limit) catch _ { continue }
+    if warns_of_errors(of_fit(series, best)) { continue }
+
+    pulls = Parameter.all.map(each => {
+      (best.estimates.get(each) - truth.get(each)).abs() / best.standard_errors.get(each)
+    })
+
+    worst_pulls.push(pulls.max() else panic("there are three"))
+  }
+
+  // Normal errors would put one of three estimates beyond 3 in at most 0.8% of fits.
+  expect worst_pulls.count(pull => pull > 5.0) == 0
+  expect worst_pulls.count(pull => pull > 3.0) <= worst_pulls.size / 50
+  expect worst_pulls.size >= 160  // Warning of every fit won't do.
 }
 
 test "a fit through every point has residuals that are numbers" (extra: u8) {
