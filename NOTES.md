@@ -19,7 +19,7 @@
    time above zero and a count of zero or more. No such series is turned away as malformed.
 2. Every data line is fitted, or else the first bad line is rejected and the message names it.
 3. The estimates are the ones that make my counts most likely.
-4. The standard errors say how far the estimates really scatter.
+4. The standard errors say how far the estimates really scatter, or else the report warns me.
 5. I never get a fit whose condition number is over the limit. I'm told instead which two
    parameters my data can't tell apart. The reason that I'm given for a refusal is true.
 6. I never get a negative dead time, or a half-life that isn't positive.

@@ -42,12 +42,15 @@ unreadable file, 3 for a refused fit and 4 if the output couldn't be written.
 
 - **The model.** The true rate r halves with each half-life, and a non-paralyzable detector sees
   r / (1 + r × dead time). That's integrated exactly over each interval. There's no background.
-- **Standard errors** come from the inverse of the expected (Fisher) information matrix.
+- **Standard errors** come from the inverse of the expected (Fisher) information matrix. They
+  hold while the initial rate and the half-life are known to within 10%. Beyond that, the truth can
+  be many errors away, even from a dead time that looks precise, and the report warns you. A source
+  that doesn't decay at all can get such a fit. Collect more counts, over more half-lives.
 - **The condition number** is that matrix's largest eigenvalue over its smallest, with the rate and
   the half-life in units of their estimates, and the dead time in units of the mean time between
   counts at the start. A refusal names the two parameters whose effects on the counts are most
-  alike. Counting for several half-lives usually mends it. A fit that passes can still be imprecise
-  if it has few counts, so read its standard errors.
+  alike. Counting for several half-lives usually mends it. It takes no account of how many counts
+  there are, so a fit that passes can still be imprecise.
 - **Residuals** are deviance residuals, and are roughly standard normal if the model holds and the
   counts aren't tiny. The deviance is the sum of their squares. If it's far above the degrees of
   freedom, the model doesn't describe the data, and the standard errors are too small.
@@ -85,7 +88,7 @@ nears as the detector saturates.
 - The expected counts, their derivatives and the likelihoods are tested against textbook formulas.
 - The information matrix, its units, its eigenvalues and its eigenvectors decide the values of the
   condition number, the standard errors and the pair. Those are tested against a separate reference,
-  and the errors also against the scatter of simulated experiments that have plenty of counts.
+  and the errors also against the scatter of simulated experiments. So is the warning about them.
 - The messages, and the report's digits and residuals, are tested by reading them back. Opening and
   reading the input is tested through the whole command.
 - That the search finds a peak, and the highest one, is tested against a grid of sources. It looks

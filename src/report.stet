@@ -34,8 +34,21 @@ fn summary(series: Series, fit: Fit, comparisons: [Comparison]) -> Text {
     text += "The dead time is at its bound of zero, so the standard errors are only a guide.\n"
   }
 
+  if is_loose(fit, :initial_rate) or is_loose(fit, :half_life) {
+    text += "The initial rate or the half-life is uncertain by over {loose_percent}%, "
+      + "so the standard errors may all be far too small.\n"
+  }
+
   text += "The condition number is {condition_text(fit.condition_number, fit.limit)}, and the limit is {fit.limit}.\n"
   text + "The deviance is {deviance.to_fixed(2)}, with {freedom} of freedom.\n"
+}
+
+// The information matrix describes only the top of the peak. In simulations, errors beyond this
+// size begin to miss the truth, even the dead time's when it looks precise.
+const loose_percent = 10.0
+
+fn is_loose(fit: Fit, parameter: Parameter) -> Bool {
+  fit.standard_errors.get(parameter) / fit.estimates.get(parameter) > loose_percent / 100.0
 }
 
 fn residuals_table(series: Series, comparisons: [Comparison]) -> Text {

@@ -36,10 +36,14 @@ test "however few the counts or short the run, errors without a warning cover th
     (size, half_lives) = (rng.between(4, 12), F64(10).pow(2.0 * rng.float() - 1.0))
     series = samples.noisy(edit rng, truth, size, half_lives / F64(size))
     best = fit.of(series, fit.default_limit) catch _ { continue }
-    if warns_of_errors(of_fit(series, best)) { continue }
+    (text, estimates, errors) = (of_fit(series, best), best.estimates, best.standard_errors)
+    is_precise = errors.initial_rate <= 0.1 * estimates.initial_rate
+      and errors.half_life <= 0.1 * estimates.half_life
+    expect text.contains("uncertain by over 10%") != is_precise
+    if warns_of_errors(text) { continue }
 
     pulls = Parameter.all.map(each => {
-      (best.estimates.get(each) - truth.get(each)).abs() / best.standard_errors.get(each)
+      (estimates.get(each) - truth.get(each)).abs() / errors.get(each)
     })
 
     worst_pulls.push(pulls.max() else panic("there are three"))
@@ -48,7 +52,7 @@ test "however few the counts or short the run, errors without a warning cover th
   // Normal errors would put one of three estimates beyond 3 in at most 0.8% of fits.
   expect worst_pulls.count(pull => pull > 5.0) == 0
   expect worst_pulls.count(pull => pull > 3.0) <= worst_pulls.size / 50
-  expect worst_pulls.size >= 160  // Warning of every fit won't do.
+  expect worst_pulls.size >= 100  // Warning of every fit won't do.
 }
 
 test "a fit through every point has residuals that are numbers" (extra: u8) {
