@@ -82,3 +82,8 @@ test "each data line becomes an interval, until the first bad line is named" (li
 test "a count that isn't UTF-8 is rejected" {
   expect parse(concat(["0 9.5 12", [0xb5]])) fails RejectedLine { number: 1, .. }
 }
+
+test "a comment can't hide the intervals that follow a lone carriage return" {
+  text = "0 10 7000\n10 10 4000\n20 10 2100\n# second run\r30 10 1030\r40 10 500\r"
+  expect parse(text) fails RejectedLine { number: 4, .. }
+}
