@@ -51,8 +51,11 @@ pub spec fn intervals_on(lines: [List<u8>]) -> [Interval] {
   }
 }
 
-// A good line is blank, a header above all the data, or an interval that may come next.
+// A good line is blank, a header above all the data, or an interval that may come next. It has
+// no carriage return within its text, since an editor would show what follows as another line.
 spec fn is_good(above: [List<u8>], line: [u8]) -> Bool {
+  if line.trim().has('\r') { return false }
+
   fields = fields_of(line)
   if names_columns(fields) { return intervals_on(above).size == 0 }
   fields.size == 0

@@ -87,3 +87,24 @@ test "a comment can't hide the intervals that follow a lone carriage return" {
   text = "0 10 7000\n10 10 4000\n20 10 2100\n# second run\r30 10 1030\r40 10 500\r"
   expect parse(text) fails RejectedLine { number: 4, .. }
 }
+
+table Ending | bytes: Str {
+  lf         | "\n"
+  cr_lf      | "\r\n"
+  cr_cr_lf   | "\r\r\n"
+  cr         | "\r"
+}
+
+test "with any mix of line endings, no interval goes missing" (lines: List<(Bool, Ending)>) {
+  var text = ""
+  for i, (has_comment, ending) in lines {
+    text += "{i} 1 7{if has_comment { " # door open" } else { "" }}{ending.bytes}"
+  }
+
+  // A lone carriage return is harmless at the very end.
+  if lines.find_where(line => line.1 == :cr) is some(i) and i + 1 < lines.size {
+    expect parse(text) fails RejectedLine { number: i + 1, .. }
+  } else {
+    expect parse(text).intervals.size == lines.size
+  }
+}
