@@ -27,6 +27,8 @@
 ## Other rules
 
 - Line numbers count blank lines and comments.
+- Lines end with LF or CR LF. One with a carriage return within its text, even in a comment, is
+  rejected.
 - A count may be written as `12.0` or `1.2e3`, but must be a whole number that fits in 64 bits.
 - A header with other names, or in another order, is rejected like any line that isn't numbers. So
   is one below the first interval.

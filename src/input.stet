@@ -9,6 +9,7 @@ import ./series { Interval, Series }
 pub data RejectedLine { number: Int, reason: Text }
 
 table Malformed | message: Str {
+  ending        | "there's a carriage return within the line, but lines must end with LF or CR LF"
   fields        | "expected three numbers: start, live, count"
   start         | "the start time isn't a number"
   live          | "the live time isn't a number"
@@ -36,6 +37,10 @@ pub fn parse(input: [u8]) -> Series {
     invariant identical(series.intervals, intervals_on(lines[..number]))
 
     number += 1
+    if line.trim().has('\r') {
+      fail RejectedLine { number, reason: Malformed.ending.message }
+    }
+
     fields = split_fields(line)
     if fields.is_empty() or (series.intervals.is_empty() and is_header(fields)) { continue }
 

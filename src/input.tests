@@ -24,6 +24,10 @@ test "a rejected line is named, counting comments and blank lines" {
     ("9 1 5", "the interval starts before the previous one ends"),
     ("-5 1 5", "the interval doesn't start after the previous one starts"),
     ("10 1", "expected three numbers: start, live, count"),
+    (
+      "10 1 5\r11 1 5",
+      "there's a carriage return within the line, but lines must end with LF or CR LF",
+    ),
     ("10,1,5,", "expected three numbers: start, live, count"),
     ("nan 1 5", "the start time isn't a number"),
     ("start live count", "the start time isn't a number"),
