@@ -6,7 +6,18 @@
   `--max-condition` gives another, and every report prints it. A raw condition number changes with
   the units, so each parameter is first measured against its own size, as README.md describes.
 - **Which kind of dead time?** We take the detector to be non-paralyzable, and fit no background.
-  A paralyzable detector agrees with that only while its losses are small.
+  A paralyzable detector agrees with that only while its losses are small. With README.md's example,
+  one would read 4.6 ± 0.07 µs for a true 4 µs, and a background of 20 counts a second would put the
+  half-life over four standard errors too high. The deviance wouldn't show either.
+- **Should a loose fit be refused?** The spec goes by the condition number, which ignores how many
+  counts there are. So a steady source with few counts can get a fit. We print it with a warning and
+  exit with 0. The alternative is to refuse every fit that gets that warning.
+- **Should a poor fit be refused, or get a warning?** It gets neither, and only its deviance and
+  residuals show it. Its standard errors are then too small.
+- **Do you count in microseconds on a Unix clock?** Times are read as floats, which at 1.8e9 s are
+  0.24 µs apart. So starts are rounded by that much, and an overlap of up to 1.8 µs passes as
+  rounding, even between intervals of 2 µs. Timing from the start of the run avoids both. The
+  alternatives are to read times as exact decimals, or to reject intervals that are so short.
 - **What is a "live duration"?** We take it as the time that the counter was switched on, so an
   interval runs from its start to its start plus its live time. If an instrument has already taken
   its dead time off that figure, the fit will find little or none.
@@ -41,6 +52,5 @@
 - If every count is zero, the pair that's named is always the half-life and the dead time.
 - The search counts as having found no peak if a level count rate that drops to nothing at once is
   as likely as its best fit. The model only nears that, as the detector saturates ever more.
-- A poor fit isn't refused. Its deviance and residuals show it.
 - A condition number is shown to four digits, or to more if it takes more to keep it on its own side
   of the limit.

@@ -36,7 +36,8 @@ standard input:
 `--max-condition N` sets the limit on the condition number, from 1 to 1e12.
 
 The exit code is 0 for a fit, 1 for a rejected line or an empty series, 2 for a bad option or an
-unreadable file, 3 for a refused fit and 4 if the output couldn't be written.
+unreadable file, 3 for a refused fit and 4 if the report couldn't be written. A closed pipe, as
+with `| head`, ends it quietly with 141.
 
 ## What the numbers mean
 
@@ -65,7 +66,7 @@ unreadable file, 3 for a refused fit and 4 if the output couldn't be written.
   to the standard library. Parsing never panics.
 - **Intervals.** One is accepted exactly when its live time is above zero, its count isn't negative,
   its end is finite, it starts after the previous one starts, and it doesn't overlap that one by
-  more than rounding (1e-15 of the times).
+  more than rounding (1e-15 of the times, which is about 2 µs on a Unix clock).
 - **Fits.** The estimates are where the search settled. The condition number and each parameter's
   standard error come from the information matrix at those estimates, by the formulas above, applied
   to its computed eigenvalues and eigenvectors. A ratio of 1e14 or more counts as infinite.
