@@ -43,15 +43,15 @@ with `| head`, ends it quietly with 141.
 
 - **The model.** The true rate r halves with each half-life, and a non-paralyzable detector sees
   r / (1 + r × dead time). That's integrated exactly over each interval. There's no background.
-- **Standard errors** come from the inverse of the expected (Fisher) information matrix. They
-  hold while the initial rate and the half-life are known to within 10%. Beyond that, the truth can
-  be many errors away, even from a dead time that looks precise, and the report warns you. A source
-  that doesn't decay at all can get such a fit. Collect more counts, over more half-lives.
+- **Standard errors** come from the inverse of the expected (Fisher) information matrix. If the
+  model is right, they're reliable while the initial rate and the half-life are known to within 10%.
+  Beyond that, the truth can be many errors away, even from a dead time that looks precise, and the
+  report warns you. Even a steady source can get such a fit. Collect more counts, for longer.
 - **The condition number** is that matrix's largest eigenvalue over its smallest, with the rate and
   the half-life in units of their estimates, and the dead time in units of the mean time between
   counts at the start. A refusal names the two parameters whose effects on the counts are most
-  alike. Counting for several half-lives usually mends it. It takes no account of how many counts
-  there are, so a fit that passes can still be imprecise.
+  alike. Counting for several half-lives usually mends it. The number takes no account of how many
+  counts there are, so a fit that passes can still be imprecise.
 - **Residuals** are deviance residuals, and are roughly standard normal if the model holds and the
   counts aren't tiny. The deviance is the sum of their squares. If it's far above the degrees of
   freedom, the model doesn't describe the data, and the standard errors are too small.
@@ -92,7 +92,7 @@ nears as the detector saturates.
   and the errors also against the scatter of simulated experiments. So is the warning about them.
 - The messages, and the report's digits and residuals, are tested by reading them back. Opening and
   reading the input is tested through the whole command.
-- That the search finds a peak, and the highest one, is tested against a grid of sources. It looks
-  from no dead time to a true rate that's e^256 times the observed one. It can still miss a peak
-  that's narrow, is further out, or all but ties with another. Against a separate search, none of
-  about 24,000 random fits was off by more than 0.01 in the deviance.
+- That the search finds a peak, and the highest one, is tested against a grid of sources. The search
+  covers true rates of up to e^256 times the observed one. It can still miss a peak that's narrow,
+  is further out, or all but ties with another. Against a separate search, none of about 24,000
+  random fits was off by more than 0.01 in the deviance.
