@@ -135,6 +135,12 @@ test "finds a higher peak that only a heavily saturated start leads to" {
   expect (outcome.parameters.initial_rate * outcome.parameters.dead_time).ln().is_near(18.0, 2.0)
 }
 
+// A separate grid search put this peak at a load of e^138. There's a lesser one at e^22.
+test "finds a higher peak that lies just short of the plateau where nothing decays" {
+  outcome = most_likely(samples.batches(270931592))
+  expect outcome.is_settled and outcome.misfit.is_near(762.8687, 1e-4)
+}
+
 test "a peak isn't the best fit if a level rate that stops at once is more likely" {
   series = input.parse("""
     0     0.049 6
