@@ -91,7 +91,7 @@ const rough_gain = 1e-3  // A start needn't be exact, so it stops at a step that
 
 // Fits the rate and the half-life at one saturation.
 fn best_at(series: Series, log_undercount: F64) -> Estimate {
-  var estimate = guess(series, log_undercount)
+  var estimate = best_guess(series, log_undercount)
   for _ in 0..max_steps {
     here = expand(series, estimate).at_fixed_saturation()
     (step, gain) = here.downhill_step(series) else break
@@ -102,21 +102,41 @@ fn best_at(series: Series, log_undercount: F64) -> Estimate {
   estimate
 }
 
-// Matches the total count, and roughly the mean time of the counts. A saturated detector's counts
-// stay level for log_undercount / ln 2 half-lives and then fall. That has to be before the last
-// count, or every expected count would be the same, and the search would have no slope to follow.
+const final_log_loads = [-2.0, 0.0, 2.0, 4.0, 6.0]
+
+// If the detector stays saturated to the end, no count falls, and the misfit is a plateau with no
+// slope to follow. A start that beats the plateau can't step onto it, so this also tries the
+// half-lives at which only the last counts fall.
+fn best_guess(series: Series, log_undercount: F64) -> Estimate {
+  last = series.intervals.last_where(interval => interval.count > 0) else panic("there are counts")
+  duration = series.elapsed(last) + last.live
+
+  var guesses: List<Estimate> = [guess(series, log_undercount)]
+  for final_log_load in final_log_loads {
+    half_lives = (log_undercount - final_log_load) / F64(2).ln()
+    if half_lives > 0.0 {
+      guesses.push(matching_total(series, (duration / half_lives).ln(), log_undercount))
+    }
+  }
+
+  guesses.min_by(estimate => estimate.misfit(series)) else panic("there's a guess")
+}
+
+// Roughly matches the mean time of the counts. A saturated detector's counts stay level for about
+// log_undercount half-lives and then fall.
 fn guess(series: Series, log_undercount: F64) -> Estimate {
   total = series.total_count()
   mean_time = series.intervals.sum(interval => {
     F64(interval.count) / total * (series.elapsed(interval) + interval.live / 2.0)
   })
 
-  last = series.intervals.last_where(interval => interval.count > 0) else panic("there are counts")
-  last_time = series.elapsed(last) + last.live
-  by_mean_time = mean_time / (1.0 + log_undercount / 2.0)
-  log_half_life = min(by_mean_time, last_time / log_undercount * F64(2).ln()).ln()
+  matching_total(series, (mean_time / (1.0 + log_undercount / 2.0)).ln(), log_undercount)
+}
+
+// Chooses the rate at which the expected counts add up to the real ones.
+fn matching_total(series: Series, log_half_life: F64, log_undercount: F64) -> Estimate {
   unit_rate = parameters_at([0.0, log_half_life, log_undercount])
-  rate = total / likelihood.compare(series, unit_rate).sum(each => each.expected)
+  rate = series.total_count() / likelihood.compare(series, unit_rate).sum(each => each.expected)
   Estimate { log_rate: rate.ln(), log_half_life, log_undercount }
 }
 
