@@ -141,6 +141,12 @@ test "finds a higher peak that lies just short of the plateau where nothing deca
   expect outcome.is_settled and outcome.misfit.is_near(762.8687, 1e-4)
 }
 
+// A separate grid search put the peaks at loads of e^5.5 and e^12.5.
+test "finds the higher of two peaks that are close together" {
+  outcome = most_likely(samples.batches(39206160))
+  expect outcome.is_settled and outcome.misfit.is_near(419.8956, 1e-4)
+}
+
 test "a peak isn't the best fit if a level rate that stops at once is more likely" {
   series = input.parse("""
     0     0.049 6
