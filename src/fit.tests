@@ -5,6 +5,7 @@ import ./samples { source }
 import ./series { Interval }
 
 test "over repeated experiments, estimates scatter about the truth by their standard errors" {
+  set_time_limit(120s)
   var rng = random.new(1)
   truth = each(source(5e4, 153.0, 4e-6), source(2e3, 100.0, 2e-3))
   var fits = List<Fit>()
@@ -168,6 +169,7 @@ test "any counts get a refusal, or a fit with usable errors" (counts: List<u16>)
 }
 
 test "across sources and schedules, the standard errors cover the truth as often as they should" {
+  set_time_limit(120s)
   var fits = List<(Parameters<F64>, Fit)>()
   for seed in 0..600 {
     samples.Experiment { truth, series } = samples.experiment(u32(seed))

@@ -66,8 +66,9 @@ fn tie_margin(series: Series, misfit: F64) -> F64 {
   negligible_misfit + rounding_error(series, misfit)
 }
 
-// The next of these would come near to the largest float, which is about e^709.
-const surveyed_log_undercounts = [1.0, 2.0, 4.0, 8.0, 16.0, 32.0, 64.0, 128.0, 256.0]
+// These run from 1 to 256, since the largest float is only about e^709. Two peaks can lie within a
+// factor of about two, so there are three to each doubling.
+const surveyed_log_undercounts: List<F64> = List.filled_by(25, i => (F64(i) / 3.0).exp2())
 
 // Counts that fall slowly may come from a long half-life, or from a short one behind a saturated
 // detector, and each can have a peak of its own. So this finds the best fit at each saturation. It
