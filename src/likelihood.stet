@@ -8,8 +8,16 @@ import ./series { Interval, Series }
 pub fn misfit<T: Elementary>(series: Series, parameters: Parameters<T>) -> T {
   var sum = T(0.0)
   for interval in series.intervals {
-    log_expected = parameters.log_expected(series.elapsed(interval), interval.live)
-    sum = sum + interval_misfit(interval.count, log_expected)
+    // Where nothing is expected, the logarithm has no derivative by the background.
+    sum = sum
+      + if interval.count == 0 {
+        parameters.expected(series.elapsed(interval), interval.live)
+      } else {
+        interval_misfit(
+          interval.count,
+          parameters.log_expected(series.elapsed(interval), interval.live),
+        )
+      }
   }
 
   sum

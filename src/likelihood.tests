@@ -1,10 +1,25 @@
-import ./samples { source }
+import extra/dual { Dual }
+import ./samples { source, with_background }
 
 test "the misfit falls by as much as the log-likelihood rises" {
   series = samples.of_counts(2.0, [90, 61, 0, 14, 1])
   (a, b) = (source(70.0, 2.0, 0.004), source(55.0, 3.0, 0.0))
   rise = samples.log_likelihood(series, b) - samples.log_likelihood(series, a)
   expect (misfit(series, a) - misfit(series, b)).is_near(rise, 1e-10)
+}
+
+test "with a background too, the misfit falls by as much as the log-likelihood rises" {
+  series = samples.of_counts(2.0, [90, 61, 0, 14, 1])
+  a = with_background(source(70.0, 2.0, 0.004), 3.0)
+  b = with_background(source(55.0, 3.0, 0.0), 0.5)
+  rise = samples.log_likelihood(series, b) - samples.log_likelihood(series, a)
+  expect (misfit(series, a) - misfit(series, b)).is_near(rise, 1e-10)
+}
+
+test "an empty interval long after the source is gone has a slope by a background of zero" {
+  [initial_rate, half_life, dead_time, background] = Dual.variables([70.0, 1.0, 0.0, 0.0])
+  parameters = Parameters { initial_rate, half_life, dead_time, background }
+  expect misfit(samples.of_counts(2000.0, [0, 0, 0]), parameters).d[3].is_near(6000.0, 1e-9)
 }
 
 test "residuals are deviance residuals, signed as count minus expected" {

@@ -1,4 +1,4 @@
-// How many counts a non-paralyzable detector expects from a decaying source.
+// How many counts a non-paralyzable detector expects from a decaying source and its background.
 import extra/dual { Elementary }
 
 pub table Parameter | label: Str     | unit: Str {
@@ -7,8 +7,14 @@ pub table Parameter | label: Str     | unit: Str {
   dead_time         | "dead time"    | "s"
 }
 
-// T is a float, or a dual number where derivatives are wanted.
-pub data Parameters<T: Elementary> { initial_rate: T, half_life: T, dead_time: T }
+// T is a float, or a dual number where derivatives are wanted. A background of none counts the same
+// as one of zero, but it costs no time and has no derivative.
+pub data Parameters<T: Elementary> {
+  initial_rate: T,
+  half_life: T,
+  dead_time: T,
+  background: T? = none,
+}
 
 pub fn Parameters.get<T: Elementary>(self, parameter: Parameter) -> T {
   match parameter {
@@ -20,13 +26,35 @@ pub fn Parameters.get<T: Elementary>(self, parameter: Parameter) -> T {
 
 const ln_2 = F64(2).ln()
 
-// Returns the logarithm of the count that's expected in `live` seconds that begin `elapsed` seconds
-// after the rate was the initial one. The count itself would underflow late in a long series.
+// Returns the count that's expected in `live` seconds that begin `elapsed` seconds after the rate
+// was the initial one.
+//
+// The detector sees a true rate of r + b as (r + b) / (1 + (r + b) * dead time). With k for the
+// background's own undercount, that's b / k, plus what it would see of r / k^2 alone if its dead
+// time were k times as long.
+pub fn Parameters.expected<T: Elementary>(self, elapsed: F64, live: F64) -> T {
+  background = @background else return @log_from_source(elapsed, live).exp()
+  undercount = 1.0 + background * @dead_time
+  excess = Parameters {
+    initial_rate: @initial_rate / undercount / undercount,
+    half_life: @half_life,
+    dead_time: @dead_time * undercount,
+  }
+
+  background / undercount * live + excess.log_from_source(elapsed, live).exp()
+}
+
+// With no background, the count itself would underflow late in a long series.
+pub fn Parameters.log_expected<T: Elementary>(self, elapsed: F64, live: F64) -> T {
+  if @background is none { @log_from_source(elapsed, live) } else { @expected(elapsed, live).ln() }
+}
+
+// Returns the logarithm of the count that's expected with no background.
 //
 // A true rate r is seen as r / (1 + load), where the load is r times the dead time. The integral of
 // that is ln((1 + load at start) / (1 + load at end)) / (decay constant * dead time). It's
 // rearranged here so that it and its derivatives stay accurate down to a dead time of zero.
-pub fn Parameters.log_expected<T: Elementary>(self, elapsed: F64, live: F64) -> T {
+fn Parameters.log_from_source<T: Elementary>(self, elapsed: F64, live: F64) -> T {
   decay_constant = ln_2 / @half_life
   log_remaining = -decay_constant * elapsed
   fraction_decayed = -(-decay_constant * live).expm1()

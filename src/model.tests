@@ -6,7 +6,7 @@ fn integrated<T: Elementary>(source: Parameters<T>, elapsed: F64, live: F64) -> 
   var sum = T(0.0)
   for i in 0..=pieces {
     time = elapsed + live * F64(i) / F64(pieces)
-    rate = source.initial_rate * (-time / source.half_life).exp2()
+    rate = source.initial_rate * (-time / source.half_life).exp2() + (source.background else T(0.0))
     weight = if i == 0 or i == pieces { 1.0 } else if i % 2 == 1 { 4.0 } else { 2.0 }
     sum = sum + weight * rate / (1.0 + rate * source.dead_time)
   }
@@ -44,4 +44,25 @@ test "the count and its first and second derivatives match the integral's" {
     expect actual.v.d[i].is_near(expected.v.d[i], 1e-10)
     for j in 0..3 { expect actual.d[i].d[j].is_near(expected.d[i].d[j], 1e-9) }
   }
+}
+
+test "with a background, the count and its derivatives by all four match the integral's" {
+  (dead_time, rate_without_source) = (each(0.0, 1e-5, 0.3, 50.0), each(0.0, 0.01, 7.0))
+  (elapsed, live) = each((0.0, 5.0), (3.0, 0.7))
+  [rate, half_life, dead, background] =
+    Dual.variables(Dual.variables([1.0, 1.0, dead_time, rate_without_source]))
+  source = Parameters { initial_rate: rate, half_life, dead_time: dead, background }
+
+  actual = source.log_expected(elapsed, live)
+  expected = integrated(source, elapsed, live).ln()
+  expect actual.v.v.is_near(expected.v.v, 1e-11)
+  for i in 0..4 {
+    expect actual.v.d[i].is_near(expected.v.d[i], 1e-10)
+    for j in 0..4 { expect actual.d[i].d[j].is_near(expected.d[i].d[j], 1e-9) }
+  }
+}
+
+test "once the source is gone, the background is left, less the dead time's share" {
+  source = Parameters { initial_rate: 1e6, half_life: 1.0, dead_time: 0.01, background: 25.0 }
+  expect source.expected(5000.0, 3.0).is_near(60.0, 1e-12)
 }

@@ -7,15 +7,22 @@ pub fn source(initial_rate: F64, half_life: F64, dead_time: F64) -> Parameters<F
   Parameters { initial_rate, half_life, dead_time }
 }
 
+pub fn with_background(truth: Parameters<F64>, background: F64) -> Parameters<F64> {
+  Parameters { ..truth, background }
+}
+
 // The textbook form of the expected count.
 pub fn mean_count(truth: Parameters<F64>, start: F64, live: F64) -> F64 {
   decay_constant = F64(2).ln() / truth.half_life
   first = truth.initial_rate * (-decay_constant * start).exp()
   last = truth.initial_rate * (-decay_constant * (start + live)).exp()
-  if truth.dead_time == 0.0 { return (first - last) / decay_constant }
+  background = truth.background else 0.0
+  if truth.dead_time == 0.0 { return (first - last) / decay_constant + background * live }
 
-  ((first * truth.dead_time).log1p() - (last * truth.dead_time).log1p())
+  idle = 1.0 + background * truth.dead_time
+  from_source = ((first * truth.dead_time / idle).log1p() - (last * truth.dead_time / idle).log1p())
     / (decay_constant * truth.dead_time)
+  (from_source + background * live) / idle
 }
 
 // Intervals start at time zero and follow each other without gaps.
