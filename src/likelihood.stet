@@ -13,8 +13,8 @@ pub fn misfit<T: Elementary>(series: Series, parameters: Parameters<T>) -> T {
       + if interval.count == 0 {
         parameters.expected(series.elapsed(interval), interval.live)
       } else {
-        interval_misfit(
-          interval.count,
+        count_misfit(
+          F64(interval.count),
           parameters.log_expected(series.elapsed(interval), interval.live),
         )
       }
@@ -23,16 +23,17 @@ pub fn misfit<T: Elementary>(series: Series, parameters: Parameters<T>) -> T {
   sum
 }
 
-fn interval_misfit<T: Elementary>(count: Int, log_expected: T) -> T {
-  if count == 0 { return log_expected.exp() }
+pub fn count_misfit<T: Elementary>(count: F64, log_expected: T) -> T {
+  if count == 0.0 { return log_expected.exp() }
 
-  log_ratio = log_expected - F64(count).ln()
-  F64(count) * (log_ratio.expm1() - log_ratio)
+  log_ratio = log_expected - count.ln()
+  count * (log_ratio.expm1() - log_ratio)
 }
 
 // An ever more saturated detector and an ever shorter half-life come to give a level count rate
 // that drops to nothing at once. No parameters reach that cliff, but they come as near as you like.
-// This returns the misfit of the best one, which drops during the last interval that has counts.
+// This returns the misfit of the best one with no background, which drops during the last interval
+// that has counts.
 pub fn cliff_misfit(series: Series) -> F64 {
   last = series.intervals.find_last_where(interval => interval.count > 0) else return 0.0
   (earlier, through_last) = (series.intervals[..last], series.intervals[..last + 1])
@@ -41,7 +42,7 @@ pub fn cliff_misfit(series: Series) -> F64 {
   is_cut_short = last > 0 and mean_rate(through_last) < mean_rate(earlier)
   level = if is_cut_short { earlier } else { through_last }
   log_rate = mean_rate(level).ln()
-  level.sum(interval => interval_misfit(interval.count, log_rate + interval.live.ln()))
+  level.sum(interval => count_misfit(F64(interval.count), log_rate + interval.live.ln()))
 }
 
 fn mean_rate(intervals: [Interval]) -> F64 {
@@ -58,7 +59,7 @@ pub fn compare(series: Series, parameters: Parameters<F64>) -> List<Comparison> 
   series.intervals.map(interval => {
     log_expected = parameters.log_expected(series.elapsed(interval), interval.live)
     expected = log_expected.exp()
-    size = (2.0 * interval_misfit(interval.count, log_expected)).sqrt()
+    size = (2.0 * count_misfit(F64(interval.count), log_expected)).sqrt()
     Comparison { expected, residual: size.copysign(F64(interval.count) - expected) }
   })
 }
