@@ -9,3 +9,5 @@ pub type Background = ignored | held(Rate)
 pub fn Background.held_rate(self) -> F64? {
   if self is :held(rate) and rate > 0.0 { rate } else { none }
 }
+
+pub fn Background.is_zero(self) -> Bool { @held_rate() is none }

@@ -10,7 +10,7 @@ pub data Cliff { misfit: F64, end: F64 }
 pub fn best(series: Series, background: Background) -> Cliff {
   require series.intervals.any(interval => interval.count > 0)
 
-  if background.held_rate() is none {
+  if background.is_zero() {
     last =
       series.intervals.last_where(interval => interval.count > 0) else panic("there are counts")
     return Cliff { misfit: likelihood.cliff_misfit(series), end: series.elapsed(last) + last.live }

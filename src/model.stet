@@ -41,7 +41,28 @@ pub fn Parameters.expected<T: Elementary>(self, elapsed: F64, live: F64) -> T {
     dead_time: @dead_time * undercount,
   }
 
-  background / undercount * live + excess.log_from_source(elapsed, live).exp()
+  @floor() * live + excess.log_from_source(elapsed, live).exp()
+}
+
+// Returns the rate that's observed with no source.
+pub fn Parameters.floor<T: Elementary>(self) -> T {
+  background = @background else return T(0.0)
+  background / (1.0 + background * @dead_time)
+}
+
+// Returns the parameters whose counts, above their floor, are those that self gives alone.
+// `undercount` is the background's true rate over that floor.
+pub fn Parameters.with_background<T: Elementary>(
+  self,
+  background: T,
+  undercount: T,
+) -> Parameters<T> {
+  Parameters {
+    initial_rate: @initial_rate * undercount * undercount,
+    half_life: @half_life,
+    dead_time: @dead_time / undercount,
+    background,
+  }
 }
 
 // With no background, the count itself would underflow late in a long series.

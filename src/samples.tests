@@ -70,6 +70,27 @@ pub fn experiment(seed: u32) -> Experiment {
   Experiment { truth, series }
 }
 
+// A run of 4 to 30 half-lives, whose background starts out 1 to 100,000 times weaker than the
+// source.
+pub fn background_experiment(seed: u32) -> Experiment {
+  var rng = random.new(seed)
+  half_life = F64(10).pow(8.0 * rng.float() - 3.0)
+  rate = F64(10).pow(4.0 + 4.0 * rng.float()) / half_life
+  load = if rng.chance(0.25) { 0.0 } else { F64(10).pow(3.0 * rng.float() - 2.0) }
+  truth =
+    with_background(source(rate, half_life, load / rate), rate * F64(10).pow(-5.0 * rng.float()))
+
+  var series = Series(), start = 0.0
+  for _ in 0..rng.between(10, 20) {
+    live = half_life * (0.4 + 0.6 * rng.float())
+    series.add(Interval { start, live, count: poisson(edit rng, mean_count(truth, start, live)) })
+    start += live
+    if rng.chance(0.5) { start += half_life * rng.float() / 2.0 }
+  }
+
+  Experiment { truth, series }
+}
+
 // Short batches with long waits between them. The rate sinks slowly from one batch to the next, and
 // may fall fast within the last, so the likelihood often has more than one peak.
 pub fn batches(seed: u32) -> Series {

@@ -1,6 +1,9 @@
 // Finds the most likely parameters, by Newton's method on exact derivatives.
 import parallel
 import extra/dual { Dual, Elementary }
+import ./background { Background }
+import ./cliff
+import ./guesses
 import ./likelihood
 import ./model { Parameters }
 import ./series { Series }
@@ -19,33 +22,46 @@ fn Estimate.components(self) -> [F64; 3] { [@log_rate, @log_half_life, @log_unde
 
 fn Estimate.length(self) -> F64 { @components().sum(x => x * x).sqrt() }
 
-fn parameters_at<T: Elementary>(components: [T; 3]) -> Parameters<T> {
+fn parameters_at<T: Elementary>(components: [T; 3], background: Background) -> Parameters<T> {
   [log_rate, log_half_life, log_undercount] = components
-  initial_rate = log_rate.exp()
-  dead_time = log_undercount.expm1() / initial_rate
-  Parameters { initial_rate, half_life: log_half_life.exp(), dead_time }
+  (initial_rate, half_life, load) = (log_rate.exp(), log_half_life.exp(), log_undercount.expm1())
+  source = Parameters { initial_rate, half_life, dead_time: load / initial_rate }
+  held = background.held_rate() else return source
+  Parameters { ..source, dead_time: load / (initial_rate + held), background: T(held) }
 }
 
-fn Estimate.misfit(self, series: Series) -> F64 {
-  likelihood.misfit(series, parameters_at(@components()))
+fn estimate_of(parameters: Parameters<F64>) -> Estimate {
+  true_rate = parameters.initial_rate + (parameters.background else 0.0)
+  Estimate {
+    log_rate: parameters.initial_rate.ln(),
+    log_half_life: parameters.half_life.ln(),
+    log_undercount: (true_rate * parameters.dead_time).log1p(),
+  }
+}
+
+fn Estimate.misfit(self, series: Series, background: Background) -> F64 {
+  likelihood.misfit(series, parameters_at(@components(), background))
 }
 
 // If it isn't settled, the likelihood was still rising, was flat or is higher toward a cliff, and
 // `parameters` is only where the search gave up.
 pub data Outcome { parameters: Parameters<F64>, misfit: F64, is_settled: Bool }
 
-pub fn most_likely(series: Series) -> Outcome {
+pub fn most_likely(series: Series, background: Background = :ignored) -> Outcome {
   require series.intervals.any(interval => interval.count > 0)
 
   claim identical(result.misfit, likelihood.misfit(series, result.parameters))
 
   // It only settles for a peak that beats the cliff by more than a tie.
   spec margin = 1e-6 + 1e-12 * (result.misfit + (result.misfit * series.total_count()).sqrt())
-  claim if result.misfit - likelihood.cliff_misfit(series) > -margin { not result.is_settled }
+  claim if result.misfit - cliff.best(series, background).misfit > -margin { not result.is_settled }
 
-  var best = climb(series, guess(series, log_undercount: 0.0))
-  for start in saturated_starts(series) {
-    other = climb(series, start)
+  best_cliff = cliff.best(series, background)
+  starts =
+    unsaturated_starts(series, background) + saturated_starts(series, background, best_cliff.end)
+  var best = climb(series, background, starts[0])
+  for start in starts[1..] {
+    other = climb(series, background, start)
     gain = best.misfit - other.misfit
     is_tie = gain.abs() <= tie_margin(series, best.misfit)
     is_better = if is_tie { other.is_settled and not best.is_settled } else { gain > 0.0 }
@@ -53,9 +69,7 @@ pub fn most_likely(series: Series) -> Outcome {
   }
 
   // A peak that's lower than the cliff is only a local one, and one that ties is the cliff itself.
-  if best.misfit - likelihood.cliff_misfit(series) > -tie_margin(series, best.misfit) {
-    best.is_settled = false
-  }
+  if best.misfit - best_cliff.misfit > -tie_margin(series, best.misfit) { best.is_settled = false }
 
   best
 }
@@ -66,6 +80,15 @@ fn tie_margin(series: Series, misfit: F64) -> F64 {
   negligible_misfit + rounding_error(series, misfit)
 }
 
+// The most likely comes first, and any that overflowed come last.
+fn unsaturated_starts(series: Series, background: Background) -> List<Estimate> {
+  if background.is_zero() { return [guess(series, log_undercount: 0.0)] }
+
+  guesses.unsaturated(series, background)
+    .sorted_by(start => likelihood.misfit(series, start))
+    .map(start => estimate_of(start))
+}
+
 // These run from 1 to 256, since the largest float is only about e^709. Two peaks can lie within a
 // factor of about two, so there are three to each doubling.
 const surveyed_log_undercounts: List<F64> = List.filled_by(25, i => (F64(i) / 3.0).exp2())
@@ -73,15 +96,17 @@ const surveyed_log_undercounts: List<F64> = List.filled_by(25, i => (F64(i) / 3.
 // Counts that fall slowly may come from a long half-life, or from a short one behind a saturated
 // detector, and each can have a peak of its own. So this finds the best fit at each saturation. It
 // leaves out those whose slope leads to a better neighbor, and so keeps one beside each peak.
-fn saturated_starts(series: Series) -> List<Estimate> {
-  survey = parallel.map(surveyed_log_undercounts, saturation => best_at(series, saturation))
+fn saturated_starts(series: Series, background: Background, duration: F64) -> List<Estimate> {
+  survey = parallel.map(surveyed_log_undercounts, saturation => {
+    best_at(series, background, best_guess(series, background, duration, saturation))
+  })
 
   var starts = List<Estimate>()
   for i, estimate in survey {
-    here = expand(series, estimate)
-    (step, _) = here.downhill_step(series) else continue
+    here = expand(series, background, estimate)
+    (step, _) = here.downhill_step(series, background) else continue
     neighbor = survey.get(if step.log_undercount > 0.0 { i + 1 } else { i - 1 })
-    if neighbor is some(next) and next.misfit(series) < here.misfit { continue }
+    if neighbor is some(next) and next.misfit(series, background) < here.misfit { continue }
     starts.push(estimate)
   }
 
@@ -90,12 +115,12 @@ fn saturated_starts(series: Series) -> List<Estimate> {
 
 const rough_gain = 1e-3  // A start needn't be exact, so it stops at a step that gains this little.
 
-// Fits the rate and the half-life at one saturation.
-fn best_at(series: Series, log_undercount: F64) -> Estimate {
-  var estimate = best_guess(series, log_undercount)
+// Fits the other parameters at the start's saturation.
+fn best_at(series: Series, background: Background, start: Estimate) -> Estimate {
+  var estimate = start
   for _ in 0..max_steps {
-    here = expand(series, estimate).at_fixed_saturation()
-    (step, gain) = here.downhill_step(series) else break
+    here = expand(series, background, estimate).at_fixed_saturation()
+    (step, gain) = here.downhill_step(series, background) else break
     estimate = estimate + step
     if gain <= rough_gain + here.rounding { break }
   }
@@ -107,20 +132,30 @@ const final_log_loads = [-2.0, 0.0, 2.0, 4.0, 6.0]
 
 // If the detector stays saturated to the end, no count falls, and the misfit is a plateau with no
 // slope to follow. A start that beats the plateau can't step onto it, so this also tries the
-// half-lives at which only the last counts fall.
-fn best_guess(series: Series, log_undercount: F64) -> Estimate {
-  last = series.intervals.last_where(interval => interval.count > 0) else panic("there are counts")
-  duration = series.elapsed(last) + last.live
-
-  var guesses: List<Estimate> = [guess(series, log_undercount)]
+// half-lives at which the counts fall only after about `duration`, as the best cliff's do.
+fn best_guess(
+  series: Series,
+  background: Background,
+  duration: F64,
+  log_undercount: F64,
+) -> Estimate {
+  var tries = List<Estimate>()
+  if background.is_zero() { tries.push(guess(series, log_undercount)) }
   for final_log_load in final_log_loads {
     half_lives = (log_undercount - final_log_load) / F64(2).ln()
-    if half_lives > 0.0 {
-      guesses.push(matching_total(series, (duration / half_lives).ln(), log_undercount))
-    }
+    if not (half_lives > 0.0) { continue }
+
+    half_life = duration / half_lives
+    tries.push(
+      if background.is_zero() {
+        matching_total(series, half_life.ln(), log_undercount)
+      } else {
+        estimate_of(guesses.saturated(series, background, half_life, log_undercount.expm1()))
+      }
+    )
   }
 
-  guesses.min_by(estimate => estimate.misfit(series)) else panic("there's a guess")
+  tries.min_by(estimate => estimate.misfit(series, background)) else panic("there's a guess")
 }
 
 // Roughly matches the mean time of the counts. A saturated detector's counts stay level for about
@@ -136,7 +171,7 @@ fn guess(series: Series, log_undercount: F64) -> Estimate {
 
 // Chooses the rate at which the expected counts add up to the real ones.
 fn matching_total(series: Series, log_half_life: F64, log_undercount: F64) -> Estimate {
-  unit_rate = parameters_at([0.0, log_half_life, log_undercount])
+  unit_rate = parameters_at([0.0, log_half_life, log_undercount], :ignored)
   rate = series.total_count() / likelihood.compare(series, unit_rate).sum(each => each.expected)
   Estimate { log_rate: rate.ln(), log_half_life, log_undercount }
 }
@@ -149,12 +184,12 @@ const longest_step = 2.0
 const max_steps = 200
 const max_idle_steps = 5  // A step is idle if it gains no more than rounding error.
 
-fn climb(series: Series, start: Estimate) -> Outcome {
+fn climb(series: Series, background: Background, start: Estimate) -> Outcome {
   claim identical(result.misfit, likelihood.misfit(series, result.parameters))
 
   var estimate = start, idle_steps = 0, is_settled = false
   for _ in 0..max_steps {
-    here = expand(series, estimate)
+    here = expand(series, background, estimate)
     tolerance = if idle_steps == 0 { settled_step } else { settled_idle_step }
     if here.newton_step(damping: 0.0) is some(step) and step.length() <= tolerance {
       estimate = estimate + step
@@ -162,13 +197,13 @@ fn climb(series: Series, start: Estimate) -> Outcome {
       break
     }
 
-    (step, gain) = here.downhill_step(series) else break
+    (step, gain) = here.downhill_step(series, background) else break
     estimate = estimate + step
     idle_steps = if gain > here.rounding { 0 } else { idle_steps + 1 }
     if idle_steps == max_idle_steps { break }
   }
 
-  parameters = parameters_at(estimate.components())
+  parameters = parameters_at(estimate.components(), background)
   Outcome { parameters, misfit: likelihood.misfit(series, parameters), is_settled }
 }
 
@@ -186,8 +221,9 @@ data Expansion {
   hessian: [[F64; 3]; 3],
 }
 
-fn expand(series: Series, at: Estimate) -> Expansion {
-  misfit = likelihood.misfit(series, parameters_at(Dual.variables(Dual.variables(at.components()))))
+fn expand(series: Series, background: Background, at: Estimate) -> Expansion {
+  variables = Dual.variables(Dual.variables(at.components()))
+  misfit = likelihood.misfit(series, parameters_at(variables, background))
   Expansion {
     at,
     misfit: misfit.real(),
@@ -209,7 +245,7 @@ fn Expansion.at_fixed_saturation(self) -> Expansion {
 
 // Returns the least damped step that doesn't make the fit worse, and how far it lowers the misfit.
 // Damping shortens a step and turns it toward the steepest descent, as in Levenberg's method.
-fn Expansion.downhill_step(self, series: Series) -> (Estimate, F64)? {
+fn Expansion.downhill_step(self, series: Series, background: Background) -> (Estimate, F64)? {
   scale = @gradient.sum(x => x.abs()) + @hessian.sum(row => row.sum(x => x.abs()))
   var reach = longest_step
   for doublings in 0..80 {
@@ -217,7 +253,7 @@ fn Expansion.downhill_step(self, series: Series) -> (Estimate, F64)? {
     step = @newton_step(damping) else continue
     if not (step.length() <= reach) { continue }
 
-    gain = @misfit - (@at + step).misfit(series)
+    gain = @misfit - (@at + step).misfit(series, background)
     if gain >= -@rounding { return (step, gain) }
     reach = step.length() / 2.0
   }

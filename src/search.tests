@@ -1,7 +1,7 @@
 import random
 import ./input
 import ./reference
-import ./samples { source }
+import ./samples { source, with_background }
 
 test "recovers the source behind noiseless counts, on any time scale and at any load" {
   half_life = each(1e-3, 153.0, 1e9)
@@ -36,7 +36,8 @@ fn expect_peak(series: Series, found: Parameters<F64>) {
           found.half_life * (1.0 + half_life),
           max(found.dead_time + load / found.initial_rate, 0.0),
         )
-        expect samples.log_likelihood(series, nearby) <= peak + 1e-14 * peak.abs()
+        expect samples.log_likelihood(series, Parameters { ..nearby, background: found.background })
+          <= peak + 1e-14 * peak.abs()
       }
     }
   }
@@ -157,7 +158,7 @@ test "a peak isn't the best fit if a level rate that stops at once is more likel
     1.499 0.255 19
     1.755 0.036 1
     """)
-  peak = climb(series, guess(series, log_undercount: 0.0))
+  peak = climb(series, :ignored, guess(series, log_undercount: 0.0))
   steep = source(64.0 * F64(900).exp2(), 1.7706 / 900.0, 1.0 / 64.0)
   expect peak.is_settled and likelihood.misfit(series, steep) < peak.misfit - 0.1
   expect not most_likely(series).is_settled
@@ -171,4 +172,57 @@ test "a saturated run whose last interval alone falls has no peak, and the searc
   outcome = most_likely(series)
   expect not outcome.is_settled
   expect outcome.misfit.is_near(likelihood.cliff_misfit(series), 1e-4)
+}
+
+test "recovers the source above a held background, however strong and at any load" {
+  half_life = each(1e-3, 1e9)
+  rate = 1e16 / half_life
+  (load, held) = (each(0.001, 0.3, 30.0), rate * each(1e-7, 0.01, 3.0))
+  truth = with_background(source(rate, half_life, load / rate), held)
+
+  outcome = most_likely(samples.noiseless(truth, 30, half_life / 2.0), :held(held))
+  expect outcome.is_settled and outcome.parameters.background == held
+  for parameter in model.Parameter.all {
+    expect (outcome.parameters.get(parameter) / truth.get(parameter)).is_near(1.0, 1e-6)
+  }
+}
+
+test "with a held background, noisy counts settle on a peak that's as likely as the truth" (
+  seed: u32,
+) {
+  samples.Experiment { truth, series } = samples.background_experiment(seed)
+  outcome = most_likely(series, :held(truth.background else panic("it has one")))
+  expect outcome.is_settled
+  expect samples.log_likelihood(series, outcome.parameters) >= samples.log_likelihood(series, truth)
+  expect_peak(series, outcome.parameters)
+}
+
+test "a held background of zero changes nothing" (seed: u32) {
+  series = samples.batches(seed)
+  expect most_likely(series, :held(0.0)) == most_likely(series)
+}
+
+test "a held background with no source, or a drop to it, has no peak to settle on" {
+  counts: List<Int> = each([500, 500, 500, 500], [400, 400, 400, 400], [900, 900, 500, 500])
+  expect not most_likely(samples.of_counts(1.0, counts), :held(500.0)).is_settled
+}
+
+// The expected value comes from a separate Nelder-Mead search.
+test "finds a slow decay that makes up for a held background that's too low" {
+  series = input.parse("""
+    0       0.941881 275158
+    34.9484 3.12985  905
+    51.5418 1.14431  307
+    53.301  2.15208  574
+    55.4531 2.85828  793
+    58.3114 2.97207  814
+    61.2835 1.34903  356
+    98.6229 2.37989  616
+    101.003 0.411    111
+    101.414 0.778    199
+    102.192 0.376278 103
+    107.835 3.2586   909
+    """)
+  outcome = most_likely(series, :held(104.13))
+  expect outcome.is_settled and outcome.misfit.is_near(1565.2, 0.5)
 }

@@ -71,6 +71,8 @@ pub fn Series.elapsed(self, interval: Interval) -> F64 { interval.start - @inter
 
 pub fn Series.total_count(self) -> F64 { @intervals.sum(interval => F64(interval.count)) }
 
+pub fn Series.total_live(self) -> F64 { @intervals.sum(interval => interval.live) }
+
 fn Interval.end(self) -> F64 { @start + @live }
 
 // Allows for the rounding of decimals to floats, by which 0.1 + 0.2 comes out later than 0.3.

@@ -1,0 +1,108 @@
+// Proposes starts for a search that allows for a background. The mean time of the counts then says
+// little about the half-life, since most of them may not come from the source.
+import ./background { Background }
+import ./likelihood
+import ./model { Parameters }
+import ./series { Series }
+
+// Returns a guess for each time scale of the series, from within its first interval to beyond its
+// end. A weak source can have a peak at any of them.
+pub fn unsaturated(series: Series, background: Background) -> List<Parameters<F64>> {
+  var mean_lives: List<F64> = [series.intervals[0].live / 3.0]
+  for interval in series.intervals {
+    end = series.elapsed(interval) + interval.live
+    if end >= 2.0 * mean_lives[mean_lives.size - 1] { mean_lives.push(end) }
+  }
+
+  mean_lives.push(4.0 * mean_lives[mean_lives.size - 1])
+  mean_lives.map(mean_life => {
+    decay = decay_of(series, mean_life * F64(2).ln(), load: 0.0)
+    held = background.held_rate() else panic("there's a background")
+    [decay.above_held(series, held), decay.above_lowered(series, held)].min_by(
+      guess => likelihood.misfit(series, guess)
+    ) else panic("there are two")
+  })
+}
+
+// `load` is what the source adds to the detector's undercount at the start, as a fraction of the
+// background's own undercount.
+pub fn saturated(
+  series: Series,
+  background: Background,
+  half_life: F64,
+  load: F64,
+) -> Parameters<F64> {
+  held = background.held_rate() else panic("there's a background")
+  decay_of(series, half_life, load).above_held(series, held)
+}
+
+// The observed rate is a level floor from the background, and a decay above it. This is the decay's
+// shape. `counts` has its count in each interval for an initial rate of one, and `total` their sum.
+data Decay { half_life: F64, load: F64, counts: List<F64>, total: F64 }
+
+fn decay_of(series: Series, half_life: F64, load: F64) -> Decay {
+  unit_rate = Parameters { initial_rate: 1.0, half_life, dead_time: load }
+  counts =
+    series.intervals.map(interval => unit_rate.expected(series.elapsed(interval), interval.live))
+  Decay { half_life, load, counts, total: counts.sum() }
+}
+
+// Chooses the rate at which the expected counts add up to the real ones.
+fn Decay.above_held(self, series: Series, held: F64) -> Parameters<F64> {
+  (total, live) = (series.total_count(), series.total_live())
+  share = zero_of(total, share => {
+    (1.0 - share) * total - @with_held(share * total, held).floor() * live
+  })
+
+  @with_held(share * total, held)
+}
+
+// Returns the parameters at which the decay has `count` counts in all.
+fn Decay.with_held(self, count: F64, held: F64) -> Parameters<F64> {
+  rate = count / @total
+  excess = Parameters { initial_rate: rate, half_life: @half_life, dead_time: @load / rate }
+
+  // The undercount k is 1 + held * excess.dead_time / k.
+  excess.with_background(held, undercount: 0.5 + (0.25 + held * excess.dead_time).sqrt())
+}
+
+// Chooses the dead time that lowers a held background to the floor that the counts show.
+fn Decay.above_lowered(self, series: Series, held: F64) -> Parameters<F64> {
+  (rate, floor) = @best_rate_and_floor(series)
+  undercount = max(held / floor, 1.0)
+  dead_time = (undercount - 1.0) / held * undercount
+  Parameters { initial_rate: rate, half_life: @half_life, dead_time }.with_background(
+    held, undercount,
+  )
+}
+
+// Shares the counts between the decay and a floor, in the most likely way.
+fn Decay.best_rate_and_floor(self, series: Series) -> (F64, F64) {
+  (total, live) = (series.total_count(), series.total_live())
+  share = zero_of(total, share => {
+    var slope = 0.0
+    for i, interval in series.intervals {
+      (of_decay, of_floor) = (@counts[i] / @total, interval.live / live)
+      slope += F64(interval.count) * (of_decay - of_floor)
+        / (share * of_decay + (1.0 - share) * of_floor)
+    }
+
+    slope
+  })
+
+  (share * total / @total, (1.0 - share) * total / live)
+}
+
+// Returns roughly the share of the counts at which a falling function crosses zero. It bisects the
+// odds, and stops short of 0 and 1, since either part may have only a count or so.
+fn zero_of(total_count: F64, falling: fn(F64) -> F64) -> F64 {
+  var log_odds = 0.0, step = min(total_count.ln() + 2.0, -F64.epsilon().ln()) / 2.0
+  for _ in 0..20 {
+    log_odds += if falling(share_at(log_odds)) > 0.0 { step } else { -step }
+    step /= 2.0
+  }
+
+  share_at(log_odds)
+}
+
+fn share_at(log_odds: F64) -> F64 { 1.0 / (1.0 + (-log_odds).exp()) }
