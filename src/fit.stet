@@ -1,4 +1,5 @@
 // Decides whether a series has a fit that may be reported.
+import ./background { Background }
 import ./information
 import ./model { Parameter, Parameters }
 import ./search
@@ -32,7 +33,7 @@ pub type Refusal =
   | unsettled(pair: (Parameter, Parameter))
   | out_of_range
 
-pub fn of(series: Series, limit: ConditionLimit) -> Fit {
+pub fn of(series: Series, limit: ConditionLimit, background: Background = :ignored) -> Fit {
   // The limit is the caller's, and it's judged at the estimates that are returned.
   claim if succeeds {
     result.limit == limit
@@ -40,17 +41,20 @@ pub fn of(series: Series, limit: ConditionLimit) -> Fit {
       and matrix.condition_number() == result.condition_number
   }
 
-  claim if succeeds { is_fit_at(series, search.most_likely(series), result) }
+  claim if succeeds {
+    is_fit_at(series, search.most_likely(series, background), result)
+  }
+
   claim (fails :no_counts) == every interval in series.intervals { interval.count == 0 }
 
   // Every other refusal has a true reason too, so a fit that may be reported always is.
   claim if fails refusal and refusal is not :no_counts {
-    is_reason_against(series, search.most_likely(series), limit, refusal)
+    is_reason_against(series, search.most_likely(series, background), limit, refusal)
   }
 
   if not series.intervals.any(interval => interval.count > 0) { fail Refusal.no_counts }
 
-  judge(series, search.most_likely(series), limit)
+  judge(series, search.most_likely(series, background), limit)
 }
 
 // The search settled on the estimates, and each standard error is its own parameter's, from the

@@ -17,7 +17,8 @@ pub type Information { units: [F64; 3], matrix: Matrix, modes: [Mode; 3] }
 // Returns none if the matrix is beyond the range of floats.
 pub fn at(series: Series, parameters: Parameters<F64>) -> Information? {
   // The dead time may be zero, so its unit is the mean time between counts at the start.
-  between_counts = parameters.dead_time + 1.0 / parameters.initial_rate
+  between_counts =
+    parameters.dead_time + 1.0 / (parameters.initial_rate + parameters.get(:background))
   units = [parameters.initial_rate, parameters.half_life, between_counts]
   of_matrix(expected_information(series, parameters, units), units)
 }
@@ -30,6 +31,7 @@ fn expected_information(series: Series, parameters: Parameters<F64>, units: [F64
     initial_rate: parameters.initial_rate + units[0] * changes[0],
     half_life: parameters.half_life + units[1] * changes[1],
     dead_time: parameters.dead_time + units[2] * changes[2],
+    background: parameters.background.map(rate => Dual<F64, 3>(rate)),
   }
 
   var matrix = [[0.0; 3]; 3]

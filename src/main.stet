@@ -1,6 +1,7 @@
 import cli
 import io
 import system
+import ./background { Background, Rate }
 import ./fit
 import ./input
 import ./report
@@ -9,9 +10,25 @@ import ./report
 data Options {
   file: cli.FileOrDash?,  // lines of start (s), live time (s) and count, or standard input
   max_condition: fit.ConditionLimit = fit.default_limit,  // the largest condition number to accept
+  background: BackgroundOption?,  // the background's true rate per second
 }
 
-Options is cli.Cli { file as "FILE" }
+Options is cli.Cli { file as "FILE", background as "--background RATE" }
+
+data BackgroundOption { rate: Rate }
+
+BackgroundOption is Shown {
+  fn text(self) -> Text { "{@rate}" }
+}
+
+BackgroundOption is FromText {
+  misfit = "must be a finite rate of zero or more"
+
+  fn read(text: Str) -> BackgroundOption? {
+    rate = try Rate.of(try text.to_float())
+    BackgroundOption { rate: rate.abs() }  // "-0" would be printed with its sign.
+  }
+}
 
 table Failure | exit_code: u8 {
   bad_series  | 1
@@ -35,7 +52,7 @@ fn main() -> u8 {
   claim never uses Stdout except [cli.read, cli.report, fit_and_print]
 
   // The input and the limit are those that the command line gave.
-  claim before fit_and_print(bytes, limit) {
+  claim before fit_and_print(bytes, limit, _) {
     any cli.read<Options>(_, _, _, _, _) returned options {
       limit == options.max_condition and any read_all(file) returned contents {
         identical(file, options.file) and contents == bytes
@@ -44,22 +61,28 @@ fn main() -> u8 {
   }
 
   claim after read_all(_) returned _ { fit_and_print called }
-  claim every fit_and_print(_, _) returned code { result == code }
+  claim every fit_and_print(_, _, _) returned code { result == code }
 
   options = cli.read<Options>("deadtime") catch e { return cli.report(e) }
   bytes = read_all(options.file) catch e { return stop(:unreadable, "{e}") }
-  fit_and_print(bytes, options.max_condition)
+  background: Background = if options.background is some(given) {
+    :held(given.rate)
+  } else {
+    :ignored
+  }
+
+  fit_and_print(bytes, options.max_condition, background)
 }
 
 // Returns the exit code.
-fn fit_and_print(bytes: [u8], limit: fit.ConditionLimit) -> u8 {
+fn fit_and_print(bytes: [u8], limit: fit.ConditionLimit, background: Background) -> u8 {
   claim never uses Stdout except [io.with_stdout]
 
   // It succeeds only by printing the report of this input's fit.
   claim if result == 0 {
     input.parse(bytes) returns series
-      and fit.of(series, limit) returns best
-      and io.printed() == report.of_fit(series, best).bytes
+      and fit.of(series, limit, background) returns best
+      and io.printed() == report.of_fit(series, best, background).bytes
   }
 
   claim if input.parse(bytes) fails rejected {
@@ -69,7 +92,7 @@ fn fit_and_print(bytes: [u8], limit: fit.ConditionLimit) -> u8 {
   }
 
   claim if input.parse(bytes) returns series and not series.intervals.is_empty() {
-    if fit.of(series, limit) fails refusal {
+    if fit.of(series, limit, background) fails refusal {
       result == 3 and io.with_stdout never called and any stop(_, message) returned _ {
         message == "no fit: {report.of_refusal(refusal, limit)}"
       }
@@ -81,11 +104,11 @@ fn fit_and_print(bytes: [u8], limit: fit.ConditionLimit) -> u8 {
   series = input.parse(bytes) catch e { return stop(:bad_series, "line {e.number}: {e.reason}") }
   if series.intervals.is_empty() { return stop(:bad_series, "there are no intervals") }
 
-  best = fit.of(series, limit) catch refusal {
+  best = fit.of(series, limit, background) catch refusal {
     return stop(:no_fit, "no fit: {report.of_refusal(refusal, limit)}")
   }
 
-  io.with_stdout(add => add(report.of_fit(series, best))) catch e {
+  io.with_stdout(add => add(report.of_fit(series, best, background))) catch e {
     return stop(:output_lost, "the output is incomplete: {e}")
   }
 

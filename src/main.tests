@@ -3,10 +3,16 @@ import server/scenarios { CommandResult, run_command }
 
 const counts_file: [u8] = embed "../examples/barium-137m.txt"
 const report_file: [u8] = embed "../examples/barium-137m.out"
+const tube_file: [u8] = embed "../examples/barium-137m-tube.txt"
 const counts = counts_file.utf8_lossy()
 
 fn with_tool(scene: fn()) {
-  scenarios.run(main, autostart: false, files: [("counts", counts)], scene)
+  scenarios.run(
+    main,
+    autostart: false,
+    files: [("counts", counts), ("tube", tube_file.utf8_lossy())],
+    scene,
+  )
 }
 
 fn stopped(exit_code: u8, message: Str) -> CommandResult {
@@ -78,5 +84,72 @@ test "the clock's zero doesn't change the fit" with scenarios {
     )
     expect late.stdout.lines()[..4] == early.stdout.lines()[..4]
     expect late.stdout.contains("the true rate at 1800000000 s")
+  })
+}
+
+test "a held background gets a row of its own" with scenarios {
+  with_tool(() => {
+    stdout = """
+      parameter        estimate  standard error  unit
+      initial rate      2029.62            23.8  1/s
+      half-life          152.34           0.641  s
+      dead time     0.000110736        7.41e-06  s
+      background            0.5            held  1/s
+
+      The initial rate is the true rate at 0 s, without the background.
+      The condition number is 211.7, and the limit is 1000000.
+      The deviance is 7.88, with 9 degrees of freedom.
+
+      start  live   count   expected  residual
+          0   120  159517  159520.75     -0.01
+        180   120   76772   76799.46     -0.10
+        360   120   35438   35319.43      0.63
+        540   120   15838   15899.86     -0.49
+        720   120    7014    7102.30     -1.05
+        900   120    3195    3176.35      0.33
+       1080   120    1470    1436.18      0.89
+       1260   120     705     667.16      1.45
+       1440   120     311     327.76     -0.93
+       1620   120     167     178.06     -0.84
+       1800   120     114     112.05      0.18
+       1980   120      72      82.95     -1.23
+
+      """
+    expect run_command("tube --background 0.5") == CommandResult { stdout }
+  })
+}
+
+test "a background of zero gives the numbers that none does" with scenarios {
+  zero = each("0", "-0", "0.0e5")
+  with_tool(() => {
+    stdout = report_file.utf8_lossy()
+      .replace("\n\nThe initial", "\nbackground              0            held  1/s\n\nThe initial")
+      .replace("at 0 s.", "at 0 s, without the background.")
+    expect run_command("counts --background {zero}") == CommandResult { stdout }
+  })
+}
+
+test "a held rate is printed in full" with scenarios {
+  with_tool(() => {
+    expect run_command("tube --background 0.51234567890123").stdout.contains(" 0.51234567890123 ")
+  })
+}
+
+test "a bad rate is a usage error" with scenarios {
+  rate = each("-1", "-1e-9", "inf", "nan", "1e999", "some", "0.5/s", "")
+  with_tool(() => {
+    expect run_command("tube --background={rate}")
+      == stopped(2, "--background must be a finite rate of zero or more (see --help)")
+  })
+}
+
+test "a background with no source is refused" with scenarios {
+  with_tool(() => {
+    result = run_command(
+      "--background 5",
+      input: "0 100 500\n100 100 500\n200 100 500\n300 100 500\n400 100 500\n",
+    )
+    expect result.exit_code == 3 and result.stdout == "" and result.stderr.contains("no fit")
+    expect not result.stderr.contains("background")
   })
 }

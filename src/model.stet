@@ -5,6 +5,7 @@ pub table Parameter | label: Str     | unit: Str {
   initial_rate      | "initial rate" | "1/s"
   half_life         | "half-life"    | "s"
   dead_time         | "dead time"    | "s"
+  background        | "background"   | "1/s"
 }
 
 // T is a float, or a dual number where derivatives are wanted. A background of none counts the same
@@ -21,6 +22,7 @@ pub fn Parameters.get<T: Elementary>(self, parameter: Parameter) -> T {
     :initial_rate => @initial_rate
     :half_life => @half_life
     :dead_time => @dead_time
+    :background => @background else T(0.0)
   }
 }
 

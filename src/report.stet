@@ -1,35 +1,41 @@
 // Puts a fit, or the reason that there's none, into words.
 import printf
 import unicode
+import ./background { Background }
 import ./fit { ConditionLimit, Fit, Refusal }
 import ./likelihood { Comparison }
 import ./model { Parameter }
 import ./series { Series }
 
-pub fn of_fit(series: Series, fit: Fit) -> Text {
+pub fn of_fit(series: Series, fit: Fit, background: Background = :ignored) -> Text {
   comparisons = likelihood.compare(series, fit.estimates)
   [
-    estimates_table(fit),
-    summary(series, fit, comparisons),
+    estimates_table(fit, background),
+    summary(series, fit, background, comparisons),
     residuals_table(series, comparisons),
   ].join("\n")
 }
 
-fn estimates_table(fit: Fit) -> Text {
+fn estimates_table(fit: Fit, background: Background) -> Text {
   var rows: List<List<Text>> = [["parameter", "estimate", "standard error", "unit"]]
-  for parameter in Parameter.all {
+  for parameter in background.fitted_parameters() {
     (estimate, error) = (fit.estimates.get(parameter), fit.standard_errors.get(parameter))
     rows.push([parameter.label, measured(estimate, error), significant(error, 3), parameter.unit])
+  }
+
+  if background is :held(rate) {
+    rows.push([Parameter.background.label, "{rate}", "held", Parameter.background.unit])
   }
 
   unicode.format_table(rows, [:left, :right, :right, :left])
 }
 
-fn summary(series: Series, fit: Fit, comparisons: [Comparison]) -> Text {
+fn summary(series: Series, fit: Fit, background: Background, comparisons: [Comparison]) -> Text {
   deviance = comparisons.sum(each => each.residual * each.residual)
-  freedom = (comparisons.size - Parameter.all.size).with_noun("degree", "degrees")
+  freedom = (comparisons.size - background.fitted_parameters().size).with_noun("degree", "degrees")
 
-  var text = "The initial rate is the true rate at {series.intervals[0].start} s.\n"
+  aside = if background is :ignored { "" } else { ", without the background" }
+  var text = "The initial rate is the true rate at {series.intervals[0].start} s{aside}.\n"
   if fit.estimates.dead_time == 0.0 {
     text += "The dead time is at its bound of zero, so the standard errors are only a guide.\n"
   }

@@ -42,7 +42,7 @@ test "however few the counts or short the run, errors without a warning cover th
     expect text.contains("uncertain by over 10%") != is_precise
     if warns_of_errors(text) { continue }
 
-    pulls = Parameter.all.map(each => {
+    pulls = samples.first_three.map(each => {
       (estimates.get(each) - truth.get(each)).abs() / errors.get(each)
     })
 

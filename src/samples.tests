@@ -1,7 +1,10 @@
 // Makes series for other tests. It calls none of the model's code, so that it can judge it.
 import random
-import ./model { Parameters }
+import ./model { Parameter, Parameters }
 import ./series { Interval, Series }
+
+// The parameters that every fit has.
+pub const first_three: List<Parameter> = [:initial_rate, :half_life, :dead_time]
 
 pub fn source(initial_rate: F64, half_life: F64, dead_time: F64) -> Parameters<F64> {
   Parameters { initial_rate, half_life, dead_time }

@@ -12,7 +12,7 @@ test "recovers the source behind noiseless counts, on any time scale and at any 
 
   outcome = most_likely(samples.noiseless(truth, 40, half_lives * half_life / 40.0))
   expect outcome.is_settled
-  for parameter in model.Parameter.all {
+  for parameter in samples.first_three {
     expect (outcome.parameters.get(parameter) / truth.get(parameter)).is_near(1.0, 1e-6)
   }
 }
@@ -72,7 +72,7 @@ fn expect_most_likely(experiment: samples.Experiment) {
     return
   }
 
-  for parameter in model.Parameter.all {
+  for parameter in samples.first_three {
     score = reference.score(series, found, parameter)
     is_on_bound = parameter == :dead_time and found.dead_time == 0.0
     expect score <= 1e-6 and (is_on_bound or score >= -1e-6)
@@ -182,7 +182,7 @@ test "recovers the source above a held background, however strong and at any loa
 
   outcome = most_likely(samples.noiseless(truth, 30, half_life / 2.0), :held(held))
   expect outcome.is_settled and outcome.parameters.background == held
-  for parameter in model.Parameter.all {
+  for parameter in samples.first_three {
     expect (outcome.parameters.get(parameter) / truth.get(parameter)).is_near(1.0, 1e-6)
   }
 }
