@@ -1,10 +1,12 @@
 // The ways to allow for what a detector counts with no source near it.
 import ./model { Parameter }
+import ./series { Interval, Series }
 
 // A true rate, per second.
 pub type Rate = F64 where 0.0 <= it < F64.infinity()
 
-pub type Background = ignored | held(Rate)
+// A blank was counted with no source. It's empty if the series is all that there is.
+pub type Background = ignored | held(Rate) | fitted(blank: Series)
 
 // Returns none for a rate of zero too, so that it gives exactly the fit that ignores it.
 pub fn Background.held_rate(self) -> F64? {
@@ -13,7 +15,11 @@ pub fn Background.held_rate(self) -> F64? {
 
 // They're in the order of Parameter's cases.
 pub fn Background.fitted_parameters(self) -> List<Parameter> {
-  [:initial_rate, :half_life, :dead_time]
+  if self is :fitted(_) { Parameter.all.list() } else { [:initial_rate, :half_life, :dead_time] }
 }
 
-pub fn Background.is_zero(self) -> Bool { @held_rate() is none }
+pub fn Background.is_zero(self) -> Bool { self is not :fitted(_) and @held_rate() is none }
+
+pub fn Background.blank_intervals(self) -> [Interval] {
+  if self is :fitted(blank) { blank.intervals } else { [] }
+}

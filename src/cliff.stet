@@ -16,7 +16,11 @@ pub fn best(series: Series, background: Background) -> Cliff {
     return Cliff { misfit: likelihood.cliff_misfit(series), end: series.elapsed(last) + last.live }
   }
 
-  var tails: List<Pool> = [Pool {}]
+  // A blank counts as coming after any drop.
+  var blank = Pool {}
+  for interval in background.blank_intervals() { blank = blank.joined(pool_of(interval)) }
+
+  var tails: List<Pool> = [blank]
   for interval in reverse series.intervals[1..] {
     tails.push(tails[tails.size - 1].joined(pool_of(interval)))
   }
@@ -43,16 +47,16 @@ pub fn best(series: Series, background: Background) -> Cliff {
 
 // Returns the observed rates before and after the drop, for each peak of their likelihood.
 fn rates(before: Pool, after: Pool, background: Background) -> List<(F64, F64)> {
-  held = background.held_rate() else panic("there's a background")
-
-  // A dead time can only lower the background, and a source can only add to it.
-  (level, floor) = (before.rate(), min(after.rate(), held))
+  // A dead time can only lower a held background, and a source can only add to any.
+  highest_floor = background.held_rate() else F64.infinity()
+  (level, floor) = (before.rate(), min(after.rate(), highest_floor))
   if floor >= level {
-    common = min(before.joined(after).rate(), held)
+    common = min(before.joined(after).rate(), highest_floor)
     return [(common, common)]
   }
 
   // The level allows a dead time of at most 1 / level, which can lower the background only so far.
+  held = background.held_rate() else return [(level, floor)]
   if floor >= observed(held, 1.0 / level) { return [(level, floor)] }
 
   [0.0, 1.0].map(weight => {

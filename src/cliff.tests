@@ -96,3 +96,37 @@ test "the misfit stays precise with huge counts" {
   counts = [level - 2_000_000_000, level + 2_000_000_000, floor, floor]
   expect misfit_of(counts, :held(1e18)).is_near(1.0, 1e-3)
 }
+
+test "a fitted background matches any drop, but no rise" {
+  no_blank: Background = :fitted(Series())
+  expect misfit_of([100, 100, each(100, 60), 7, 7], no_blank).is_near(0.0, 1e-12)
+  expect misfit_of([100, 100, 0, 0], no_blank).is_near(0.0, 1e-12)
+  expect misfit_of([10, 30], no_blank)
+    .is_near(textbook_misfit(10.0, 20.0) + textbook_misfit(30.0, 20.0), 1e-12)
+}
+
+test "a cliff's floor has to suit the blank too" {
+  blank: Background = :fitted(samples.of_counts(1.0, [30, 30]))
+  pooled = 2.0 * (textbook_misfit(10.0, 20.0) + textbook_misfit(30.0, 20.0))
+  expect misfit_of([100, 100, 10, 10], blank).is_near(pooled, 1e-12)
+  expect misfit_of([10, 10], blank).is_near(pooled, 1e-12)
+  expect misfit_of([100, 100], blank).is_near(0.0, 1e-12)
+}
+
+test "with a blank, the best cliff is the best on a grid of floors and levels" (
+  drawn: [u8; 5],
+  in_blank: u8,
+) {
+  counts = drawn.map(count => Int(count) + 1)
+  var least = F64.infinity()
+  for i in 0..=64 {
+    floor = (F64(i) / 4.0).powi(2)
+    for j in i..=64 {
+      misfit = misfit_between(counts, (F64(j) / 4.0).powi(2), floor)
+      least = min(least, misfit + textbook_misfit(F64(in_blank), floor))
+    }
+  }
+
+  found = misfit_of(counts, :fitted(samples.of_counts(1.0, [Int(in_blank)])))
+  expect least - 0.5 <= found <= least + 1e-9
+}

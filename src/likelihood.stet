@@ -1,23 +1,32 @@
-// The Poisson likelihood of a series, and what follows from it.
+// The Poisson likelihood of a series and any blank, and what follows from it.
 import extra/dual { Elementary }
+import ./background { Background }
 import ./model { Parameters }
 import ./series { Interval, Series }
 
 // Returns the negative log-likelihood, less that of a model that matches every count. That's half
 // of the deviance, and it stays small enough to compare precisely however large the counts are.
-pub fn misfit<T: Elementary>(series: Series, parameters: Parameters<T>) -> T {
+pub fn misfit<T: Elementary>(
+  series: Series,
+  parameters: Parameters<T>,
+  background: Background = :ignored,
+) -> T {
   var sum = T(0.0)
   for interval in series.intervals {
+    (elapsed, count) = (series.elapsed(interval), F64(interval.count))
+
     // Where nothing is expected, the logarithm has no derivative by the background.
-    sum = sum
-      + if interval.count == 0 {
-        parameters.expected(series.elapsed(interval), interval.live)
-      } else {
-        count_misfit(
-          F64(interval.count),
-          parameters.log_expected(series.elapsed(interval), interval.live),
-        )
-      }
+    if interval.count == 0 {
+      sum = sum + parameters.expected(elapsed, interval.live)
+    } else {
+      sum = sum + count_misfit(count, parameters.log_expected(elapsed, interval.live))
+    }
+  }
+
+  floor = parameters.floor()
+  for interval in background.blank_intervals() {
+    (expected, count) = (floor * interval.live, F64(interval.count))
+    sum = sum + if interval.count == 0 { expected } else { count_misfit(count, expected.ln()) }
   }
 
   sum
@@ -57,9 +66,19 @@ pub fn compare(series: Series, parameters: Parameters<F64>) -> List<Comparison> 
   claim result.size == series.intervals.size
 
   series.intervals.map(interval => {
-    log_expected = parameters.log_expected(series.elapsed(interval), interval.live)
-    expected = log_expected.exp()
-    size = (2.0 * count_misfit(F64(interval.count), log_expected)).sqrt()
-    Comparison { expected, residual: size.copysign(F64(interval.count) - expected) }
+    comparison(interval.count, parameters.log_expected(series.elapsed(interval), interval.live))
   })
+}
+
+// Returns a comparison for each interval of a blank, in order.
+pub fn compare_blank(blank: [Interval], parameters: Parameters<F64>) -> List<Comparison> {
+  claim result.size == blank.size
+
+  blank.map(interval => comparison(interval.count, (parameters.floor() * interval.live).ln()))
+}
+
+fn comparison(count: Int, log_expected: F64) -> Comparison {
+  expected = log_expected.exp()
+  size = (2.0 * count_misfit(F64(count), log_expected)).sqrt()
+  Comparison { expected, residual: size.copysign(F64(count) - expected) }
 }

@@ -55,3 +55,32 @@ test "real parameters come as near to the cliff as floats allow" {
   series = samples.of_counts(2.0, [12, 8, 3, 0])
   expect misfit(series, steep).is_near(cliff_misfit(series), 1e-9)
 }
+
+test "every interval of a blank joins the likelihood, and has a residual" (counts: List<u8>) {
+  series = samples.of_counts(2.0, [90, 61, 0, 14, 1])
+  blank = samples.of_counts(30.0, counts.map(count => Int(count)))
+  [a, b] = [(70.0, 0.04, 3.0), (55.0, 0.0, 0.5)].map(((rate, dead_time, background)) => {
+    with_background(source(rate, 2.0, dead_time), background)
+  }) else panic("there are two")
+
+  rise = samples.log_likelihood(series, b)
+    - samples.log_likelihood(series, a)
+    + samples.blank_log_likelihood(blank.intervals, b)
+    - samples.blank_log_likelihood(blank.intervals, a)
+
+  // A sum's rounding error grows with its size, and with its number of terms.
+  rounding = 1e-12 * F64(counts.size + 5).powi(2)
+  expect (misfit(series, a, :fitted(blank)) - misfit(series, b, :fitted(blank))).is_near(
+    rise, rounding,
+  )
+
+  deviance =
+    (compare(series, a) + compare_blank(blank.intervals, a)).sum(each => each.residual.powi(2))
+  expect deviance.is_near(2.0 * misfit(series, a, :fitted(blank)), rounding)
+}
+
+test "a blank without counts matches a background of zero" {
+  parameters = with_background(source(70.0, 2.0, 0.004), 0.0)
+  expect compare_blank(samples.of_counts(9.0, [0]).intervals, parameters)
+    == [Comparison { expected: 0.0, residual: 0.0 }]
+}

@@ -132,10 +132,23 @@ fn nearest(x: F64) -> Int {
   x.round().to_int() else panic("a sample's count fits in an Int")
 }
 
+// The textbook form of the count that's expected with no source.
+pub fn mean_blank_count(truth: Parameters<F64>, live: F64) -> F64 {
+  background = truth.background else 0.0
+  background * live / (1.0 + background * truth.dead_time)
+}
+
 // The textbook form of the log-likelihood, without the factorials.
 pub fn log_likelihood(series: Series, parameters: Parameters<F64>) -> F64 {
   series.intervals.sum(interval => {
     mean = mean_count(parameters, interval.start - series.intervals[0].start, interval.live)
     F64(interval.count) * mean.ln() - mean
+  })
+}
+
+pub fn blank_log_likelihood(blank: [Interval], parameters: Parameters<F64>) -> F64 {
+  blank.sum(interval => {
+    mean = mean_blank_count(parameters, interval.live)
+    if interval.count == 0 { -mean } else { F64(interval.count) * mean.ln() - mean }
   })
 }
