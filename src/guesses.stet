@@ -17,10 +17,11 @@ pub fn unsaturated(series: Series, background: Background) -> List<Parameters<F6
   mean_lives.push(4.0 * mean_lives[mean_lives.size - 1])
   mean_lives.map(mean_life => {
     decay = decay_of(series, mean_life * F64(2).ln(), load: 0.0)
-    held = background.held_rate() else panic("there's a background")
-    [decay.above_held(series, held), decay.above_lowered(series, held)].min_by(
-      guess => likelihood.misfit(series, guess)
-    ) else panic("there are two")
+    free = decay.above_fitted(series, background)
+    held = background.held_rate() else return free
+
+    tries = [decay.above_held(series, held), lowered_to(free, held)]
+    tries.min_by(guess => likelihood.misfit(series, guess)) else panic("there are two")
   })
 }
 
@@ -32,8 +33,9 @@ pub fn saturated(
   half_life: F64,
   load: F64,
 ) -> Parameters<F64> {
-  held = background.held_rate() else panic("there's a background")
-  decay_of(series, half_life, load).above_held(series, held)
+  decay = decay_of(series, half_life, load)
+  held = background.held_rate() else return decay.above_fitted(series, background)
+  decay.above_held(series, held)
 }
 
 // The observed rate is a level floor from the background, and a decay above it. This is the decay's
@@ -57,30 +59,33 @@ fn Decay.above_held(self, series: Series, held: F64) -> Parameters<F64> {
   @with_held(share * total, held)
 }
 
-// Returns the parameters at which the decay has `count` counts in all.
-fn Decay.with_held(self, count: F64, held: F64) -> Parameters<F64> {
+// Returns the source that would give `count` counts in all, with no background.
+fn Decay.alone(self, count: F64) -> Parameters<F64> {
   rate = count / @total
-  excess = Parameters { initial_rate: rate, half_life: @half_life, dead_time: @load / rate }
+  Parameters { initial_rate: rate, half_life: @half_life, dead_time: @load / rate }
+}
+
+fn Decay.with_held(self, count: F64, held: F64) -> Parameters<F64> {
+  excess = @alone(count)
 
   // The undercount k is 1 + held * excess.dead_time / k.
   excess.with_background(held, undercount: 0.5 + (0.25 + held * excess.dead_time).sqrt())
 }
 
-// Chooses the dead time that lowers a held background to the floor that the counts show.
-fn Decay.above_lowered(self, series: Series, held: F64) -> Parameters<F64> {
-  (rate, floor) = @best_rate_and_floor(series)
-  undercount = max(held / floor, 1.0)
-  dead_time = (undercount - 1.0) / held * undercount
-  Parameters { initial_rate: rate, half_life: @half_life, dead_time }.with_background(
-    held, undercount,
-  )
+// Chooses the dead time that lowers a held background to the floor of a guess that has no dead
+// time.
+fn lowered_to(free: Parameters<F64>, held: F64) -> Parameters<F64> {
+  undercount = max(held / free.floor(), 1.0)
+  excess = Parameters { ..free.above_floor(), dead_time: (undercount - 1.0) / held * undercount }
+  excess.with_background(held, undercount)
 }
 
 // Shares the counts between the decay and a floor, in the most likely way.
-fn Decay.best_rate_and_floor(self, series: Series) -> (F64, F64) {
-  (total, live) = (series.total_count(), series.total_live())
+fn Decay.above_fitted(self, series: Series, background: Background) -> Parameters<F64> {
+  (total, live) = (background.total_count(series), background.total_live(series))
+  in_blank = background.blank_intervals().sum(interval => F64(interval.count))
   share = zero_of(total, share => {
-    var slope = 0.0
+    var slope = -in_blank / (1.0 - share)
     for i, interval in series.intervals {
       (of_decay, of_floor) = (@counts[i] / @total, interval.live / live)
       slope += F64(interval.count) * (of_decay - of_floor)
@@ -90,7 +95,7 @@ fn Decay.best_rate_and_floor(self, series: Series) -> (F64, F64) {
     slope
   })
 
-  (share * total / @total, (1.0 - share) * total / live)
+  @alone(share * total).with_floor((1.0 - share) * total / live)
 }
 
 // Returns roughly the share of the counts at which a falling function crosses zero. It bisects the

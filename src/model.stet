@@ -30,20 +30,9 @@ const ln_2 = F64(2).ln()
 
 // Returns the count that's expected in `live` seconds that begin `elapsed` seconds after the rate
 // was the initial one.
-//
-// The detector sees a true rate of r + b as (r + b) / (1 + (r + b) * dead time). With k for the
-// background's own undercount, that's b / k, plus what it would see of r / k^2 alone if its dead
-// time were k times as long.
 pub fn Parameters.expected<T: Elementary>(self, elapsed: F64, live: F64) -> T {
-  background = @background else return @log_from_source(elapsed, live).exp()
-  undercount = 1.0 + background * @dead_time
-  excess = Parameters {
-    initial_rate: @initial_rate / undercount / undercount,
-    half_life: @half_life,
-    dead_time: @dead_time * undercount,
-  }
-
-  @floor() * live + excess.log_from_source(elapsed, live).exp()
+  if @background is none { return @log_from_source(elapsed, live).exp() }
+  @floor() * live + @above_floor().log_from_source(elapsed, live).exp()
 }
 
 // Returns the rate that's observed with no source.
@@ -52,8 +41,27 @@ pub fn Parameters.floor<T: Elementary>(self) -> T {
   background / (1.0 + background * @dead_time)
 }
 
-// Returns the parameters whose counts, above their floor, are those that self gives alone.
-// `undercount` is the background's true rate over that floor.
+// Returns a source that, with no background, would give the counts that are above the floor.
+//
+// The detector sees a true rate of r + b as (r + b) / (1 + (r + b) * dead time). With k for the
+// background's own undercount, that's b / k, plus what it would see of r / k^2 alone if its dead
+// time were k times as long.
+pub fn Parameters.above_floor<T: Elementary>(self) -> Parameters<T> {
+  undercount = 1.0 + @get(:background) * @dead_time
+  Parameters {
+    initial_rate: @initial_rate / undercount / undercount,
+    half_life: @half_life,
+    dead_time: @dead_time * undercount,
+  }
+}
+
+// Undoes `above_floor`, given the floor.
+pub fn Parameters.with_floor<T: Elementary>(self, floor: T) -> Parameters<T> {
+  undercount = 1.0 + floor * @dead_time
+  @with_background(floor * undercount, undercount)
+}
+
+// Undoes `above_floor`, given the background and its true rate over the floor.
 pub fn Parameters.with_background<T: Elementary>(
   self,
   background: T,

@@ -1,5 +1,6 @@
 // A slow, plain account of a fit's peak, slopes and information, to judge the program by. The two
 // share no code: it tries a grid, integrates hand-made derivatives, and inverts by cofactors.
+import ./background { Background }
 import ./model { Parameter, Parameters }
 import ./samples
 import ./series { Series }
@@ -28,13 +29,16 @@ pub fn fisher(series: Series, source: Parameters<F64>) -> Fisher {
 
 // Returns the log-likelihood's derivative by a parameter, in standard deviations of that
 // derivative.
-pub fn score(series: Series, source: Parameters<F64>, parameter: Parameter) -> F64 {
+pub fn score(
+  series: Series,
+  source: Parameters<F64>,
+  parameter: Parameter,
+  background: Background = :ignored,
+) -> F64 {
   var rise = 0.0, variance = 0.0
-  for interval in series.intervals {
-    start = interval.start - series.intervals[0].start
-    mean = samples.mean_count(source, start, interval.live)
-    slope = count_slopes(source, start, interval.live)[Int(parameter)]
-    rise += (F64(interval.count) / mean - 1.0) * slope
+  for Term { count, mean, slopes } in terms(series, source, background) {
+    slope = slopes[Int(parameter)]
+    rise += (count / mean - 1.0) * slope
     variance += slope * slope / mean
   }
 
@@ -69,18 +73,41 @@ pub fn best_on_grid(series: Series) -> F64 {
   best
 }
 
+data Term { count: F64, mean: F64, slopes: [F64; 4] }
+
+// Returns a term for each interval of the series, and of any blank.
+fn terms(series: Series, source: Parameters<F64>, background: Background) -> List<Term> {
+  var all = series.intervals.map(interval => {
+    start = interval.start - series.intervals[0].start
+    mean = samples.mean_count(source, start, interval.live)
+    Term { count: F64(interval.count), mean, slopes: count_slopes(source, start, interval.live) }
+  })
+
+  if background is :fitted(blank) {
+    for interval in blank.intervals {
+      slopes = count_slopes(Parameters { ..source, initial_rate: 0.0 }, 0.0, interval.live)
+      mean = samples.mean_blank_count(source, interval.live)
+      all.push(Term { count: F64(interval.count), mean, slopes: [0.0, 0.0, slopes[2], slopes[3]] })
+    }
+  }
+
+  all
+}
+
 // Returns the expected count's derivative by each parameter, by Simpson's rule.
-fn count_slopes(source: Parameters<F64>, start: F64, live: F64) -> [F64; 3] {
+fn count_slopes(source: Parameters<F64>, start: F64, live: F64) -> [F64; 4] {
   pieces = 200
-  var slopes = [0.0; 3]
+  var slopes = [0.0; 4]
   for i in 0..=pieces {
     half_lives = (start + live * F64(i) / F64(pieces)) / source.half_life
     rate = source.initial_rate * (-half_lives).exp2()
     weight = if i == 0 or i == pieces { 1.0 } else if i % 2 == 1 { 4.0 } else { 2.0 }
-    share = weight * live / F64(3 * pieces) * rate / (1.0 + rate * source.dead_time).powi(2)
-    slopes[0] += share / source.initial_rate
-    slopes[1] += share * half_lives * F64(2).ln() / source.half_life
-    slopes[2] -= share * rate
+    true_rate = rate + (source.background else 0.0)
+    share = weight * live / F64(3 * pieces) / (1.0 + true_rate * source.dead_time).powi(2)
+    slopes[0] += share * rate / source.initial_rate
+    slopes[1] += share * rate * half_lives * F64(2).ln() / source.half_life
+    slopes[2] -= share * true_rate * true_rate
+    slopes[3] += share
   }
 
   slopes

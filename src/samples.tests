@@ -94,6 +94,19 @@ pub fn background_experiment(seed: u32) -> Experiment {
   Experiment { truth, series }
 }
 
+// Counts for as long as the series did, in one to three intervals, on a clock of its own.
+pub fn blank_for(experiment: Experiment, seed: u32) -> Series {
+  var rng = random.new(~seed)
+  size = rng.between(1, 3)
+  live = experiment.series.total_live() / F64(size)
+  var counts = List<Int>()
+  for _ in 0..size {
+    counts.push(poisson(edit rng, mean_blank_count(experiment.truth, live)))
+  }
+
+  of_counts(live, counts)
+}
+
 // Short batches with long waits between them. The rate sinks slowly from one batch to the next, and
 // may fall fast within the last, so the likelihood often has more than one peak.
 pub fn batches(seed: u32) -> Series {

@@ -1,4 +1,5 @@
 // Finds the most likely parameters, by Newton's method on exact derivatives.
+import arrays
 import parallel
 import extra/dual { Dual, Elementary }
 import ./background { Background }
@@ -10,37 +11,73 @@ import ./series { Series }
 
 // The search moves in logarithms. They keep the rate and the half-life positive, and they
 // straighten the narrow valleys of the likelihood, along which all three change by one factor.
+//
+// The counts fix the floor that a background leaves much better than its true rate. So where that's
+// fitted, the search moves the floor, and the first three describe the counts above it.
 data Estimate {
   log_rate: F64,
   log_half_life: F64,
-  log_undercount: F64,  // ln(true rate / observed rate) at the start, which is never below zero
+  log_undercount: F64,   // ln(true rate / observed rate) at the start, which is never below zero
+  log_floor: F64 = 0.0,  // ln(1 + floor / floor_unit), or zero if it isn't fitted
 }
 
 Estimate is vector
 
-fn Estimate.components(self) -> [F64; 3] { [@log_rate, @log_half_life, @log_undercount] }
+fn Estimate.components(self) -> [F64; 4] {
+  [@log_rate, @log_half_life, @log_undercount, @log_floor]
+}
 
 fn Estimate.length(self) -> F64 { @components().sum(x => x * x).sqrt() }
 
-fn parameters_at<T: Elementary>(components: [T; 3], background: Background) -> Parameters<T> {
-  [log_rate, log_half_life, log_undercount] = components
+fn parameters_at<T: Elementary>(
+  components: [T; 4],
+  series: Series,
+  background: Background,
+) -> Parameters<T> {
+  [log_rate, log_half_life, log_undercount, log_floor] = components
   (initial_rate, half_life, load) = (log_rate.exp(), log_half_life.exp(), log_undercount.expm1())
   source = Parameters { initial_rate, half_life, dead_time: load / initial_rate }
+  if background is :fitted(_) {
+    return source.with_floor(log_floor.expm1() * floor_unit(series, background))
+  }
+
   held = background.held_rate() else return source
   Parameters { ..source, dead_time: load / (initial_rate + held), background: T(held) }
 }
 
-fn estimate_of(parameters: Parameters<F64>) -> Estimate {
-  true_rate = parameters.initial_rate + (parameters.background else 0.0)
+// Returns about the highest floor that the counts allow: the lowest rate of the blank together with
+// any tail of the series, if that had one more count. Below this the floor's valleys are straight,
+// and a logarithm would bend them.
+fn floor_unit(series: Series, background: Background) -> F64 {
+  blank = background.blank_intervals()
+  var count = 1.0 + blank.sum(interval => F64(interval.count))
+  var live = blank.sum(interval => interval.live), lowest = F64.infinity()
+  for interval in reverse series.intervals {
+    count += F64(interval.count)
+    live += interval.live
+    lowest = min(lowest, count / live)
+  }
+
+  lowest
+}
+
+fn estimate_of(parameters: Parameters<F64>, series: Series, background: Background) -> Estimate {
+  is_fitted = background is :fitted(_)
+  source = if is_fitted { parameters.above_floor() } else { parameters }
   Estimate {
-    log_rate: parameters.initial_rate.ln(),
-    log_half_life: parameters.half_life.ln(),
-    log_undercount: (true_rate * parameters.dead_time).log1p(),
+    log_rate: source.initial_rate.ln(),
+    log_half_life: source.half_life.ln(),
+    log_undercount: ((source.initial_rate + source.get(:background)) * source.dead_time).log1p(),
+    log_floor: if is_fitted {
+      (parameters.floor() / floor_unit(series, background)).log1p()
+    } else {
+      0.0
+    },
   }
 }
 
 fn Estimate.misfit(self, series: Series, background: Background) -> F64 {
-  likelihood.misfit(series, parameters_at(@components(), background))
+  likelihood.misfit(series, parameters_at(@components(), series, background), background)
 }
 
 // If it isn't settled, the likelihood was still rising, was flat or is higher toward a cliff, and
@@ -50,34 +87,37 @@ pub data Outcome { parameters: Parameters<F64>, misfit: F64, is_settled: Bool }
 pub fn most_likely(series: Series, background: Background = :ignored) -> Outcome {
   require series.intervals.any(interval => interval.count > 0)
 
-  claim identical(result.misfit, likelihood.misfit(series, result.parameters))
+  claim identical(result.misfit, likelihood.misfit(series, result.parameters, background))
 
   // It only settles for a peak that beats the cliff by more than a tie.
-  spec margin = 1e-6 + 1e-12 * (result.misfit + (result.misfit * series.total_count()).sqrt())
+  spec margin =
+    1e-6 + 1e-12 * (result.misfit + (result.misfit * background.total_count(series)).sqrt())
   claim if result.misfit - cliff.best(series, background).misfit > -margin { not result.is_settled }
 
-  best_cliff = cliff.best(series, background)
+  (best_cliff, total_count) = (cliff.best(series, background), background.total_count(series))
   starts =
     unsaturated_starts(series, background) + saturated_starts(series, background, best_cliff.end)
   var best = climb(series, background, starts[0])
   for start in starts[1..] {
     other = climb(series, background, start)
     gain = best.misfit - other.misfit
-    is_tie = gain.abs() <= tie_margin(series, best.misfit)
+    is_tie = gain.abs() <= tie_margin(total_count, best.misfit)
     is_better = if is_tie { other.is_settled and not best.is_settled } else { gain > 0.0 }
     if is_better { best = other }
   }
 
   // A peak that's lower than the cliff is only a local one, and one that ties is the cliff itself.
-  if best.misfit - best_cliff.misfit > -tie_margin(series, best.misfit) { best.is_settled = false }
+  if best.misfit - best_cliff.misfit > -tie_margin(total_count, best.misfit) {
+    best.is_settled = false
+  }
 
   best
 }
 
 const negligible_misfit = 1e-6
 
-fn tie_margin(series: Series, misfit: F64) -> F64 {
-  negligible_misfit + rounding_error(series, misfit)
+fn tie_margin(total_count: F64, misfit: F64) -> F64 {
+  negligible_misfit + rounding_error(total_count, misfit)
 }
 
 // The most likely comes first, and any that overflowed come last.
@@ -85,8 +125,8 @@ fn unsaturated_starts(series: Series, background: Background) -> List<Estimate> 
   if background.is_zero() { return [guess(series, log_undercount: 0.0)] }
 
   guesses.unsaturated(series, background)
-    .sorted_by(start => likelihood.misfit(series, start))
-    .map(start => estimate_of(start))
+    .sorted_by(start => likelihood.misfit(series, start, background))
+    .map(start => estimate_of(start, series, background))
 }
 
 // These run from 1 to 256, since the largest float is only about e^709. Two peaks can lie within a
@@ -98,7 +138,7 @@ const surveyed_log_undercounts: List<F64> = List.filled_by(25, i => (F64(i) / 3.
 // leaves out those whose slope leads to a better neighbor, and so keeps one beside each peak.
 fn saturated_starts(series: Series, background: Background, duration: F64) -> List<Estimate> {
   survey = parallel.map(surveyed_log_undercounts, saturation => {
-    best_at(series, background, best_guess(series, background, duration, saturation))
+    best_at(series, background, best_guess(series, background, duration, saturation), max_steps)
   })
 
   var starts = List<Estimate>()
@@ -116,9 +156,9 @@ fn saturated_starts(series: Series, background: Background, duration: F64) -> Li
 const rough_gain = 1e-3  // A start needn't be exact, so it stops at a step that gains this little.
 
 // Fits the other parameters at the start's saturation.
-fn best_at(series: Series, background: Background, start: Estimate) -> Estimate {
+fn best_at(series: Series, background: Background, start: Estimate, steps: Size) -> Estimate {
   var estimate = start
-  for _ in 0..max_steps {
+  for _ in 0..steps {
     here = expand(series, background, estimate).at_fixed_saturation()
     (step, gain) = here.downhill_step(series, background) else break
     estimate = estimate + step
@@ -150,7 +190,8 @@ fn best_guess(
       if background.is_zero() {
         matching_total(series, half_life.ln(), log_undercount)
       } else {
-        estimate_of(guesses.saturated(series, background, half_life, log_undercount.expm1()))
+        start = guesses.saturated(series, background, half_life, log_undercount.expm1())
+        estimate_of(start, series, background)
       }
     )
   }
@@ -171,7 +212,7 @@ fn guess(series: Series, log_undercount: F64) -> Estimate {
 
 // Chooses the rate at which the expected counts add up to the real ones.
 fn matching_total(series: Series, log_half_life: F64, log_undercount: F64) -> Estimate {
-  unit_rate = parameters_at([0.0, log_half_life, log_undercount], :ignored)
+  unit_rate = parameters_at([0.0, log_half_life, log_undercount, 0.0], series, :ignored)
   rate = series.total_count() / likelihood.compare(series, unit_rate).sum(each => each.expected)
   Estimate { log_rate: rate.ln(), log_half_life, log_undercount }
 }
@@ -182,16 +223,17 @@ const settled_step = 1e-7  // Newton's method converges so fast that the next wo
 const settled_idle_step = 1e-4
 const longest_step = 2.0
 const max_steps = 200
+const max_corrections = 5
 const max_idle_steps = 5  // A step is idle if it gains no more than rounding error.
 
 fn climb(series: Series, background: Background, start: Estimate) -> Outcome {
-  claim identical(result.misfit, likelihood.misfit(series, result.parameters))
+  claim identical(result.misfit, likelihood.misfit(series, result.parameters, background))
 
   var estimate = start, idle_steps = 0, is_settled = false
   for _ in 0..max_steps {
     here = expand(series, background, estimate)
     tolerance = if idle_steps == 0 { settled_step } else { settled_idle_step }
-    if here.newton_step(damping: 0.0) is some(step) and step.length() <= tolerance {
+    if here.newton_step(damping: 0.0) is some(step) and here.is_final(step, tolerance) {
       estimate = estimate + step
       is_settled = true
       break
@@ -203,13 +245,13 @@ fn climb(series: Series, background: Background, start: Estimate) -> Outcome {
     if idle_steps == max_idle_steps { break }
   }
 
-  parameters = parameters_at(estimate.components(), background)
-  Outcome { parameters, misfit: likelihood.misfit(series, parameters), is_settled }
+  parameters = parameters_at(estimate.components(), series, background)
+  Outcome { parameters, misfit: likelihood.misfit(series, parameters, background), is_settled }
 }
 
 // A smaller change in the misfit than this may be only rounding error.
-fn rounding_error(series: Series, misfit: F64) -> F64 {
-  1e-12 * (misfit + (misfit * series.total_count()).sqrt())
+fn rounding_error(total_count: F64, misfit: F64) -> F64 {
+  1e-12 * (misfit + (misfit * total_count).sqrt())
 }
 
 // The misfit and its derivatives at one estimate.
@@ -217,30 +259,53 @@ data Expansion {
   at: Estimate,
   misfit: F64,
   rounding: F64,
-  gradient: [F64; 3],
-  hessian: [[F64; 3]; 3],
+  gradient: [F64; 4],
+  hessian: [[F64; 4]; 4],
 }
 
 fn expand(series: Series, background: Background, at: Estimate) -> Expansion {
-  variables = Dual.variables(Dual.variables(at.components()))
-  misfit = likelihood.misfit(series, parameters_at(variables, background))
-  Expansion {
-    at,
-    misfit: misfit.real(),
-    rounding: rounding_error(series, misfit.real()),
-    gradient: misfit.v.d,
-    hessian: [misfit.d[0].d, misfit.d[1].d, misfit.d[2].d],
+  if background is :fitted(_) {
+    expand_along<4>(series, background, at)
+  } else {
+    expand_along<3>(series, background, at)
   }
+}
+
+// Takes derivatives by only the first n components, since each one costs time.
+fn expand_along<n>(series: Series, background: Background, at: Estimate) -> Expansion {
+  var variables = arrays.map(at.components(), x => Dual<Dual<F64, n>, n>(x))
+  for i in 0..n {
+    variables[i].v.d[i] = 1.0
+    variables[i].d[i].v = 1.0
+  }
+
+  misfit = likelihood.misfit(series, parameters_at(variables, series, background), background)
+  var gradient = [0.0; 4], hessian = [[0.0; 4]; 4]
+  for i in 0..n {
+    gradient[i] = misfit.v.d[i]
+    for j in 0..n { hessian[i][j] = misfit.d[i].d[j] }
+  }
+
+  rounding = rounding_error(background.total_count(series), misfit.real())
+  Expansion { at, misfit: misfit.real(), rounding, gradient, hessian }
+}
+
+// If only the floor can explain a count, its steps away from zero start out tiny, but each gains.
+fn Expansion.is_final(self, step: Estimate, tolerance: F64) -> Bool {
+  step.length() <= tolerance and -@gradient[3] * step.log_floor <= rough_gain
 }
 
 // With no slope along the saturation, and no coupling to it, a step leaves it alone.
 fn Expansion.at_fixed_saturation(self) -> Expansion {
-  (g, h) = (@gradient, @hessian)
-  Expansion {
-    ..self,
-    gradient: [g[0], g[1], 0.0],
-    hessian: [[h[0][0], h[0][1], 0.0], [h[1][0], h[1][1], 0.0], [0.0, 0.0, 1.0]],
+  var fixed = copy self
+  fixed.gradient[2] = 0.0
+  for i in 0..4 {
+    fixed.hessian[i][2] = 0.0
+    fixed.hessian[2][i] = 0.0
   }
+
+  fixed.hessian[2][2] = 1.0
+  fixed
 }
 
 // Returns the least damped step that doesn't make the fit worse, and how far it lowers the misfit.
@@ -255,18 +320,61 @@ fn Expansion.downhill_step(self, series: Series, background: Background) -> (Est
 
     gain = @misfit - (@at + step).misfit(series, background)
     if gain >= -@rounding { return (step, gain) }
+
+    // A background can make a valley so narrow that a straight step leaves it at once. So the
+    // other components get a chance to lead back into it, at the new saturation.
+    if not background.is_zero() and step.log_undercount != 0.0 {
+      bent = best_at(series, background, @at + step, max_corrections)
+      bent_gain = @misfit - bent.misfit(series, background)
+      if bent_gain > @rounding { return (bent - @at, bent_gain) }
+    }
+
     reach = step.length() / 2.0
   }
 
   none
 }
 
-// Returns the step to the minimum of the damped quadratic, among dead times of zero or more, or
-// none if the quadratic curves downward. The dead time's component is eliminated last, so that it
-// can be stopped at its bound before the other two are solved for.
+// Returns the step to the minimum of the damped quadratic, among dead times and floors of zero or
+// more, or none if the quadratic curves downward.
 fn Expansion.newton_step(self, damping: F64) -> Estimate? {
-  var h = copy @hessian, g = copy @gradient
-  for i in 0..3 { h[i][i] += damping }
+  var h = copy @hessian
+  for i in 0..4 { h[i][i] += damping }
+
+  to_bound = -@at.log_floor
+  if @step_with_free_floor(h) is some(step) and step.log_floor >= to_bound { return step }
+
+  // Otherwise the floor stops at zero, so long as it would go on falling from there.
+  var g = copy @gradient
+  for i in 0..4 { g[i] += h[i][3] * to_bound }
+  step = try @step_without_floor(h, g)
+  if g[3] + dot(h[3], step) < 0.0 { return none }
+  Estimate { ..step, log_floor: to_bound }
+}
+
+fn dot(row: [F64; 4], step: Estimate) -> F64 {
+  [0, 1, 2, 3].sum(i => row[i] * step.components()[i])
+}
+
+// Eliminates the floor's component first, and solves for it last.
+fn Expansion.step_with_free_floor(self, damped: [[F64; 4]; 4]) -> Estimate? {
+  if not (damped[3][3] > 0.0) { return none }
+
+  var h = copy damped, g = copy @gradient
+  for row in 0..3 {
+    factor = h[row][3] / h[3][3]
+    g[row] -= factor * g[3]
+    for column in 0..3 { h[row][column] -= factor * h[3][column] }
+  }
+
+  step = try @step_without_floor(h, g)
+  Estimate { ..step, log_floor: -(g[3] + dot(h[3], step)) / h[3][3] }
+}
+
+// Solves for the first three components. The dead time's is eliminated last, so that it can be
+// stopped at its bound before the other two are solved for.
+fn Expansion.step_without_floor(self, hessian: [[F64; 4]; 4], gradient: [F64; 4]) -> Estimate? {
+  var h = copy hessian, g = copy gradient
   for pivot in 0..2 {
     if not (h[pivot][pivot] > 0.0) { return none }
     for row in pivot + 1..3 {

@@ -2,6 +2,7 @@ import random
 import ./input
 import ./reference
 import ./samples { source, with_background }
+import ./series { Interval }
 
 test "recovers the source behind noiseless counts, on any time scale and at any load" {
   half_life = each(1e-3, 153.0, 1e9)
@@ -89,20 +90,20 @@ test "no source on a wide grid is more likely than the search's best, or the cli
 
 test "a Newton step lands on the minimum of a quadratic, or on the dead time's bound" {
   // The free minimum is a step of (1, -2, -3) away.
-  hessian = [[4.0, 1.0, 2.0], [1.0, 3.0, -1.0], [2.0, -1.0, 5.0]]
+  hessian = [[4.0, 1.0, 2.0, 0.0], [1.0, 3.0, -1.0, 0.0], [2.0, -1.0, 5.0, 0.0], [0.0; 4]]
   (log_undercount, expected) = each((7.0, [1.0, -2.0, -3.0]), (0.8, [-0.4, -0.8, -0.8]))
   at = Estimate { log_rate: 0.0, log_half_life: 0.0, log_undercount }
-  quadratic = Expansion { at, misfit: 0.0, rounding: 0.0, gradient: [4.0, 2.0, 11.0], hessian }
+  quadratic = Expansion { at, misfit: 0.0, rounding: 0.0, gradient: [4.0, 2.0, 11.0, 0.0], hessian }
   step = quadratic.newton_step(damping: 0.0) else panic("it curves upward")
   for i in 0..3 { expect step.components()[i].is_near(expected[i], 1e-12) }
 }
 
 test "where the misfit curves down along the dead time, only its bound can stop a step" {
-  hessian = [[1.0, 0.0, 0.0], [0.0, 1.0, 0.0], [0.0, 0.0, -1.0]]
+  hessian = [[1.0, 0.0, 0.0, 0.0], [0.0, 1.0, 0.0, 0.0], [0.0, 0.0, -1.0, 0.0], [0.0; 4]]
   at = Estimate { log_rate: 0.0, log_half_life: 0.0, log_undercount: 0.5 }
-  rising = Expansion { at, misfit: 0.0, rounding: 0.0, gradient: [0.0, 0.0, 1.0], hessian }
+  rising = Expansion { at, misfit: 0.0, rounding: 0.0, gradient: [0.0, 0.0, 1.0, 0.0], hessian }
   expect rising.newton_step(damping: 0.0) == Estimate { ..at, log_undercount: -0.5 }
-  expect Expansion { ..rising, gradient: [0.0, 0.0, -1.0] }.newton_step(damping: 0.0) is none
+  expect Expansion { ..rising, gradient: [0.0, 0.0, -1.0, 0.0] }.newton_step(damping: 0.0) is none
 }
 
 test "counts that don't decay, or that vanish at once, have no peak to settle on" {
@@ -225,4 +226,96 @@ test "finds a slow decay that makes up for a held background that's too low" {
     """)
   outcome = most_likely(series, :held(104.13))
   expect outcome.is_settled and outcome.misfit.is_near(1565.2, 0.5)
+}
+
+test "recovers all four parameters from noiseless counts, however strong the background" {
+  half_life = each(1e-3, 1e9)
+  rate = 1e16 / half_life
+  load = each(0.001, 0.3, 30.0)
+  truth = with_background(source(rate, half_life, load / rate), rate * each(1e-5, 0.01, 1.0))
+
+  outcome = most_likely(samples.noiseless(truth, 30, half_life / 2.0), :fitted(Series()))
+  expect outcome.is_settled
+  for parameter in model.Parameter.all {
+    expect (outcome.parameters.get(parameter) / truth.get(parameter)).is_near(1.0, 1e-6)
+  }
+}
+
+test "with a fitted background, the likelihood of the series and any blank peaks at the estimates" (
+  seed: u32,
+) {
+  experiment = samples.background_experiment(seed)
+  samples.Experiment { truth, series } = experiment
+  blank = if each(true, false) { samples.blank_for(experiment, seed) } else { Series() }
+  outcome = most_likely(series, :fitted(blank))
+  found = outcome.parameters
+  expect outcome.is_settled
+  expect samples.log_likelihood(series, found)
+      + samples.blank_log_likelihood(blank.intervals, found)
+    >= samples.log_likelihood(series, truth) + samples.blank_log_likelihood(blank.intervals, truth)
+
+  // The reference divides by each mean, and a blank's may be zero.
+  nearby = with_background(found, found.get(:background) + 1e-100)
+  for parameter in model.Parameter.all {
+    score = reference.score(series, nearby, parameter, :fitted(blank))
+    expect score <= 1e-6 and (found.get(parameter) == 0.0 or score >= -1e-6)
+  }
+}
+
+test "counts that call for a negative background get exactly zero, and the fit without one" {
+  truth = with_background(source(1e4, 10.0, each(1e-5, -1e-5)), -20.0)
+  series = samples.noiseless(truth, 20, 4.0)
+  (outcome, without) = (most_likely(series, :fitted(Series())), most_likely(series))
+  expect outcome.is_settled and outcome.parameters.get(:background).bits() == 0
+  for parameter in samples.first_three {
+    expected = without.parameters.get(parameter)
+    expect outcome.parameters.get(parameter).is_near(expected, 1e-9 * expected)
+  }
+}
+
+test "a long empty tail gives a background of zero, where the source's counts underflow" {
+  var series = samples.of_counts(1.0, [9000, 5000, 2600, 1300])
+  series.add(Interval { start: 1e5, live: 100.0, count: 0 })
+  outcome = most_likely(series, :fitted(Series()))
+  expect outcome.is_settled and outcome.parameters.background == 0.0
+}
+
+test "a climb from a floor of zero doesn't settle until the floor explains a stray count" {
+  var series = samples.of_counts(1.0, [9000, 5000, 2600, 1300])
+  series.add(Interval { start: 70.0, live: 100.0, count: 1 })
+  start = estimate_of(most_likely(series).parameters, series, :fitted(Series()))
+  outcome = climb(series, :fitted(Series()), start)
+  expect outcome.is_settled and outcome.parameters.get(:background).is_near(0.01, 1e-3)
+}
+
+test "a Newton step stops the floor at zero, and moves the others to suit" {
+  // The free minimum is a step of (1, 0, 0, -2) away.
+  hessian = [[2.0, 0.0, 0.0, 1.0], [0.0, 1.0, 0.0, 0.0], [0.0, 0.0, 1.0, 0.0], [1.0, 0.0, 0.0, 2.0]]
+  (log_floor, expected) = each((3.0, [1.0, 0.0, 0.0, -2.0]), (0.5, [0.25, 0.0, 0.0, -0.5]))
+  at = Estimate { log_rate: 0.0, log_half_life: 0.0, log_undercount: 1.0, log_floor }
+  quadratic = Expansion { at, misfit: 0.0, rounding: 0.0, gradient: [0.0, 0.0, 0.0, 3.0], hessian }
+  step = quadratic.newton_step(damping: 0.0) else panic("it curves upward")
+  for i in 0..4 { expect step.components()[i].is_near(expected[i], 1e-12) }
+}
+
+test "a level rate, or a drop from one to another, has no peak with a fitted background" {
+  counts: List<Int> =
+    each([500, 500, 500, 500, 500], [900, 900, 900, 50, 50], [900, 50, 50, 50, 50])
+  expect not most_likely(samples.of_counts(1.0, counts), :fitted(Series())).is_settled
+}
+
+// The expected value comes from a separate Nelder-Mead search.
+test "follows a valley that's too narrow for straight steps" {
+  series = input.parse("""
+    0                    0.033821059276176499 117592352
+    0.033821059276176499 0.11978209053857462  412801137
+    0.15360314981475112  0.16761645646414666  567315215
+    0.32121960627889778  0.14802434630354988  490290417
+    0.46924395258244767  0.12007949217149307  389931138
+    0.58932344475394072  0.073259081324792003 234325088
+    0.66258252607873269  0.25950530831366453  806912106
+    1.2791772562616246   0.098224423963528415 274125612
+    """)
+  outcome = most_likely(series, :fitted(Series()))
+  expect outcome.is_settled and outcome.misfit.is_near(3.851841, 1e-5)
 }
