@@ -1,56 +1,110 @@
 // How well a series determines the parameters, judged by its Fisher information matrix.
 import extra/dual { Dual }
+import ./background { Background }
 import ./eigen { Matrix, Mode }
 import ./model { Parameter, Parameters }
 import ./series { Series }
 
 // Each parameter is measured in a unit of its own size, so the unit of time doesn't change the
 // condition number. Scaling to a unit diagonal would do that too, but it would hide a parameter
-// that has almost no effect on the counts. Rows are in the order of Parameter's cases.
-pub type Information { units: [F64; 3], matrix: Matrix, modes: [Mode; 3] }
+// that has almost no effect on the counts. There's a row for each fitted parameter, in the order of
+// Parameter's cases.
+pub type Information { units: [F64; 4], matrix: Matrix, modes: List<Mode> }
+  claim 3 <= @matrix.size <= 4 and @modes.size == @matrix.size
   claim identical(@modes, eigen.modes(@matrix))
   claim eigen.is_weakest_first(@modes)
-  claim every i in 0..3 {
-    every j in 0..3 { @matrix[i][j].is_finite() }
+  claim every row in @matrix {
+    row.size == @matrix.size and every entry in row { entry.is_finite() }
   }
 
+pub spec fn Information.has_row(self, parameter: Parameter) -> Bool {
+  Int(parameter) < @matrix.size
+}
+
 // Returns none if the matrix is beyond the range of floats.
-pub fn at(series: Series, parameters: Parameters<F64>) -> Information? {
+pub fn at(
+  series: Series,
+  estimates: Parameters<F64>,
+  background: Background = :ignored,
+) -> Information? {
+  claim if result is some(made) { made.has_row(:background) == (background is :fitted(_)) }
+
+  // Otherwise intervals without counts would make a background of zero look exactly known.
+  var parameters = copy estimates
+  if background is :fitted(_) {
+    parameters.background = max(estimates.get(:background), 1.0 / background.total_live(series))
+  }
+
   // The dead time may be zero, so its unit is the mean time between counts at the start.
-  between_counts =
-    parameters.dead_time + 1.0 / (parameters.initial_rate + parameters.get(:background))
-  units = [parameters.initial_rate, parameters.half_life, between_counts]
-  of_matrix(expected_information(series, parameters, units), units)
+  true_rate = parameters.initial_rate + parameters.get(:background)
+  between_counts = parameters.dead_time + 1.0 / true_rate
+  var units = [
+    parameters.initial_rate,
+    parameters.half_life,
+    between_counts,
+    parameters.get(:background),
+  ]
+  var matrix = expected_information(series, background, parameters, units)
+  if background is not :fitted(_) { return of_matrix(corner(matrix, 3), units) }
+
+  // The background's own size would make a low one look ill-conditioned. So its unit is the one
+  // that gives it the initial rate's entry on the diagonal, unless it has no effect at all.
+  scale = if matrix[3][3] > 0.0 { matrix[0][0].sqrt() / matrix[3][3].sqrt() } else { 1.0 }
+  units[3] *= scale
+  for i in 0..4 {
+    matrix[i][3] *= scale
+    matrix[3][i] *= scale
+  }
+
+  of_matrix(corner(matrix, 4), units)
+}
+
+fn corner(matrix: [[F64; 4]; 4], size: Size) -> Matrix {
+  List.filled_by(size, i => List.filled_by(size, j => matrix[i][j]))
 }
 
 // Unlike the likelihood's Hessian, this can't have a negative eigenvalue when the best dead time
 // lies on its bound of zero.
-fn expected_information(series: Series, parameters: Parameters<F64>, units: [F64; 3]) -> Matrix {
-  changes = Dual.variables([0.0, 0.0, 0.0])
+fn expected_information(
+  series: Series,
+  background: Background,
+  parameters: Parameters<F64>,
+  units: [F64; 4],
+) -> [[F64; 4]; 4] {
+  changes = Dual.variables([0.0, 0.0, 0.0, 0.0])
   variables = Parameters {
     initial_rate: parameters.initial_rate + units[0] * changes[0],
     half_life: parameters.half_life + units[1] * changes[1],
     dead_time: parameters.dead_time + units[2] * changes[2],
-    background: parameters.background.map(rate => Dual<F64, 3>(rate)),
+    background: parameters.background.map(rate => rate + units[3] * changes[3]),
   }
 
-  var matrix = [[0.0; 3]; 3]
+  var matrix = [[0.0; 4]; 4]
   for interval in series.intervals {
-    log_expected = variables.log_expected(series.elapsed(interval), interval.live)
-    expected = log_expected.v.exp()
-    for i in 0..3 {
-      for j in 0..3 {
-        matrix[i][j] += expected * (log_expected.d[i] * log_expected.d[j])
-      }
-    }
+    add_interval(edit matrix, variables.log_expected(series.elapsed(interval), interval.live))
+  }
+
+  for interval in background.blank_intervals() {
+    add_interval(edit matrix, (variables.floor() * interval.live).ln())
   }
 
   matrix
 }
 
-fn of_matrix(matrix: Matrix, units: [F64; 3]) -> Information? {
-  claim (result is none) == any i in 0..3 {
-    any j in 0..3 { not matrix[i][j].is_finite() }
+fn add_interval(edit matrix: [[F64; 4]; 4], log_expected: Dual<F64, 4>) {
+  expected = log_expected.v.exp()
+  for i in 0..4 {
+    for j in 0..4 {
+      matrix[i][j] += expected * (log_expected.d[i] * log_expected.d[j])
+    }
+  }
+}
+
+fn of_matrix(matrix: Matrix, units: [F64; 4]) -> Information? {
+  require 3 <= matrix.size <= 4 and matrix.all(row => row.size == matrix.size)
+
+  claim (result is none) == any row in matrix {
+    any entry in row { not entry.is_finite() }
   }
 
   claim if result is some(made) {
@@ -67,36 +121,50 @@ const singular_ratio = 1e14
 // This is infinite if the matrix is singular.
 pub fn Information.condition_number(self) -> F64 {
   spec smallest = @modes[0].value
-  spec largest = @modes[2].value
+  spec largest = @modes[@modes.size - 1].value
   claim if smallest > 0.0 and largest / smallest < 1e14 {
-    result == largest / smallest and smallest <= @modes[1].value <= largest
+    result == largest / smallest and every mode in @modes { smallest <= mode.value <= largest }
   } else {
     result == F64.infinity()
   }
 
-  [weakest, _, strongest] = @modes
+  (weakest, strongest) = (@modes[0], @modes[@modes.size - 1])
   ratio = strongest.value / weakest.value
   if weakest.value > 0.0 and ratio < singular_ratio { ratio } else { F64.infinity() }
 }
 
 // Returns the two parameters whose effects on the counts are most alike.
 pub fn Information.confounded_pair(self) -> (Parameter, Parameter) {
-  claim result.0 != result.1
+  claim Int(result.0) < Int(result.1) and @has_row(result.1)
   claim @is_most_alike(result)
 
   var pair = (Parameter.initial_rate, Parameter.dead_time)
   if @likeness((:initial_rate, :half_life)) > @likeness(pair) { pair = (:initial_rate, :half_life) }
   if @likeness((:half_life, :dead_time)) > @likeness(pair) { pair = (:half_life, :dead_time) }
+  if @matrix.size == 3 { return pair }
+
+  for other in [Parameter.initial_rate, Parameter.half_life, Parameter.dead_time] {
+    if @likeness((other, :background)) > @likeness(pair) { pair = (other, :background) }
+  }
+
   pair
 }
 
-// No two parameters are more alike than these two.
+// They were both fitted, and no two fitted parameters are more alike than these two.
 pub spec fn Information.is_most_alike(self, pair: (Parameter, Parameter)) -> Bool {
+  if not (Int(pair.0) < Int(pair.1) and @has_row(pair.1)) { return false }
+
   named = @cosine(pair.0, pair.1)
-  pair.0 != pair.1
-    and named >= @cosine(:initial_rate, :half_life)
+  named >= @cosine(:initial_rate, :half_life)
     and named >= @cosine(:initial_rate, :dead_time)
     and named >= @cosine(:half_life, :dead_time)
+    and if @has_row(:background) {
+      named >= @cosine(:initial_rate, :background)
+        and named >= @cosine(:half_life, :background)
+        and named >= @cosine(:dead_time, :background)
+    } else {
+      true
+    }
 }
 
 // The matrix holds the inner products of the parameters' effects on the counts, so this is the

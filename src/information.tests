@@ -1,7 +1,8 @@
-import ./samples { source }
+import ./reference
+import ./samples { source, with_background }
 
 fn of_finite(matrix: Matrix) -> Information {
-  of_matrix(matrix, [1.0; 3]) else panic("it's finite")
+  of_matrix(matrix, [1.0; 4]) else panic("it's finite")
 }
 
 fn of_source(truth: Parameters<F64>, size: Size, live: F64) -> Information {
@@ -10,8 +11,10 @@ fn of_source(truth: Parameters<F64>, size: Size, live: F64) -> Information {
 
 test "a matrix that can be inverted by hand" {
   // The eigenvalues are 0.2, 1 and 1.8.
-  information = of_matrix([[1.0, 0.8, 0.0], [0.8, 1.0, 0.0], [0.0, 0.0, 1.0]], [0.5, 0.1, 1e-6])
-    else panic("it's finite")
+  information = of_matrix(
+    [[1.0, 0.8, 0.0], [0.8, 1.0, 0.0], [0.0, 0.0, 1.0]],
+    [0.5, 0.1, 1e-6, 0.0],
+  ) else panic("it's finite")
   expect information.condition_number().is_near(9.0, 1e-12)
   expect information.standard_error(:initial_rate).is_near(10.0 / 12.0, 1e-12)
   expect information.standard_error(:half_life).is_near(2.0 / 12.0, 1e-12)
@@ -67,7 +70,8 @@ test "the unit of time doesn't change the condition number" {
 }
 
 test "a matrix that overflowed has no condition number" {
-  expect of_matrix([[each(F64.infinity(), F64.nan()); 3]; 3], [1.0; 3]) is none
+  expect of_matrix(List.filled(3, List.filled(3, each(F64.infinity(), F64.nan()))), [1.0; 4])
+    is none
 }
 
 test "the closest of three likenesses is named, whatever its sign and the parameters' scales" {
@@ -89,4 +93,48 @@ test "a matrix is singular only where rounding error hides its smallest eigenval
   (smallest, expected) = each((2e-14, 5e13), (5e-15, F64.infinity()), (-1e-3, F64.infinity()))
   information = of_finite([[1.0, 0.0, 0.0], [0.0, smallest, 0.0], [0.0, 0.0, 0.5]])
   expect information.condition_number() == expected
+}
+
+test "with a fitted background, the closest of six pairs is named, in the table's order" {
+  (a, b) = each((0, 1), (0, 2), (1, 2), (0, 3), (1, 3), (2, 3))
+  var matrix = List.filled(4, List.filled(4, 0.6))
+  for i in 0..4 { matrix[i][i] = 1.0 }
+  matrix[a][b] = each(0.7, -0.7)
+  matrix[b][a] = matrix[a][b]
+  expect of_finite(matrix).confounded_pair() == (Parameter.all[a], Parameter.all[b])
+}
+
+test "with a background, the errors, the condition number and the pair match the reference's" (
+  seed: u32,
+) {
+  experiment = samples.background_experiment(seed)
+  samples.Experiment { truth, series } = experiment
+  background: Background = each(
+    :held(truth.get(:background)),
+    :fitted(Series()),
+    :fitted(samples.blank_for(experiment, seed)),
+  )
+  estimates = if each(true, false) { truth } else { with_background(truth, 0.0) }
+
+  actual = at(series, estimates, background) else panic("it's finite")
+  expected = reference.fisher(series, estimates, background)
+  expect (actual.condition_number() / expected.condition_number()).is_near(1.0, 1e-6)
+  for parameter in background.fitted_parameters() {
+    expect (actual.standard_error(parameter) / expected.standard_error(parameter)).is_near(
+      1.0,
+      1e-6,
+    )
+  }
+
+  pair = actual.confounded_pair()
+  expect expected.likeness(pair.0, pair.1).is_near(expected.greatest_likeness(), 1e-9)
+}
+
+test "a low background isn't ill-conditioned, and empty intervals don't make it exactly known" {
+  // One count in all 10,000 s would be a rate of 1e-4, and as uncertain as that.
+  truth = with_background(source(1e4, 1.0, 1e-5), each(0.0, 1e-30, 1e-4))
+  blank = samples.of_counts(9960.0, [0])
+  matrix = at(samples.noiseless(truth, 40, 1.0), truth, :fitted(blank)) else panic("it's finite")
+  expect matrix.condition_number() < 1e3
+  expect matrix.standard_error(:background).is_near(1e-4, 1e-6)
 }

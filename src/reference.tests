@@ -5,26 +5,37 @@ import ./model { Parameter, Parameters }
 import ./samples
 import ./series { Series }
 
-type Square = [[F64; 3]; 3]
+type Square = List<List<F64>>
+
+fn square(size: Size, entry: fn(Int, Int) -> F64) -> Square {
+  List.filled_by(size, i => List.filled_by(size, j => entry(i, j)))
+}
 
 // The matrix is in the units that README.md gives for the condition number.
-pub type Fisher { units: [F64; 3], matrix: Square }
+pub type Fisher { units: [F64; 4], matrix: Square }
 
-pub fn fisher(series: Series, source: Parameters<F64>) -> Fisher {
-  units = [source.initial_rate, source.half_life, source.dead_time + 1.0 / source.initial_rate]
-  var matrix = [[0.0; 3]; 3]
-  for interval in series.intervals {
-    start = interval.start - series.intervals[0].start
-    mean = samples.mean_count(source, start, interval.live)
-    slopes = count_slopes(source, start, interval.live)
-    for i in 0..3 {
-      for j in 0..3 {
-        matrix[i][j] += slopes[i] * units[i] * slopes[j] * units[j] / mean
-      }
-    }
+pub fn fisher(
+  series: Series,
+  estimates: Parameters<F64>,
+  background: Background = :ignored,
+) -> Fisher {
+  var source = copy estimates, size = 3
+  if background is :fitted(blank) {
+    live = (series.intervals + blank.intervals).sum(interval => interval.live)
+    if estimates.get(:background) * live < 1.0 { source.background = 1.0 / live }
+    size = 4
   }
 
-  Fisher { units, matrix }
+  all = terms(series, source, background)
+  raw = square(4, (i, j) => all.sum(term => term.slopes[i] * term.slopes[j] / term.mean))
+  units = [
+    source.initial_rate,
+    source.half_life,
+    source.dead_time + 1.0 / (source.initial_rate + source.get(:background)),
+    source.initial_rate * (raw[0][0] / raw[3][3]).sqrt(),
+  ]
+
+  Fisher { units, matrix: square(size, (i, j) => raw[i][j] * units[i] * units[j]) }
 }
 
 // Returns the log-likelihood's derivative by a parameter, in standard deviations of that
@@ -128,23 +139,27 @@ pub fn Fisher.likeness(self, a: Parameter, b: Parameter) -> F64 {
 }
 
 pub fn Fisher.greatest_likeness(self) -> F64 {
-  with_rate = max(@likeness(:initial_rate, :half_life), @likeness(:initial_rate, :dead_time))
-  max(with_rate, @likeness(:half_life, :dead_time))
-}
-
-fn inverse(m: Square) -> Square {
-  var inverted = [[0.0; 3]; 3]
-  determinant = [0, 1, 2].sum(j => m[0][j] * cofactor(m, 0, j))
-  for i in 0..3 {
-    for j in 0..3 { inverted[j][i] = cofactor(m, i, j) / determinant }
+  var greatest = 0.0
+  for j in 0..@matrix.size {
+    for i in 0..j {
+      greatest = max(greatest, @likeness(Parameter.all[i], Parameter.all[j]))
+    }
   }
 
-  inverted
+  greatest
 }
 
-fn cofactor(m: Square, i: Int, j: Int) -> F64 {
-  (below, last, right, far) = ((i + 1) % 3, (i + 2) % 3, (j + 1) % 3, (j + 2) % 3)
-  m[below][right] * m[last][far] - m[below][far] * m[last][right]
+fn inverse(m: Square) -> Square { square(m.size, (i, j) => cofactor(m, j, i) / determinant(m)) }
+
+fn determinant(m: Square) -> F64 {
+  if m.is_empty() { 1.0 } else { sum_to(m.size, j => m[0][j] * cofactor(m, 0, j)) }
+}
+
+fn cofactor(m: Square, row: Int, column: Int) -> F64 {
+  var minor = copy m
+  _ = minor.remove(row)
+  for edit rest in minor { _ = rest.remove(column) }
+  if (row + column) % 2 == 0 { determinant(minor) } else { -determinant(minor) }
 }
 
 // Squaring again and again leaves only the part of a matrix that has its largest eigenvalue.
@@ -158,12 +173,9 @@ fn largest_eigenvalue(m: Square) -> F64 {
 }
 
 fn product(a: Square, b: Square, factor: F64) -> Square {
-  var both = [[0.0; 3]; 3]
-  for i in 0..3 {
-    for j in 0..3 { both[i][j] = factor * [0, 1, 2].sum(k => a[i][k] * b[k][j]) }
-  }
-
-  both
+  square(a.size, (i, j) => factor * sum_to(a.size, k => a[i][k] * b[k][j]))
 }
 
-fn diagonal_sum(m: Square) -> F64 { m[0][0] + m[1][1] + m[2][2] }
+fn diagonal_sum(m: Square) -> F64 { sum_to(m.size, i => m[i][i]) }
+
+fn sum_to(size: Size, term: fn(Int) -> F64) -> F64 { List.filled_by(size, i => term(i)).sum() }
