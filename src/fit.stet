@@ -10,7 +10,8 @@ pub type ConditionLimit = F64 where 1.0 <= it <= 1e12, "must be from 1 to 1e12"
 
 pub const default_limit: ConditionLimit = 1e6
 
-// Only this module can make a Fit, and a report needs one.
+// Only this module can make a Fit, and a report needs one. The background has a standard error only
+// if it was fitted.
 pub type Fit {
   pub readonly estimates: Parameters<F64>,
   pub readonly standard_errors: Parameters<F64>,
@@ -20,10 +21,12 @@ pub type Fit {
   claim @estimates.dead_time >= 0.0 and @estimates.dead_time.is_finite()
   claim @estimates.half_life > 0.0 and @estimates.half_life.is_finite()
   claim @estimates.initial_rate > 0.0 and @estimates.initial_rate.is_finite()
+  claim @estimates.get(:background) >= 0.0 and @estimates.get(:background).is_finite()
   claim @condition_number <= @limit
   claim is_usable_error(@standard_errors.initial_rate)
     and is_usable_error(@standard_errors.half_life)
     and is_usable_error(@standard_errors.dead_time)
+  claim if @standard_errors.background is some(error) { is_usable_error(error) }
 
 spec fn is_usable_error(error: F64) -> Bool { error > 0.0 and error.is_finite() }
 
@@ -37,52 +40,59 @@ pub fn of(series: Series, limit: ConditionLimit, background: Background = :ignor
   // The limit is the caller's, and it's judged at the estimates that are returned.
   claim if succeeds {
     result.limit == limit
-      and information.at(series, result.estimates) is some(matrix)
+      and information.at(series, result.estimates, background) is some(matrix)
       and matrix.condition_number() == result.condition_number
   }
 
   claim if succeeds {
-    is_fit_at(series, search.most_likely(series, background), result)
+    is_fit_at(series, background, search.most_likely(series, background), result)
   }
 
   claim (fails :no_counts) == every interval in series.intervals { interval.count == 0 }
 
   // Every other refusal has a true reason too, so a fit that may be reported always is.
   claim if fails refusal and refusal is not :no_counts {
-    is_reason_against(series, search.most_likely(series, background), limit, refusal)
+    is_reason_against(series, background, search.most_likely(series, background), limit, refusal)
   }
 
   if not series.intervals.any(interval => interval.count > 0) { fail Refusal.no_counts }
 
-  judge(series, search.most_likely(series, background), limit)
+  judge(series, background, search.most_likely(series, background), limit)
 }
 
 // The search settled on the estimates, and each standard error is its own parameter's, from the
 // information matrix at those estimates.
-spec fn is_fit_at(series: Series, found: search.Outcome, fit: Fit) -> Bool {
-  matrix = information.at(series, fit.estimates) else return false
+spec fn is_fit_at(series: Series, background: Background, found: search.Outcome, fit: Fit) -> Bool {
+  matrix = information.at(series, fit.estimates, background) else return false
   found.is_settled
     and identical(fit.estimates, found.parameters)
     and identical(fit.standard_errors.initial_rate, matrix.standard_error(:initial_rate))
     and identical(fit.standard_errors.half_life, matrix.standard_error(:half_life))
     and identical(fit.standard_errors.dead_time, matrix.standard_error(:dead_time))
+    and match fit.standard_errors.background {
+      some(error) =>
+        background is :fitted(_) and identical(error, matrix.standard_error(:background))
+      none => background is not :fitted(_)
+    }
 }
 
 // What the refusal says is true of the place where the search ended.
 spec fn is_reason_against(
   series: Series,
+  background: Background,
   found: search.Outcome,
   limit: ConditionLimit,
   refusal: Refusal,
 ) -> Bool {
-  matrix = information.at(series, found.parameters) else return refusal is :out_of_range
+  matrix = information.at(series, found.parameters, background) else return refusal is :out_of_range
   match refusal {
     :ill_conditioned(pair, condition_number) => condition_number > limit
       and condition_number == matrix.condition_number()
       and matrix.is_most_alike(pair)
     :unsettled(pair) => not found.is_settled and matrix.is_most_alike(pair)
-    :out_of_range => not is_possible(found.parameters)
-      or any parameter in Parameter.all { not is_usable_error(matrix.standard_error(parameter)) }
+    :out_of_range => not is_possible(found.parameters) or any parameter in Parameter.all {
+      matrix.has_row(parameter) and not is_usable_error(matrix.standard_error(parameter))
+    }
     :no_counts => false
   }
 }
@@ -91,19 +101,28 @@ spec fn is_possible(source: Parameters<F64>) -> Bool {
   source.initial_rate > 0.0
     and source.half_life > 0.0
     and source.dead_time >= 0.0
+    and source.get(:background) >= 0.0
     and source.initial_rate.is_finite()
     and source.half_life.is_finite()
     and source.dead_time.is_finite()
+    and source.get(:background).is_finite()
 }
 
-fn judge(series: Series, outcome: search.Outcome, limit: ConditionLimit) -> Fit {
-  claim if succeeds { is_fit_at(series, outcome, result) }
-  claim if fails refusal { is_reason_against(series, outcome, limit, refusal) }
+fn judge(
+  series: Series,
+  background: Background,
+  outcome: search.Outcome,
+  limit: ConditionLimit,
+) -> Fit {
+  claim if succeeds { is_fit_at(series, background, outcome, result) }
+  claim if fails refusal {
+    is_reason_against(series, background, outcome, limit, refusal)
+  }
 
   estimates = outcome.parameters
   if not is_physical(estimates) { fail Refusal.out_of_range }
 
-  matrix = information.at(series, estimates) else fail Refusal.out_of_range
+  matrix = information.at(series, estimates, background) else fail Refusal.out_of_range
   condition_number = matrix.condition_number()
   if not (condition_number <= limit) {
     fail Refusal.ill_conditioned(matrix.confounded_pair(), condition_number)
@@ -115,6 +134,7 @@ fn judge(series: Series, outcome: search.Outcome, limit: ConditionLimit) -> Fit 
     initial_rate: matrix.standard_error(:initial_rate),
     half_life: matrix.standard_error(:half_life),
     dead_time: matrix.standard_error(:dead_time),
+    background: if background is :fitted(_) { matrix.standard_error(:background) } else { none },
   }
 
   if not is_in_range(standard_errors) { fail Refusal.out_of_range }
@@ -127,6 +147,7 @@ fn is_physical(estimates: Parameters<F64>) -> Bool {
   0.0 < estimates.initial_rate < F64.infinity()
     and 0.0 < estimates.half_life < F64.infinity()
     and 0.0 <= estimates.dead_time < F64.infinity()
+    and 0.0 <= estimates.get(:background) < F64.infinity()
 }
 
 // An error can be many times its estimate, so it may overflow where the estimate doesn't.
@@ -134,4 +155,5 @@ fn is_in_range(errors: Parameters<F64>) -> Bool {
   0.0 < errors.initial_rate < F64.infinity()
     and 0.0 < errors.half_life < F64.infinity()
     and 0.0 < errors.dead_time < F64.infinity()
+    and (errors.background is none or 0.0 < errors.get(:background) < F64.infinity())
 }

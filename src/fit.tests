@@ -1,7 +1,8 @@
 import random
+import ./background { Rate }
 import ./input
 import ./reference
-import ./samples { source }
+import ./samples { source, with_background }
 import ./series { Interval }
 
 test "over repeated experiments, estimates scatter about the truth by their standard errors" {
@@ -118,12 +119,23 @@ test "a search that didn't settle, or that left the physical range, is refused" 
   found = search.most_likely(series)
   expect judge(
     series,
+    :ignored,
     search.Outcome { ..found, is_settled: false },
     default_limit,
   ) fails :unsettled(_)
 
-  parameters = each(source(1e3, 1.0, -1e-9), source(1e3, 0.0, 0.0), source(F64.nan(), 1.0, 0.0))
-  expect judge(series, search.Outcome { ..found, parameters }, default_limit) fails :out_of_range
+  parameters = each(
+    source(1e3, 1.0, -1e-9),
+    source(1e3, 0.0, 0.0),
+    source(F64.nan(), 1.0, 0.0),
+    with_background(found.parameters, -1e-9),
+  )
+  expect judge(
+    series,
+    :ignored,
+    search.Outcome { ..found, parameters },
+    default_limit,
+  ) fails :out_of_range
 }
 
 test "times beyond the range of floats are refused" {
@@ -204,4 +216,102 @@ test "a lesser peak isn't reported where the highest one is over the limit" {
   series = input.parse(text.replace(";", "\n"))
   expect (2.0 * search.most_likely(series).misfit).is_near(deviance, 0.01)
   expect of(series, default_limit) fails :ill_conditioned((:initial_rate, :half_life), _)
+}
+
+type Way = held | fitted | blank
+
+test "with a background, estimates scatter about the truth by their standard errors" {
+  set_time_limit(120s)
+  var rng = random.new(1)
+  truth = with_background(source(2e4, 153.0, 1e-4), 40.0)
+  way = each(Way.all)
+  var pulls = List<List<F64>>()
+  for seed in 0..100 {
+    series = samples.noisy(edit rng, truth, 10, 200.0)
+    background: Background = match way {
+      :held => :held(40.0)
+      :fitted => :fitted(Series())
+      :blank => :fitted(samples.blank_for(samples.Experiment { truth, series }, u32(seed)))
+    }
+
+    fit = of(series, default_limit, background)
+    pulls.push(background.fitted_parameters().map(parameter => {
+      (fit.estimates.get(parameter) - truth.get(parameter)) / fit.standard_errors.get(parameter)
+    }))
+  }
+
+  // Each tolerance is three standard deviations, for 100 experiments.
+  for i in 0..pulls[0].size {
+    expect (pulls.sum(each => each[i]) / 100.0).is_near(0.0, 0.3)
+    expect (pulls.sum(each => each[i] * each[i]) / 100.0).sqrt().is_near(1.0, 0.212)
+  }
+}
+
+test "a peak is refused if a drop to the background is more likely" {
+  series = samples.of_counts(1.0, [2000, 2050, 1980, 2010, 1000, 1020, 990, 1005])
+  expect of(series, 1e12, :held(1000.0)) fails :unsettled(_)
+  expect of(series, 10.0, :held(1000.0)) fails :ill_conditioned(_, _)
+}
+
+test "fewer intervals than parameters are ill-conditioned, and a blank stands for just one" {
+  blank: Background = :fitted(samples.of_counts(1.0, [20, 24, 17]))
+  expect of(
+    samples.of_counts(1.0, [9000, 5000, 2600]),
+    1e12,
+    :fitted(Series()),
+  ) fails :ill_conditioned(_, _)
+  expect of(samples.of_counts(1.0, [9000, 5000]), 1e12, blank) fails :ill_conditioned(_, _)
+  expect of(samples.of_counts(1.0, [9000, 5000, 2600]), default_limit, blank).estimates.half_life
+    > 0.0
+}
+
+test "another unit of time gives the same fit with a background" {
+  unit = F64(10).powi(each(-300, -150, -9, 9, 150, 300))
+  is_held = each(true, false)
+  [plain, scaled] = [1.0, unit].map(live => {
+    background: Background = if is_held {
+      :held(50.0 / live)
+    } else {
+      :fitted(samples.of_counts(live, [47]))
+    }
+
+    of(samples.of_counts(live, [9000, 5000, 2600, 1350, 700, 380]), default_limit, background)
+  }) else panic("there are two")
+
+  expect (scaled.condition_number / plain.condition_number).is_near(1.0, 1e-6)
+  expect (scaled.estimates.half_life / unit / plain.estimates.half_life).is_near(1.0, 1e-6)
+  expect (scaled.estimates.get(:background) * unit / plain.estimates.get(:background)).is_near(
+    1.0,
+    1e-6,
+  )
+}
+
+test "any counts and any held rate get a fit that keeps the rate, or a refusal that leaves it out" (
+  counts: [u16; 5],
+  rate: Rate,
+) {
+  series = samples.of_counts(1.0, counts.map(count => Int(count)))
+  fit = of(series, 1e12, :held(rate)) catch refusal {
+    if refusal is :ill_conditioned(pair, _) | :unsettled(pair) {
+      expect pair.0 != :background and pair.1 != :background
+    }
+
+    return
+  }
+
+  expect fit.estimates.get(:background) == rate and fit.standard_errors.background is none
+}
+
+test "any counts and any blank get a fit, or a refusal that names a pair" (
+  counts: [u16; 5],
+  in_blank: u16?,
+) {
+  series = samples.of_counts(1.0, counts.map(count => Int(count)))
+  blank = if in_blank is some(count) { samples.of_counts(1.0, [Int(count)]) } else { Series() }
+  fit = of(series, 1e12, :fitted(blank)) catch refusal {
+    expect refusal is not :out_of_range
+    return
+  }
+
+  expect fit.estimates.get(:background) >= 0.0 and fit.standard_errors.get(:background) > 0.0
 }

@@ -5,28 +5,33 @@ import ./background { Background, Rate }
 import ./fit
 import ./input
 import ./report
+import ./series { Series }
 
 // Fits the initial rate, half-life and dead time to the counts from a decaying source.
 data Options {
   file: cli.FileOrDash?,  // lines of start (s), live time (s) and count, or standard input
   max_condition: fit.ConditionLimit = fit.default_limit,  // the largest condition number to accept
-  background: BackgroundOption?,  // the background's true rate per second
+  background: BackgroundOption?,  // the background's true rate per second, or fit to fit it
 }
 
 Options is cli.Cli { file as "FILE", background as "--background RATE" }
 
-data BackgroundOption { rate: Rate }
+type BackgroundOption = hold(Rate) | fit
 
 BackgroundOption is Shown {
-  fn text(self) -> Text { "{@rate}" }
+  fn text(self) -> Text {
+    if self is :hold(rate) { "{rate}" } else { "fit" }
+  }
 }
 
 BackgroundOption is FromText {
-  misfit = "must be a finite rate of zero or more"
+  misfit = "must be a finite rate of zero or more, or the word fit"
 
   fn read(text: Str) -> BackgroundOption? {
+    if text == "fit" { return :fit }
+
     rate = try Rate.of(try text.to_float())
-    BackgroundOption { rate: rate.abs() }  // "-0" would be printed with its sign.
+    :hold(rate.abs())  // "-0" would be printed with its sign.
   }
 }
 
@@ -65,10 +70,10 @@ fn main() -> u8 {
 
   options = cli.read<Options>("deadtime") catch e { return cli.report(e) }
   bytes = read_all(options.file) catch e { return stop(:unreadable, "{e}") }
-  background: Background = if options.background is some(given) {
-    :held(given.rate)
-  } else {
-    :ignored
+  background: Background = match options.background {
+    some(:hold(rate)) => :held(rate)
+    some(:fit) => :fitted(Series())
+    none => :ignored
   }
 
   fit_and_print(bytes, options.max_condition, background)

@@ -136,10 +136,12 @@ test "a held rate is printed in full" with scenarios {
 }
 
 test "a bad rate is a usage error" with scenarios {
-  rate = each("-1", "-1e-9", "inf", "nan", "1e999", "some", "0.5/s", "")
+  rate = each("-1", "-1e-9", "inf", "nan", "1e999", "Fit", "0.5/s", "")
   with_tool(() => {
-    expect run_command("tube --background={rate}")
-      == stopped(2, "--background must be a finite rate of zero or more (see --help)")
+    expect run_command("tube --background={rate}") == stopped(
+      2,
+      "--background must be a finite rate of zero or more, or the word fit (see --help)",
+    )
   })
 }
 
@@ -151,5 +153,59 @@ test "a background with no source is refused" with scenarios {
     )
     expect result.exit_code == 3 and result.stdout == "" and result.stderr.contains("no fit")
     expect not result.stderr.contains("background")
+  })
+}
+
+test "a fitted background has an error, and takes a degree of freedom" with scenarios {
+  with_tool(() => {
+    stdout = """
+      parameter      estimate  standard error  unit
+      initial rate    2019.75            25.6  1/s
+      half-life       152.671            0.72  s
+      dead time     0.0001079        7.94e-06  s
+      background     0.447034          0.0516  1/s
+
+      The initial rate is the true rate at 0 s, without the background.
+      The condition number is 255.7, and the limit is 1000000.
+      The deviance is 6.88, with 8 degrees of freedom.
+
+      start  live   count   expected  residual
+          0   120  159517  159540.84     -0.06
+        180   120   76772   76754.14      0.06
+        360   120   35438   35316.89      0.64
+        540   120   15838   15915.26     -0.61
+        720   120    7014    7116.61     -1.22
+        900   120    3195    3184.41      0.19
+       1080   120    1470    1438.59      0.83
+       1260   120     705     665.75      1.51
+       1440   120     311     324.07     -0.73
+       1620   120     167     173.09     -0.47
+       1800   120     114     106.40      0.73
+       1980   120      72      76.94     -0.57
+
+      """
+    expect run_command("tube --background fit") == CommandResult { stdout }
+  })
+}
+
+test "a refusal may name a fitted background" with scenarios {
+  input = """
+    0 60 2116195
+    60 60 1895106
+    120 60 1734746
+    180 60 1621815
+    240 60 1543931
+    300 60 1490991
+    360 60 1455359
+    420 60 1431537
+    480 60 1415681
+    540 60 1405159
+    """
+  with_tool(() => {
+    result = run_command("--background fit --max-condition 10000", input: input)
+    expect result.exit_code == 3 and result.stdout == ""
+    expect result.stderr.contains(
+      "can't tell the dead time from the background: the condition number"
+    )
   })
 }

@@ -36,8 +36,10 @@ fn summary(series: Series, fit: Fit, background: Background, comparisons: [Compa
 
   aside = if background is :ignored { "" } else { ", without the background" }
   var text = "The initial rate is the true rate at {series.intervals[0].start} s{aside}.\n"
-  if fit.estimates.dead_time == 0.0 {
-    text += "The dead time is at its bound of zero, so the standard errors are only a guide.\n"
+  for parameter in background.fitted_parameters() {
+    if fit.estimates.get(parameter) == 0.0 {
+      text += "The {parameter.label} is at its bound of zero, so the standard errors are only a guide.\n"
+    }
   }
 
   if is_loose(fit, :initial_rate) or is_loose(fit, :half_life) {

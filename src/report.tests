@@ -15,6 +15,16 @@ test "a dead time on its bound is pointed out" {
   expect text.contains("with 1 degree of freedom")
 }
 
+test "a fitted background on its bound is pointed out after the dead time, and a held one isn't" {
+  series = samples.of_counts(10.0, [830000, 400000, 200000, 100000, 45000])
+  remark = "is at its bound of zero, so the standard errors are only a guide.\n"
+  fitted: Background = :fitted(Series())
+  expect of_fit(series, fit.of(series, fit.default_limit, fitted), fitted)
+    .contains("background.\nThe dead time {remark}The background {remark}The condition")
+  expect of_fit(series, fit.of(series, fit.default_limit, :held(0.0)), :held(0.0))
+    .contains("background.\nThe dead time {remark}The condition")
+}
+
 fn warns_of_errors(report: Str) -> Bool { report.contains("so the standard errors") }
 
 // These were drawn with a half-life of 80 s and a dead time of 1 ms, and from a steady source.
