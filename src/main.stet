@@ -12,9 +12,14 @@ data Options {
   file: cli.FileOrDash?,  // lines of start (s), live time (s) and count, or standard input
   max_condition: fit.ConditionLimit = fit.default_limit,  // the largest condition number to accept
   background: BackgroundOption?,  // the background's true rate per second, or fit to fit it
+  blank: cli.File?,  // intervals counted with no source, to help fit the background
 }
+  where blank is none or background is not some(:hold(_)),
+    "--blank fits the background, so --background can't hold it"
 
-Options is cli.Cli { file as "FILE", background as "--background RATE" }
+Options is cli.Cli {
+  file as "FILE", background as "--background RATE", blank as "--blank FILE"
+}
 
 type BackgroundOption = hold(Rate) | fit
 
@@ -52,44 +57,70 @@ fn read_all(file: cli.FileOrDash?) -> List<u8> {
   reader.read_all()
 }
 
+fn read_blank(file: cli.File) -> List<u8> { io.read(file.path()) }
+
 fn main() -> u8 {
   // Nothing but the help and a fit's report goes to standard output.
   claim never uses Stdout except [cli.read, cli.report, fit_and_print]
 
-  // The input and the limit are those that the command line gave.
-  claim before fit_and_print(bytes, limit, _) {
+  // The input and the options are those that the command line gave.
+  claim before fit_and_print(bytes, given) {
     any cli.read<Options>(_, _, _, _, _) returned options {
-      limit == options.max_condition and any read_all(file) returned contents {
+      identical(given, options) and any read_all(file) returned contents {
         identical(file, options.file) and contents == bytes
       }
     }
   }
 
   claim after read_all(_) returned _ { fit_and_print called }
-  claim every fit_and_print(_, _, _) returned code { result == code }
+  claim every fit_and_print(_, _) returned code { result == code }
 
   options = cli.read<Options>("deadtime") catch e { return cli.report(e) }
   bytes = read_all(options.file) catch e { return stop(:unreadable, "{e}") }
-  background: Background = match options.background {
+  fit_and_print(bytes, options)
+}
+
+data BadBlank { failure: Failure, message: Text }
+
+fn background_of(options: Options) -> Background {
+  file = options.blank else return match options.background {
     some(:hold(rate)) => :held(rate)
     some(:fit) => :fitted(Series())
     none => :ignored
   }
 
-  fit_and_print(bytes, options.max_condition, background)
+  bytes = read_blank(file) catch e { fail BadBlank { failure: :unreadable, message: "{e}" } }
+  :fitted(parse_blank(file.text(), bytes))
+}
+
+fn parse_blank(name: Str, bytes: [u8]) -> Series {
+  blank = input.parse(bytes) catch e {
+    fail BadBlank { failure: :bad_series, message: "{name}: line {e.number}: {e.reason}" }
+  }
+
+  if blank.intervals.is_empty() {
+    fail BadBlank { failure: :bad_series, message: "{name}: there are no intervals" }
+  }
+
+  blank
 }
 
 // Returns the exit code.
-fn fit_and_print(bytes: [u8], limit: fit.ConditionLimit, background: Background) -> u8 {
+fn fit_and_print(bytes: [u8], options: Options) -> u8 {
   claim never uses Stdout except [io.with_stdout]
 
   // It succeeds only by printing the report of this input's fit.
   claim if result == 0 {
-    input.parse(bytes) returns series
-      and fit.of(series, limit, background) returns best
-      and io.printed() == report.of_fit(series, best, background).bytes
+    any background_of(_) returned background {
+      input.parse(bytes) returns series
+        and fit.of(series, options.max_condition, background) returns best
+        and io.printed() == report.of_fit(series, best, background).bytes
+    }
   }
 
+  claim before background_of(given) { identical(given, options) }
+
+  // A bad series is reported before a bad blank.
   claim if input.parse(bytes) fails rejected {
     result == 1
       and io.with_stdout never called
@@ -97,20 +128,29 @@ fn fit_and_print(bytes: [u8], limit: fit.ConditionLimit, background: Background)
   }
 
   claim if input.parse(bytes) returns series and not series.intervals.is_empty() {
-    if fit.of(series, limit, background) fails refusal {
-      result == 3 and io.with_stdout never called and any stop(_, message) returned _ {
-        message == "no fit: {report.of_refusal(refusal, limit)}"
+    background_of called
+  } else {
+    background_of never called
+  }
+
+  claim after background_of(_) returned background {
+    if input.parse(bytes) returns series {
+      if fit.of(series, options.max_condition, background) fails refusal {
+        result == 3 and io.with_stdout never called and any stop(_, message) returned _ {
+          message == "no fit: {report.of_refusal(refusal, options.max_condition, background)}"
+        }
+      } else {
+        io.with_stdout called
       }
-    } else {
-      io.with_stdout called
     }
   }
 
   series = input.parse(bytes) catch e { return stop(:bad_series, "line {e.number}: {e.reason}") }
   if series.intervals.is_empty() { return stop(:bad_series, "there are no intervals") }
 
-  best = fit.of(series, limit, background) catch refusal {
-    return stop(:no_fit, "no fit: {report.of_refusal(refusal, limit)}")
+  background = background_of(options) catch e { return stop(e.failure, e.message) }
+  best = fit.of(series, options.max_condition, background) catch refusal {
+    return stop(:no_fit, "no fit: {report.of_refusal(refusal, options.max_condition, background)}")
   }
 
   io.with_stdout(add => add(report.of_fit(series, best, background))) catch e {

@@ -1,5 +1,5 @@
 // These tests run the real main on a simulated machine.
-import server/scenarios { CommandResult, run_command }
+import server/scenarios { CommandResult, run_command, write_file }
 
 const counts_file: [u8] = embed "../examples/barium-137m.txt"
 const report_file: [u8] = embed "../examples/barium-137m.out"
@@ -206,6 +206,128 @@ test "a refusal may name a fitted background" with scenarios {
     expect result.exit_code == 3 and result.stdout == ""
     expect result.stderr.contains(
       "can't tell the dead time from the background: the condition number"
+    )
+  })
+}
+
+test "a blank joins the fit, and has a table of its own" with scenarios {
+  with_tool(() => {
+    write_file(
+      "run.txt",
+      "0 120 159517\n180 120 76772\n360 120 35438\n540 120 15838\n720 120 7014\n",
+    )
+    write_file(
+      "blank.txt",
+      "# before and after the run\nstart live count\n0 600 309\n4000 300 141\n",
+    )
+    stdout = """
+      parameter        estimate  standard error  unit
+      initial rate      2056.86              34  1/s
+      half-life         151.432               1  s
+      dead time     0.000118303        9.87e-06  s
+      background       0.499878          0.0236  1/s
+
+      The initial rate is the true rate at 0 s, without the background.
+      The condition number is 346.6, and the limit is 1000000.
+      The deviance is 1.69, with 3 degrees of freedom.
+
+      start  live   count   expected  residual
+          0   120  159517  159477.64      0.10
+        180   120   76772   76910.28     -0.50
+        360   120   35438   35307.69      0.69
+        540   120   15838   15838.72     -0.01
+        720   120    7014    7044.81     -0.37
+
+      blank  live  count  expected  residual
+          0   600    309    299.91      0.52
+       4000   300    141    149.95     -0.74
+
+      """
+    expect run_command("run.txt --blank blank.txt") == CommandResult { stdout }
+  })
+}
+
+test "counts that call for a negative background get zero, with a remark" with scenarios {
+  input = """
+    0 100 164588
+    150 100 26248
+    300 100 4141
+    450 100 646
+    600 100 102
+    750 100 10
+    900 100 2
+    1050 100 0
+    1200 100 0
+    1350 100 0
+    """
+  with_tool(() => {
+    write_file("blank.txt", "0 1000 0\n")
+    stdout = """
+      parameter        estimate  standard error  unit
+      initial rate      2942.79            71.3  1/s
+      half-life         56.0098           0.422  s
+      dead time     1.35571e-05         1.1e-05  s
+      background              0        0.000661  1/s
+
+      The initial rate is the true rate at 0 s, without the background.
+      The background is at its bound of zero, so the standard errors are only a guide.
+      The condition number is 709.2, and the limit is 1000000.
+      The deviance is 3.56, with 7 degrees of freedom.
+
+      start  live   count   expected  residual
+          0   100  164588  164584.99      0.01
+        150   100   26248   26270.36     -0.14
+        300   100    4141    4118.56      0.35
+        450   100     646     643.85      0.08
+        600   100     102     100.61      0.14
+        750   100      10      15.72     -1.55
+        900   100       2       2.46     -0.30
+       1050   100       0       0.38     -0.88
+       1200   100       0       0.06     -0.35
+       1350   100       0       0.01     -0.14
+
+      blank  live  count  expected  residual
+          0  1000      0      0.00      0.00
+
+      """
+    expect run_command("--background fit --blank blank.txt", input: input)
+      == CommandResult { stdout }
+  })
+}
+
+test "a blank that can't be used is named, after any fault in the series" with scenarios {
+  with_tool(() => {
+    write_file("blank.txt", "# no source\n0 600 309\n500 300 141\n900 0 1\n")
+    write_file("empty.txt", "# nothing yet\n")
+    expect run_command("tube --blank blank.txt")
+      == stopped(1, "blank.txt: line 3: the interval starts before the previous one ends")
+    expect run_command("tube --blank empty.txt") == stopped(1, "empty.txt: there are no intervals")
+    expect run_command("tube --blank x") == stopped(2, "\"x\": no such file or folder")
+
+    for name in ["blank.txt", "empty.txt", "x"] {
+      expect run_command("--blank {name}", input: "0 10 -1\n")
+        == stopped(1, "line 1: the count is negative")
+      expect run_command("--blank {name}", input: "") == stopped(1, "there are no intervals")
+    }
+  })
+}
+
+test "a blank can't go with a held rate, or be standard input" with scenarios {
+  options =
+    each("--background 0.5 --blank tube", "--blank tube --background 0", "--blank -", "--blank=-")
+  with_tool(() => {
+    result = run_command("tube {options}", input: "0 600 309\n")
+    expect result.exit_code == 2 and result.stdout == "" and result.stderr.contains("--blank")
+  })
+}
+
+test "a series without counts is refused in words that are true of the blank" with scenarios {
+  (count, aside) = each((0, ""), (7, ", apart from the blank's"))
+  with_tool(() => {
+    write_file("blank.txt", "0 10 {count}\n")
+    expect run_command("--blank blank.txt", input: "0 10 0\n10 10 0\n20 10 0\n") == stopped(
+      3,
+      "no fit: the data can't tell the half-life from the dead time: every count is zero{aside}",
     )
   })
 }

@@ -5,15 +5,20 @@ import ./background { Background }
 import ./fit { ConditionLimit, Fit, Refusal }
 import ./likelihood { Comparison }
 import ./model { Parameter }
-import ./series { Series }
+import ./series { Interval, Series }
 
 pub fn of_fit(series: Series, fit: Fit, background: Background = :ignored) -> Text {
-  comparisons = likelihood.compare(series, fit.estimates)
-  [
+  blank = background.blank_intervals()
+  of_series = likelihood.compare(series, fit.estimates)
+  of_blank = likelihood.compare_blank(blank, fit.estimates)
+  var sections: List<Text> = [
     estimates_table(fit, background),
-    summary(series, fit, background, comparisons),
-    residuals_table(series, comparisons),
-  ].join("\n")
+    summary(series, fit, background, of_series + of_blank),
+    residuals_table("start", series.intervals, of_series),
+  ]
+
+  if not blank.is_empty() { sections.push(residuals_table("blank", blank, of_blank)) }
+  sections.join("\n")
 }
 
 fn estimates_table(fit: Fit, background: Background) -> Text {
@@ -59,9 +64,9 @@ fn is_loose(fit: Fit, parameter: Parameter) -> Bool {
   fit.standard_errors.get(parameter) / fit.estimates.get(parameter) > loose_percent / 100.0
 }
 
-fn residuals_table(series: Series, comparisons: [Comparison]) -> Text {
-  var rows: List<List<Text>> = [["start", "live", "count", "expected", "residual"]]
-  for i, interval in series.intervals {
+fn residuals_table(heading: Str, intervals: [Interval], comparisons: [Comparison]) -> Text {
+  var rows: List<List<Text>> = [[heading, "live", "count", "expected", "residual"]]
+  for i, interval in intervals {
     rows.push([
       "{interval.start}",
       "{interval.live}",
@@ -79,9 +84,17 @@ fn residual_text(residual: F64) -> Text {
   if text == "-0.00" { "0.00" } else { text }
 }
 
-pub fn of_refusal(refusal: Refusal, limit: ConditionLimit) -> Text {
+pub fn of_refusal(
+  refusal: Refusal,
+  limit: ConditionLimit,
+  background: Background = :ignored,
+) -> Text {
   match refusal {
-    :no_counts => "{cannot_tell((:half_life, :dead_time))}: every count is zero"
+    :no_counts => {
+      has_counts = background.blank_intervals().any(interval => interval.count > 0)
+      aside = if has_counts { ", apart from the blank's" } else { "" }
+      "{cannot_tell((:half_life, :dead_time))}: every count is zero{aside}"
+    }
     :ill_conditioned(pair, condition_number) => {
       number = condition_text(condition_number, limit)
       "{cannot_tell(pair)}: the condition number is {number}, and the limit is {limit}"

@@ -141,3 +141,40 @@ fn expect_row(line: Str, label: Str, estimate: F64, error: F64) {
   expect shown_estimate.is_near(estimate, 0.0051 * error)
   expect shown_error.is_near(error, 0.0051 * error)
 }
+
+test "each interval of a blank reads back with its textbook residual, and adds to the deviance" (
+  seed: u32,
+) {
+  experiment = samples.background_experiment(seed)
+  (series, blank) = (experiment.series, samples.blank_for(experiment, seed))
+  best = fit.of(series, 1e12, :fitted(blank))
+  lines = of_fit(series, best, :fitted(blank)).lines()
+  expect_row(
+    lines[4],
+    "background",
+    best.estimates.get(:background),
+    best.standard_errors.get(:background),
+  )
+
+  heading = lines.size - blank.intervals.size - 1
+  expect lines[heading].words().first() == "blank"
+  var deviance = likelihood.misfit(series, best.estimates) * 2.0
+  for i, interval in blank.intervals {
+    (mean, count) = (samples.mean_blank_count(best.estimates, interval.live), F64(interval.count))
+    square =
+      2.0 * (mean - count + if count > 0.0 { count * ((count - mean) / mean).log1p() } else { 0.0 })
+    deviance += square
+
+    [start, live, shown_count, expected, residual] =
+      numbers_in(lines[heading + 1 + i]) else panic("a row has five numbers")
+    expect (start, live, shown_count) == (interval.start, interval.live, count)
+    expect expected.is_near(mean, 0.0051)
+    expect residual.is_near(square.abs().sqrt().copysign(count - mean), 0.0051)
+  }
+
+  summary_line =
+    lines.first_where(line => line.starts_with("The deviance")) else panic("it's there")
+  [shown_deviance, freedom] = numbers_in(summary_line) else panic("the line has two numbers")
+  expect shown_deviance.is_near(deviance, 0.0051)
+  expect freedom == F64(series.intervals.size + blank.intervals.size - 4)
+}
