@@ -6,33 +6,41 @@ import ./series { Interval, Series }
 
 // Returns the negative log-likelihood, less that of a model that matches every count. That's half
 // of the deviance, and it stays small enough to compare precisely however large the counts are.
+// The search spends its time here, so the background's part is worked out before the loop.
 pub fn misfit<T: Elementary>(
   series: Series,
   parameters: Parameters<T>,
   background: Background = :ignored,
 ) -> T {
   var sum = T(0.0)
-  for interval in series.intervals {
-    (elapsed, count) = (series.elapsed(interval), F64(interval.count))
-
-    // Where nothing is expected, the logarithm has no derivative by the background.
-    if interval.count == 0 {
-      sum = sum + parameters.expected(elapsed, interval.live)
-    } else {
-      sum = sum + count_misfit(count, parameters.log_expected(elapsed, interval.live))
+  if parameters.background is none and background is not :fitted(_) {
+    for interval in series.intervals {
+      log_expected = parameters.log_from_source(series.elapsed(interval), interval.live)
+      sum = sum + count_misfit(F64(interval.count), log_expected)
     }
+
+    return sum
   }
 
-  floor = parameters.floor()
+  (floor, source) = (parameters.floor(), parameters.above_floor())
+  for interval in series.intervals {
+    from_source = source.log_from_source(series.elapsed(interval), interval.live).exp()
+    sum = sum + interval_misfit(interval, floor * interval.live + from_source)
+  }
+
   for interval in background.blank_intervals() {
-    (expected, count) = (floor * interval.live, F64(interval.count))
-    sum = sum + if interval.count == 0 { expected } else { count_misfit(count, expected.ln()) }
+    sum = sum + interval_misfit(interval, floor * interval.live)
   }
 
   sum
 }
 
-pub fn count_misfit<T: Elementary>(count: F64, log_expected: T) -> T {
+// Where nothing is expected, the logarithm would have no derivative by the background.
+fn interval_misfit<T: Elementary>(interval: Interval, expected: T) -> T {
+  if interval.count == 0 { expected } else { count_misfit(F64(interval.count), expected.ln()) }
+}
+
+pub inline fn count_misfit<T: Elementary>(count: F64, log_expected: T) -> T {
   if count == 0.0 { return log_expected.exp() }
 
   log_ratio = log_expected - count.ln()

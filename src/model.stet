@@ -85,7 +85,7 @@ pub fn Parameters.log_expected<T: Elementary>(self, elapsed: F64, live: F64) -> 
 // A true rate r is seen as r / (1 + load), where the load is r times the dead time. The integral of
 // that is ln((1 + load at start) / (1 + load at end)) / (decay constant * dead time). It's
 // rearranged here so that it and its derivatives stay accurate down to a dead time of zero.
-fn Parameters.log_from_source<T: Elementary>(self, elapsed: F64, live: F64) -> T {
+pub inline fn Parameters.log_from_source<T: Elementary>(self, elapsed: F64, live: F64) -> T {
   decay_constant = ln_2 / @half_life
   log_remaining = -decay_constant * elapsed
   fraction_decayed = -(-decay_constant * live).expm1()

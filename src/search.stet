@@ -97,9 +97,9 @@ pub fn most_likely(series: Series, background: Background = :ignored) -> Outcome
   (best_cliff, total_count) = (cliff.best(series, background), background.total_count(series))
   starts =
     unsaturated_starts(series, background) + saturated_starts(series, background, best_cliff.end)
-  var best = climb(series, background, starts[0])
-  for start in starts[1..] {
-    other = climb(series, background, start)
+  peaks = parallel.map(starts, start => climb(series, background, start))
+  var best = peaks[0]
+  for other in peaks[1..] {
     gain = best.misfit - other.misfit
     is_tie = gain.abs() <= tie_margin(total_count, best.misfit)
     is_better = if is_tie { other.is_settled and not best.is_settled } else { gain > 0.0 }

@@ -40,6 +40,22 @@ grep -q '^half-life  *20000 ' out
 grep -q '^dead time  *4e-09 ' out
 [ "$(wc -l < out)" -eq 100010 ]
 
+# The same source above a background of a million counts a second, and a blank of 10,000 intervals.
+awk 'BEGIN {
+  decay = log(2) / 20000
+  for (t = 0; t < 100000; t++) {
+    ratio = (1.004 + 0.2 * exp(-decay * t)) / (1.004 + 0.2 * exp(-decay * (t + 1)))
+    printf "%d,1,%.0f\n", t, (log(ratio) / (decay * 4e-9) + 1e6) / 1.004
+  }
+}' > long
+awk 'BEGIN { for (t = 0; t < 10000; t++) printf "%d,1.004,1000000\n", 2 * t }' > blank
+expect_exit 0 "$PROGRAM" long --blank blank
+grep -q '^initial rate  *50000000 ' out
+grep -q '^half-life  *20000 ' out
+grep -q '^dead time  *4e-09 ' out
+grep -q '^background  *1000000 ' out
+[ "$(wc -l < out)" -eq 110013 ]
+
 printf '0 10 7000\n10 10 4000\n20 10 2100\n' > short
 if [ -w /dev/full ]; then
   expect_exit 4 sh -c '"$PROGRAM" short > /dev/full'
@@ -48,6 +64,8 @@ fi
 
 expect_exit 2 "$PROGRAM" missing
 expect_text err 'no such file or folder'
+
+expect_exit 2 "$PROGRAM" short --blank .
 
 expect_exit 0 "$PROGRAM" --help
 expect_text out usage
