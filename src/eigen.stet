@@ -19,6 +19,7 @@ pub spec fn is_weakest_first(modes: [Mode]) -> Bool {
 // Returns the modes, with the smallest eigenvalue first.
 pub fn modes(symmetric: Matrix) -> List<Mode> {
   claim result.size == symmetric.size
+  claim every mode in result { mode.vector.size == symmetric.size }
   claim is_weakest_first(result)
 
   size = symmetric.size
@@ -43,6 +44,9 @@ pub fn modes(symmetric: Matrix) -> List<Mode> {
 }
 
 fn rotate_rows(matrix: Matrix, p: Int, q: Int, angle: F64) -> Matrix {
+  claim result.size == matrix.size
+    and every i in 0..matrix.size { result[i].size == matrix[i].size }
+
   (sin, cos) = (angle.sin(), angle.cos())
   var rotated = copy matrix
   for k in 0..matrix.size {

@@ -50,6 +50,15 @@ pub fn of(series: Series, limit: ConditionLimit, background: Background = :ignor
 
   claim (fails :no_counts) == every interval in series.intervals { interval.count == 0 }
 
+  // A held background is used as it was given, and one that's ignored is zero.
+  claim if succeeds and background is :held(rate) { result.estimates.get(:background) == rate }
+  claim if succeeds and background is :ignored { result.estimates.background is none }
+
+  // A refusal names only parameters that were fitted.
+  claim if fails refusal and refusal is :ill_conditioned(pair, _) | :unsettled(pair) {
+    background is :fitted(_) or (pair.0 != :background and pair.1 != :background)
+  }
+
   // Every other refusal has a true reason too, so a fit that may be reported always is.
   claim if fails refusal and refusal is not :no_counts {
     is_reason_against(series, background, search.most_likely(series, background), limit, refusal)

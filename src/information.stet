@@ -11,6 +11,7 @@ import ./series { Series }
 // Parameter's cases.
 pub type Information { units: [F64; 4], matrix: Matrix, modes: List<Mode> }
   claim 3 <= @matrix.size <= 4 and @modes.size == @matrix.size
+  claim every mode in @modes { mode.vector.size == @matrix.size }
   claim identical(@modes, eigen.modes(@matrix))
   claim eigen.is_weakest_first(@modes)
   claim every row in @matrix {
@@ -183,6 +184,8 @@ fn Information.likeness(self, pair: (Parameter, Parameter)) -> F64 {
 
 // Returns the square root of the parameter's entry on the diagonal of the inverse matrix.
 pub fn Information.standard_error(self, parameter: Parameter) -> F64 {
+  require Int(parameter) < @matrix.size
+
   claim identical(result, @inverse_diagonal(parameter).sqrt() * @units[Int(parameter)])
 
   i = Int(parameter)
@@ -191,6 +194,8 @@ pub fn Information.standard_error(self, parameter: Parameter) -> F64 {
 
 // The inverse has the same eigenvectors as the matrix, and the reciprocals of its eigenvalues.
 spec fn Information.inverse_diagonal(self, parameter: Parameter) -> F64 {
+  require @has_row(parameter)
+
   i = Int(parameter)
   var entry = 0.0
   for mode in @modes { entry += mode.vector[i] * mode.vector[i] / mode.value }

@@ -83,6 +83,32 @@ fn main() -> u8 {
 data BadBlank { failure: Failure, message: Text }
 
 fn background_of(options: Options) -> Background {
+  claim if options.blank is none {
+    succeeds and match options.background {
+      some(:hold(given)) => result is :held(rate) and identical(rate, given)
+      some(:fit) => result is :fitted(blank) and blank.intervals.is_empty()
+      none => result is :ignored
+    }
+  }
+
+  // The blank is all of the file that was named, or else its first bad line is reported.
+  claim before read_blank(named) { identical(some(named), options.blank) }
+  claim if options.blank is not none and succeeds { read_blank returned _ }
+  claim if read_blank failed _ { fails bad and bad.failure == :unreadable }
+  claim every read_blank(named) returned contents {
+    if input.parse(contents) fails rejected {
+      fails bad
+        and bad.failure == :bad_series
+        and bad.message == "{named.text()}: line {rejected.number}: {rejected.reason}"
+    } else if input.parse(contents) returns blank and not blank.intervals.is_empty() {
+      succeeds and result is :fitted(used) and identical(used, blank)
+    } else {
+      fails bad
+        and bad.failure == :bad_series
+        and bad.message == "{named.text()}: there are no intervals"
+    }
+  }
+
   file = options.blank else return match options.background {
     some(:hold(rate)) => :held(rate)
     some(:fit) => :fitted(Series())
@@ -131,6 +157,12 @@ fn fit_and_print(bytes: [u8], options: Options) -> u8 {
     background_of called
   } else {
     background_of never called
+  }
+
+  claim after background_of(_) failed bad {
+    result == bad.failure.exit_code
+      and io.with_stdout never called
+      and any stop(_, message) returned _ { message == bad.message }
   }
 
   claim after background_of(_) returned background {

@@ -88,6 +88,7 @@ pub fn most_likely(series: Series, background: Background = :ignored) -> Outcome
   require series.intervals.any(interval => interval.count > 0)
 
   claim identical(result.misfit, likelihood.misfit(series, result.parameters, background))
+  claim keeps_to(background, result.parameters)
 
   // It only settles for a peak that beats the cliff by more than a tie.
   spec margin =
@@ -112,6 +113,15 @@ pub fn most_likely(series: Series, background: Background = :ignored) -> Outcome
   }
 
   best
+}
+
+// A background that isn't fitted stays as it was given.
+spec fn keeps_to(background: Background, parameters: Parameters<F64>) -> Bool {
+  match background {
+    :ignored => parameters.background is none
+    :held(rate) => parameters.get(:background) == rate
+    :fitted(_) => parameters.background is not none
+  }
 }
 
 const negligible_misfit = 1e-6
@@ -228,6 +238,7 @@ const max_idle_steps = 5  // A step is idle if it gains no more than rounding er
 
 fn climb(series: Series, background: Background, start: Estimate) -> Outcome {
   claim identical(result.misfit, likelihood.misfit(series, result.parameters, background))
+  claim keeps_to(background, result.parameters)
 
   var estimate = start, idle_steps = 0, is_settled = false
   for _ in 0..max_steps {
