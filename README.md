@@ -2,7 +2,8 @@
 
 Fits the initial rate, the half-life and the detector's dead time together to the counts from a
 decaying source, by Poisson likelihood. It prints the estimates, their standard errors and a
-residual for each interval, or refuses if the data can't tell two of the parameters apart.
+residual for each interval, or refuses if the data can't tell two of the parameters apart. It can
+also allow for a constant background.
 
 ## Running it
 
@@ -35,26 +36,71 @@ standard input:
 
 `--max-condition N` sets the limit on the condition number, from 1 to 1e12.
 
-The exit code is 0 for a fit, 1 for a rejected line or an empty series, 2 for a bad option or an
-unreadable file, 3 for a refused fit and 4 if the report couldn't be written. A closed pipe, as
-with `| head`, ends it quietly with 141.
+The exit code is 0 for a fit, 1 for a rejected line or an empty series or blank, 2 for a bad option
+or an unreadable file, 3 for a refused fit and 4 if the report couldn't be written. A closed pipe,
+as with `| head`, ends it quietly with 141.
+
+## Allowing for the background
+
+A detector counts something with no source near it. Ignoring that spoils a fit, and the deviance
+doesn't always show it. There are three ways to allow for it:
+
+| Option | What it does | When to choose it |
+|-|-|-|
+| `--blank FILE` | Fits the background, helped by intervals counted with no source | Whenever you have a blank. The errors then include its uncertainty, and the run needn't reach the background |
+| `--background fit` | Fits it from the series alone | You have no blank, or the background may have changed since, and the run goes on until the counts level off |
+| `--background RATE` | Holds it at a true rate per second, of zero or more | You know it far better than this run could tell it. The errors take it as exact |
+
+A blank has the form and rules of a series, on its own clock. It has to be a file, not `-`, and
+can't go with a held rate.
+
+    tmp/deadtime examples/barium-137m-tube.txt --blank examples/tube-blank.txt
+
+That prints the following, with ten more residuals. Without the option, the dead time reads 73 µs.
+
+    parameter        estimate  standard error  unit
+    initial rate      2028.05            24.1  1/s
+    half-life         152.392           0.655  s
+    dead time     0.000110287         7.5e-06  s
+    background       0.491441          0.0214  1/s
+
+    The initial rate is the true rate at 0 s, without the background.
+    The condition number is 219.1, and the limit is 1000000.
+    The deviance is 8.54, with 10 degrees of freedom.
+
+    start  live   count   expected  residual
+        0   120  159517  159523.93     -0.02
+      180   120   76772   76792.30     -0.07
+
+    blank  live  count  expected  residual
+        0   600    309    294.85      0.82
+     4000   300    141    147.42     -0.53
+
+A fit is refused if the background with no source, or a level rate that drops at once to the
+background, explains the counts as well.
 
 ## What the numbers mean
 
-- **The model.** The true rate r halves with each half-life, and a non-paralyzable detector sees
-  r / (1 + r × dead time). That's integrated exactly over each interval. There's no background.
+- **The model.** The source's true rate halves with each half-life, and any background adds a
+  constant to it. Of that total r, a non-paralyzable detector sees r / (1 + r × dead time), in a
+  blank too. That's integrated exactly over each interval.
 - **Standard errors** come from the inverse of the expected (Fisher) information matrix. If the
   model is right, they're reliable while the initial rate and the half-life are known to within 10%.
   Beyond that, the truth can be many errors away, even from a dead time that looks precise, and the
   report warns you. Even a steady source can get such a fit. Collect more counts, for longer.
+  So that empty intervals don't make it look exactly known, the matrix takes a fitted background as
+  at least one count in the total live time. Its error is rough if it rests on only a few counts.
 - **The condition number** is that matrix's largest eigenvalue over its smallest, with the rate and
   the half-life in units of their estimates, and the dead time in units of the mean time between
-  counts at the start. A refusal names the two parameters whose effects on the counts are most
-  alike. Counting for several half-lives usually mends it. The number takes no account of how many
-  counts there are, so a fit that passes can still be imprecise.
+  counts at the start, background included. A held background has no row in the matrix. A fitted
+  one's unit gives it the same diagonal entry as the initial rate. A refusal names the two
+  parameters whose effects on the counts are most alike. Counting for several half-lives usually
+  mends it. The number takes no account of how many counts there are, so a fit that passes can still
+  be imprecise.
 - **Residuals** are deviance residuals, and are roughly standard normal if the model holds and the
-  counts aren't tiny. The deviance is the sum of their squares. If it's far above the degrees of
-  freedom, the model doesn't describe the data, and the standard errors are too small.
+  counts aren't tiny. The deviance is the sum of their squares, a blank's included. If it's far
+  above the degrees of freedom, the model doesn't describe the data, and the standard errors are too
+  small.
 
 ## What's proved and what's tested
 
@@ -67,26 +113,36 @@ with `| head`, ends it quietly with 141.
 - **Intervals.** One is accepted exactly when its live time is above zero, its count isn't negative,
   its end is finite, it starts after the previous one starts, and it doesn't overlap that one by
   more than rounding (1e-15 of the times, which is about 2 µs on a Unix clock).
+- **Blanks.** A blank is read by the same rules, and all of its intervals are handed to the fit and
+  the report. Otherwise the command exits with 1 and names the file and its first bad line, or says
+  that it's empty. A bad series is reported first. That each interval then counts in the likelihood,
+  and has its residual printed, is only tested.
+- **Held backgrounds.** A fit's background is exactly the rate that was read from the option, and
+  the likelihood and the matrix are worked out at that rate. Reading the rate is only tested.
 - **Fits.** The estimates are where the search settled. The condition number and each parameter's
   standard error come from the information matrix at those estimates, by the formulas above, applied
   to its computed eigenvalues and eigenvectors. A ratio of 1e14 or more counts as infinite.
 - **Refusals.** The reason is true of the place where the search ended. A condition number that's
   refused is the one there, and is over the limit. For that refusal, or a search that found no peak,
-  no two parameters are more alike in the matrix than the pair that's named. "Every count is zero"
-  is said exactly when it's so. A fit is otherwise refused only if its numbers are out of range.
-- **The command.** It fits the input and uses the limit that the command line gives. Once it has
-  read the input, it exits with 0 only after printing that fit's report and nothing else. A rejected
-  line exits with 1 and a refused fit with 3, and neither prints anything on standard output.
+  the pair is of two fitted parameters, and no two are more alike in the matrix. "Every count is
+  zero" is the reason exactly when that's so of the series. A fit is otherwise refused only if its
+  numbers are out of range.
+- **The command.** It fits the input, with the limit and the background that the command line gives.
+  Once it has read the input, it exits with 0 only after printing that fit's report and nothing
+  else. A rejected line exits with 1 and a refused fit with 3, and neither prints anything on
+  standard output.
 
-**Checked on every run,** with a proof that no fit can skip the check: the dead time is zero or
-more, the half-life, the rate and the standard errors are positive, and all are finite. The computed
-condition number is within the limit. The fit is more likely, by more than a tie (1e-6 in the
-log-likelihood, plus rounding), than a level rate that drops to nothing at once, which the model
-nears as the detector saturates.
+**Checked on every run,** with a proof that no fit can skip the check: the dead time and the
+background are zero or more, the half-life, the rate and the standard errors are positive, and all
+are finite. The computed condition number is within the limit, however the background is given. The
+fit is more likely, by more than a tie (1e-6 in the log-likelihood, plus rounding), than the best
+that was found of the level rates that drop at once to the background, or to nothing if there's
+none. Those include the background with no source.
 
 **Only tested:** the proofs stop at the numerical work, the wording and the reading of files.
 
 - The expected counts, their derivatives and the likelihoods are tested against textbook formulas.
+- Finding the best level rate that drops at once is tested against grids, and cases worked by hand.
 - The information matrix, its units, its eigenvalues and its eigenvectors decide the values of the
   condition number, the standard errors and the pair. Those are tested against a separate reference,
   and the errors also against the scatter of simulated experiments. So is the warning about them.
@@ -96,3 +152,6 @@ nears as the detector saturates.
   covers true rates of up to e^256 times the observed one. It can still miss a peak that's narrow,
   is further out, or all but ties with another. Against a separate search, none of about 24,000
   random fits was off by more than 0.01 in the deviance.
+- With a background, the tests check that the search ends on a peak that's as likely as the truth.
+  In one comparison with a separate search, on about 18,000 random series, it fell short by more
+  than 0.01 in the deviance once, by 0.02, on a series that was over the condition limit.

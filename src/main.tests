@@ -4,6 +4,7 @@ import server/scenarios { CommandResult, run_command, write_file }
 const counts_file: [u8] = embed "../examples/barium-137m.txt"
 const report_file: [u8] = embed "../examples/barium-137m.out"
 const tube_file: [u8] = embed "../examples/barium-137m-tube.txt"
+const blank_file: [u8] = embed "../examples/tube-blank.txt"
 const counts = counts_file.utf8_lossy()
 
 fn with_tool(scene: fn()) {
@@ -292,6 +293,15 @@ test "counts that call for a negative background get zero, with a remark" with s
       """
     expect run_command("--background fit --blank blank.txt", input: input)
       == CommandResult { stdout }
+  })
+}
+
+test "README.md's example of a blank is right" with scenarios {
+  with_tool(() => {
+    write_file("blank", blank_file)
+    stdout = run_command("tube --blank blank").stdout
+    expect stdout.contains("dead time     0.000110287         7.5e-06  s\n")
+    expect stdout.contains("background       0.491441          0.0214  1/s\n")
   })
 }
 
