@@ -10,6 +10,8 @@ pub data Cliff { misfit: F64, end: F64 }
 pub fn best(series: Series, background: Background) -> Cliff {
   require series.intervals.any(interval => interval.count > 0)
 
+  claim if background.is_zero() { identical(result.misfit, likelihood.cliff_misfit(series)) }
+
   if background.is_zero() {
     last =
       series.intervals.last_where(interval => interval.count > 0) else panic("there are counts")
