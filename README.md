@@ -114,11 +114,11 @@ background, explains the counts as well.
   its end is finite, it starts after the previous one starts, and it doesn't overlap that one by
   more than rounding (1e-15 of the times, which is about 2 µs on a Unix clock).
 - **Blanks.** A blank is read by the same rules, and all of its intervals are handed to the fit and
-  the report. Otherwise the command exits with 1 and names the file and its first bad line, or says
-  that it's empty. A bad series is reported first. That each interval then counts in the likelihood,
+  the report. If it's empty or has a bad line, the command exits with 1 and names the file and the
+  first such line. A bad series is reported first. That each interval then counts in the likelihood,
   and has its residual printed, is only tested.
-- **Held backgrounds.** A fit's background is exactly the rate that was read from the option, and
-  the likelihood and the matrix are worked out at that rate. Reading the rate is only tested.
+- **Held backgrounds.** A fit's background is exactly the rate that was read from the option.
+  Reading the rate, and its use in the numerical work, are only tested.
 - **Fits.** The estimates are where the search settled. The condition number and each parameter's
   standard error come from the information matrix at those estimates, by the formulas above, applied
   to its computed eigenvalues and eigenvectors. A ratio of 1e14 or more counts as infinite.
