@@ -1,5 +1,6 @@
 import random
 import ./samples
+import ./search
 
 test "an estimate shows enough digits for its standard error" {
   expect measured(153.21432, 0.185) == "153.214"
@@ -147,7 +148,11 @@ test "each interval of a blank reads back with its textbook residual, and adds t
 ) {
   experiment = samples.background_experiment(seed)
   (series, blank) = (experiment.series, samples.blank_for(experiment, seed))
-  best = fit.of(series, 1e12, :fitted(blank))
+  best = fit.of(series, 1e12, :fitted(blank)) catch _ {
+    expect not search.most_likely(series, :fitted(blank)).is_settled  // search.tests checks why.
+    return
+  }
+
   lines = of_fit(series, best, :fitted(blank)).lines()
   expect_row(
     lines[4],

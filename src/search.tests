@@ -192,10 +192,26 @@ test "with a held background, noisy counts settle on a peak that's as likely as 
   seed: u32,
 ) {
   samples.Experiment { truth, series } = samples.background_experiment(seed)
-  outcome = most_likely(series, :held(truth.background else panic("it has one")))
-  expect outcome.is_settled
+  held: Background = :held(truth.get(:background))
+  outcome = most_likely(series, held)
   expect samples.log_likelihood(series, outcome.parameters) >= samples.log_likelihood(series, truth)
+  if lost_to_cliff(series, held, outcome) { return }
+
   expect_peak(series, outcome.parameters)
+}
+
+// Now and then, a weak source looks most like a cliff. Nothing else may keep a search unsettled.
+fn lost_to_cliff(series: Series, background: Background, outcome: Outcome) -> Bool {
+  expect outcome.is_settled or cliff.best(series, background).misfit <= outcome.misfit + 1e-6
+  not outcome.is_settled
+}
+
+test "a weak source's peak is found, but doesn't count if a drop to the background beats it" {
+  samples.Experiment { truth, series } = samples.background_experiment(1214703260)
+  held: Background = :held(truth.get(:background))
+  outcome = most_likely(series, held)
+  expect_peak(series, outcome.parameters)
+  expect not outcome.is_settled and cliff.best(series, held).misfit < outcome.misfit - 1.0
 }
 
 test "a held background of zero changes nothing" (seed: u32) {
@@ -249,10 +265,10 @@ test "with a fitted background, the likelihood of the series and any blank peaks
   blank = if each(true, false) { samples.blank_for(experiment, seed) } else { Series() }
   outcome = most_likely(series, :fitted(blank))
   found = outcome.parameters
-  expect outcome.is_settled
   expect samples.log_likelihood(series, found)
       + samples.blank_log_likelihood(blank.intervals, found)
     >= samples.log_likelihood(series, truth) + samples.blank_log_likelihood(blank.intervals, truth)
+  if lost_to_cliff(series, :fitted(blank), outcome) { return }
 
   // The reference divides by each mean, and a blank's may be zero.
   nearby = with_background(found, found.get(:background) + 1e-100)
