@@ -1,5 +1,4 @@
 // Finds the most likely parameters, by Newton's method on exact derivatives.
-import arrays
 import parallel
 import extra/dual { Dual, Elementary }
 import ./background { Background }
@@ -284,7 +283,8 @@ fn expand(series: Series, background: Background, at: Estimate) -> Expansion {
 
 // Takes derivatives by only the first n components, since each one costs time.
 fn expand_along<n>(series: Series, background: Background, at: Estimate) -> Expansion {
-  var variables = arrays.map(at.components(), x => Dual<Dual<F64, n>, n>(x))
+  var variables = [Dual<Dual<F64, n>, n>(0.0); 4]
+  for i, component in at.components() { variables[i].v.v = component }
   for i in 0..n {
     variables[i].v.d[i] = 1.0
     variables[i].d[i].v = 1.0
