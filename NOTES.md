@@ -2,11 +2,13 @@
 
 ## Open questions about the spec
 
-- **Must the level rate that drops to a held background saturate the detector?** The model only
-  nears such a drop as the detector saturates, where the level is one count per dead time. The
-  ticket doesn't ask for that, so we let the level be any that the dead time allows. That refuses
-  more: counts that step down to the held rate are refused even if the likelihood has a peak. With a
-  fitted background, or none, the two readings agree.
+- **What if the rate at the time that `--at` gives is beyond the range of floats?** The ticket allows
+  any finite time, but about 1,000 half-lives from the run, as with `--at 0` on a Unix clock, the
+  rate would print as 0 or infinity. That isn't the fitted source's rate, so we refuse, with exit
+  code 3, as for any other estimate that's out of range.
+- **Which rate does the 10% warning go by, with `--at`?** The ticket doesn't say. To keep rule 4 we
+  warn, in today's words, if either the rate at the first start or the one at the chosen time is that
+  uncertain. So a report may warn though the rate and the half-life in its table look precise.
 
 ## Rules that must always hold
 
@@ -23,6 +25,8 @@
 6. I never get a negative dead time, or a half-life that isn't positive.
 7. I never get a negative background, and a held one is used exactly as I gave it.
 8. Every line of my blank counts in the fit and gets a residual, or else the first bad one is named.
+9. The rate that I get is the fitted source's at the time that the report names.
+10. The time that I choose never changes the half-life, the dead time, the background or a residual.
 
 ## Other rules
 
@@ -30,7 +34,12 @@
 - The live time is the time that the counter was switched on, so an interval runs from its start to
   its start plus its live time. If an instrument has already taken its dead time off that figure,
   the fit will find little or none.
-- "Initial" means at the start of the first interval, wherever the clock's zero is.
+- "Initial" means at the start of the first interval, wherever the clock's zero is. `--at` moves the
+  report's row to another time on the series' clock, but the condition number and a refusal's pair
+  still go by the first start.
+- A time is refused if the rate then, or its error, is over 1.8e308, or is under 2.2e-308, where
+  floats begin to lose digits. The message names the time. Any other refusal comes first, and the
+  first interval's start is never refused.
 - Times are read as floats, which at 1.8e9 s are 0.24 µs apart. So on a Unix clock, an overlap of up
   to 1.8 µs passes as rounding, even between intervals of 2 µs.
 - A rejected line stops the run. Nothing is fitted to the other lines.
@@ -53,8 +62,10 @@
   named is always the half-life and the dead time.
 - The search counts as having found no peak if either of these is as likely as its best fit: the
   background with no source, or a level rate that drops at once to the background (or to nothing, if
-  there's none). Each has the dead time, and any fitted background, that suit it best. A refusal for
-  any other reason comes first.
+  there's none). Each has the dead time, and any fitted background, that suit it best. A refusal of
+  the series for any other reason comes first.
+- The level that drops to a held background may be any that the dead time allows, and needn't
+  saturate the detector, since counts that a step explains as well tell no half-life.
 - A condition number is shown to four digits, or to more if it takes more to keep it on its own side
   of the limit.
 - A bad option is reported first, then a bad series, and then a blank that's bad or unreadable.
