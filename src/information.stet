@@ -201,3 +201,19 @@ spec fn Information.inverse_diagonal(self, parameter: Parameter) -> F64 {
   for mode in @modes { entry += mode.vector[i] * mode.vector[i] / mode.value }
   entry
 }
+
+// Returns the standard error of the source's rate some half-lives after the start, as a fraction of
+// that rate and to first order.
+//
+// In the matrix's units, the rate's logarithm has a slope of 1 by the initial rate, and of ln 2 for
+// each half-life by the half-life. Summing squares over the modes takes in their correlation, with
+// no large terms that cancel.
+pub fn Information.relative_rate_error(self, half_lives: F64) -> F64 {
+  slope = half_lives * model.ln_2
+  @modes
+    .sum(mode => {
+      along = mode.vector[0] + slope * mode.vector[1]
+      along * along / mode.value
+    })
+    .sqrt()
+}

@@ -138,3 +138,32 @@ test "a low background isn't ill-conditioned, and empty intervals don't make it 
   expect matrix.condition_number() < 1e3
   expect matrix.standard_error(:background).is_near(1e-4, 1e-6)
 }
+
+test "the rate's error at another time takes in the half-life's, and their correlation" {
+  // Each has a variance of 25/9, and their covariance is -20/9.
+  information = of_finite([[1.0, 0.8, 0.0], [0.8, 1.0, 0.0], [0.0, 0.0, 1.0]])
+  (mean_lives, ninths) = each((0.0, 25.0), (0.8, 9.0), (1.0, 10.0), (-1.0, 90.0))
+  error = information.relative_rate_error(mean_lives / F64(2).ln())
+  expect (error * error).is_near(ninths / 9.0, 1e-12)
+}
+
+test "the rate's error at any time matches the reference's, however the background is given" (
+  seed: u32,
+) {
+  experiment = samples.background_experiment(seed)
+  samples.Experiment { truth, series } = experiment
+  background: Background = each(
+    :ignored,
+    :held(truth.get(:background)),
+    :fitted(Series()),
+    :fitted(samples.blank_for(experiment, seed)),
+  )
+
+  actual = at(series, truth, background) else panic("it's finite")
+  expected = reference.fisher(series, truth, background)
+  for half_lives in [-100.0, -1.5, 0.0, 0.3, 2.0, 7.0, 100.0] {
+    elapsed = half_lives * truth.half_life
+    error = actual.relative_rate_error(half_lives) * samples.true_rate(truth, elapsed)
+    expect (error / expected.rate_error(truth, elapsed)).is_near(1.0, 1e-6)
+  }
+}

@@ -26,13 +26,21 @@ pub fn Parameters.get<T: Elementary>(self, parameter: Parameter) -> T {
   }
 }
 
-const ln_2 = F64(2).ln()
+pub const ln_2 = F64(2).ln()
 
 // Returns the count that's expected in `live` seconds that begin `elapsed` seconds after the rate
 // was the initial one.
 pub fn Parameters.expected<T: Elementary>(self, elapsed: F64, live: F64) -> T {
   if @background is none { return @log_from_source(elapsed, live).exp() }
   @floor() * live + @above_floor().log_from_source(elapsed, live).exp()
+}
+
+// Returns what's left of a source's true rate after some half-lives, which may be negative. It
+// takes two equal steps, since the whole factor can be beyond the range of floats where the rate
+// isn't.
+pub fn decayed(rate: F64, half_lives: F64) -> F64 {
+  step = (-half_lives / 2.0).exp2()
+  rate * step * step
 }
 
 // Returns the rate that's observed with no source.

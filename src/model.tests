@@ -66,3 +66,13 @@ test "once the source is gone, the background is left, less the dead time's shar
   source = Parameters { initial_rate: 1e6, half_life: 1.0, dead_time: 0.01, background: 25.0 }
   expect source.expected(5000.0, 3.0).is_near(60.0, 1e-12)
 }
+
+test "a rate halves with each half-life, and doubles with each one back" {
+  expect [0.0, 2.0, -4.0].map(half_lives => decayed(1000.0, half_lives)) == [1000.0, 250.0, 16000.0]
+  expect decayed(1000.0, 0.5).is_near(707.1067811865, 1e-9)
+}
+
+test "a rate that's in range is exact, though the factor that leads to it isn't in range" {
+  (high, low) = (F64(3).ldexp(1000), F64(3).ldexp(-1000))
+  expect decayed(high, 2000.0) == low and decayed(low, -2000.0) == high
+}

@@ -129,6 +129,18 @@ pub fn Fisher.standard_error(self, parameter: Parameter) -> F64 {
   inverse(@matrix)[i][i].sqrt() * @units[i]
 }
 
+// The textbook propagation of errors, from the covariance of the initial rate and the half-life.
+pub fn Fisher.rate_error(self, source: Parameters<F64>, elapsed: F64) -> F64 {
+  rate = samples.true_rate(source, elapsed)
+  by_rate = rate / source.initial_rate * @units[0]
+  by_half_life = rate * F64(2).ln() * elapsed / source.half_life.powi(2) * @units[1]
+  covariance = inverse(@matrix)
+  variance = by_rate * by_rate * covariance[0][0]
+    + 2.0 * by_rate * by_half_life * covariance[0][1]
+    + by_half_life * by_half_life * covariance[1][1]
+  variance.sqrt()
+}
+
 pub fn Fisher.condition_number(self) -> F64 {
   largest_eigenvalue(@matrix) * largest_eigenvalue(inverse(@matrix))
 }

@@ -14,6 +14,11 @@ pub fn with_background(truth: Parameters<F64>, background: F64) -> Parameters<F6
   Parameters { ..truth, background }
 }
 
+// The textbook form of the source's own rate.
+pub fn true_rate(truth: Parameters<F64>, elapsed: F64) -> F64 {
+  truth.initial_rate * (-F64(2).ln() * elapsed / truth.half_life).exp()
+}
+
 // The textbook form of the expected count.
 pub fn mean_count(truth: Parameters<F64>, start: F64, live: F64) -> F64 {
   decay_constant = F64(2).ln() / truth.half_life
