@@ -1,6 +1,6 @@
 // Decides whether a series has a fit that may be reported.
 import ./background { Background }
-import ./information
+import ./information { Information }
 import ./model { Parameter, Parameters }
 import ./search
 import ./series { Series }
@@ -10,13 +10,20 @@ pub type ConditionLimit = F64 where 1.0 <= it <= 1e12, "must be from 1 to 1e12"
 
 pub const default_limit: ConditionLimit = 1e6
 
+// The source's true rate, without any background, at a time on the series' clock.
+pub data Quote { time: F64, rate: F64, standard_error: F64 }
+
 // Only this module can make a Fit, and a report needs one. The background has a standard error only
-// if it was fitted.
+// if it was fitted. The estimates' rate is always the one at the start of the first interval, and
+// the quote has the rate to report.
 pub type Fit {
   pub readonly estimates: Parameters<F64>,
   pub readonly standard_errors: Parameters<F64>,
   pub readonly condition_number: F64,
   pub readonly limit: ConditionLimit,
+  pub readonly quote: Quote,
+  start: F64,
+  matrix: Information,
 }
   claim @estimates.dead_time >= 0.0 and @estimates.dead_time.is_finite()
   claim @estimates.half_life > 0.0 and @estimates.half_life.is_finite()
@@ -35,6 +42,7 @@ pub type Refusal =
   | ill_conditioned(pair: (Parameter, Parameter), condition_number: F64)
   | unsettled(pair: (Parameter, Parameter))
   | out_of_range
+  | out_of_range_at(time: F64)
 
 pub fn of(series: Series, limit: ConditionLimit, background: Background = :ignored) -> Fit {
   // The limit is the caller's, and it's judged at the estimates that are returned.
@@ -102,7 +110,7 @@ spec fn is_reason_against(
     :out_of_range => not is_possible(found.parameters) or any parameter in Parameter.all {
       matrix.has_row(parameter) and not is_usable_error(matrix.standard_error(parameter))
     }
-    :no_counts => false
+    :no_counts | :out_of_range_at(_) => false
   }
 }
 
@@ -148,7 +156,9 @@ fn judge(
 
   if not is_in_range(standard_errors) { fail Refusal.out_of_range }
 
-  Fit { estimates, standard_errors, condition_number, limit }
+  start = series.intervals[0].start
+  quote = quote_at_start(start, estimates, standard_errors)
+  Fit { estimates, standard_errors, condition_number, limit, quote, start, matrix }
 }
 
 // The search keeps to these bounds, unless its floats overflow or underflow.
@@ -166,3 +176,28 @@ fn is_in_range(errors: Parameters<F64>) -> Bool {
     and 0.0 < errors.dead_time < F64.infinity()
     and (errors.background is none or 0.0 < errors.get(:background) < F64.infinity())
 }
+
+// Returns the same fit, with its rate quoted at the given time, or else at the start.
+pub fn Fit.quoted_at(self, chosen: F64?) -> Fit {
+  time = chosen else @start
+  if time == @start {
+    return Fit { ..self, quote: quote_at_start(@start, @estimates, @standard_errors) }
+  }
+
+  // The times are halved because their difference may overflow.
+  half_lives = (time / 2.0 - @start / 2.0) / @estimates.half_life * 2.0
+  rate = model.decayed(@estimates.initial_rate, half_lives)
+  standard_error = @matrix.relative_rate_error(half_lives) * rate
+  if not (has_all_digits(rate) and has_all_digits(standard_error)) {
+    fail Refusal.out_of_range_at(time)
+  }
+
+  Fit { ..self, quote: Quote { time, rate, standard_error } }
+}
+
+fn quote_at_start(start: F64, estimates: Parameters<F64>, errors: Parameters<F64>) -> Quote {
+  Quote { time: start, rate: estimates.initial_rate, standard_error: errors.initial_rate }
+}
+
+// A rate that decays below the normal floats loses its digits before it reaches zero.
+fn has_all_digits(x: F64) -> Bool { F64.smallest_normal() <= x < F64.infinity() }

@@ -100,9 +100,12 @@ pub fn of_refusal(
       "{cannot_tell(pair)}: the condition number is {number}, and the limit is {limit}"
     }
     :unsettled(pair) => "{cannot_tell(pair)}: the search found no peak in the likelihood"
-    :out_of_range => "the times or rates are too large or too small to compute with"
+    :out_of_range => out_of_range
+    :out_of_range_at(time) => "{out_of_range}: --at {time} is too far from the run"
   }
 }
+
+const out_of_range = "the times or rates are too large or too small to compute with"
 
 fn cannot_tell(pair: (Parameter, Parameter)) -> Text {
   "the data can't tell the {pair.0.label} from the {pair.1.label}"
