@@ -13,13 +13,16 @@ data Options {
   max_condition: fit.ConditionLimit = fit.default_limit,  // the largest condition number to accept
   background: BackgroundOption?,  // the background's true rate per second, or fit to fit it
   blank: cli.File?,  // intervals counted with no source, to help fit the background
+  at: Time?,  // give the initial rate at this time (s) on the series' clock, not at its first start
 }
   where blank is none or background is not some(:hold(_)),
     "--blank fits the background, so --background can't hold it"
 
 Options is cli.Cli {
-  file as "FILE", background as "--background RATE", blank as "--blank FILE"
+  file as "FILE", background as "--background RATE", blank as "--blank FILE", at as "--at TIME"
 }
+
+type Time = F64 where it.is_finite(), "must be a finite number"
 
 type BackgroundOption = hold(Rate) | fit
 
@@ -135,12 +138,13 @@ fn parse_blank(name: Str, bytes: [u8]) -> Series {
 fn fit_and_print(bytes: [u8], options: Options) -> u8 {
   claim never uses Stdout except [io.with_stdout]
 
-  // It succeeds only by printing the report of this input's fit.
+  // It succeeds only by printing the report of this input's fit, with the rate at the chosen time.
   claim if result == 0 {
     any background_of(_) returned background {
       input.parse(bytes) returns series
         and fit.of(series, options.max_condition, background) returns best
-        and io.printed() == report.of_fit(series, best, background).bytes
+        and best.quoted_at(options.at) returns quoted
+        and io.printed() == report.of_fit(series, quoted, background).bytes
     }
   }
 
@@ -165,9 +169,15 @@ fn fit_and_print(bytes: [u8], options: Options) -> u8 {
       and any stop(_, message) returned _ { message == bad.message }
   }
 
+  // A series that's refused gets the same words, whatever time was chosen.
   claim after background_of(_) returned background {
     if input.parse(bytes) returns series {
       if fit.of(series, options.max_condition, background) fails refusal {
+        result == 3 and io.with_stdout never called and any stop(_, message) returned _ {
+          message == "no fit: {report.of_refusal(refusal, options.max_condition, background)}"
+        }
+      } else if fit.of(series, options.max_condition, background) returns best
+          and best.quoted_at(options.at) fails refusal {
         result == 3 and io.with_stdout never called and any stop(_, message) returned _ {
           message == "no fit: {report.of_refusal(refusal, options.max_condition, background)}"
         }
@@ -181,7 +191,7 @@ fn fit_and_print(bytes: [u8], options: Options) -> u8 {
   if series.intervals.is_empty() { return stop(:bad_series, "there are no intervals") }
 
   background = background_of(options) catch e { return stop(e.failure, e.message) }
-  best = fit.of(series, options.max_condition, background) catch refusal {
+  best = fit.of(series, options.max_condition, background).quoted_at(options.at) catch refusal {
     return stop(:no_fit, "no fit: {report.of_refusal(refusal, options.max_condition, background)}")
   }
 

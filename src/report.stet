@@ -13,7 +13,7 @@ pub fn of_fit(series: Series, fit: Fit, background: Background = :ignored) -> Te
   of_blank = likelihood.compare_blank(blank, fit.estimates)
   var sections: List<Text> = [
     estimates_table(fit, background),
-    summary(series, fit, background, of_series + of_blank),
+    summary(fit, background, of_series + of_blank),
     residuals_table("start", series.intervals, of_series),
   ]
 
@@ -24,7 +24,12 @@ pub fn of_fit(series: Series, fit: Fit, background: Background = :ignored) -> Te
 fn estimates_table(fit: Fit, background: Background) -> Text {
   var rows: List<List<Text>> = [["parameter", "estimate", "standard error", "unit"]]
   for parameter in background.fitted_parameters() {
-    (estimate, error) = (fit.estimates.get(parameter), fit.standard_errors.get(parameter))
+    (estimate, error) = if parameter == :initial_rate {
+      (fit.quote.rate, fit.quote.standard_error)
+    } else {
+      (fit.estimates.get(parameter), fit.standard_errors.get(parameter))
+    }
+
     rows.push([parameter.label, measured(estimate, error), significant(error, 3), parameter.unit])
   }
 
@@ -35,12 +40,12 @@ fn estimates_table(fit: Fit, background: Background) -> Text {
   unicode.format_table(rows, [:left, :right, :right, :left])
 }
 
-fn summary(series: Series, fit: Fit, background: Background, comparisons: [Comparison]) -> Text {
+fn summary(fit: Fit, background: Background, comparisons: [Comparison]) -> Text {
   deviance = comparisons.sum(each => each.residual * each.residual)
   freedom = (comparisons.size - background.fitted_parameters().size).with_noun("degree", "degrees")
 
   aside = if background is :ignored { "" } else { ", without the background" }
-  var text = "The initial rate is the true rate at {series.intervals[0].start} s{aside}.\n"
+  var text = "The initial rate is the true rate at {fit.quote.time} s{aside}.\n"
   for parameter in background.fitted_parameters() {
     if fit.estimates.get(parameter) == 0.0 {
       text += "The {parameter.label} is at its bound of zero, so the standard errors are only a guide.\n"

@@ -183,3 +183,41 @@ test "each interval of a blank reads back with its textbook residual, and adds t
   expect shown_deviance.is_near(deviance, 0.0051)
   expect freedom == F64(series.intervals.size + blank.intervals.size - 4)
 }
+
+test "a chosen time changes only the rate's row, its sentence and the warning" (
+  seed: u32,
+  quarters: i8,
+) {
+  experiment = samples.background_experiment(seed)
+  series = experiment.series
+  background: Background = match seed % 4 {
+    0 => :ignored
+    1 => :held(experiment.truth.get(:background))
+    2 => :fitted(Series())
+    else => :fitted(samples.blank_for(experiment, seed))
+  }
+
+  best = fit.of(series, 1e12, background) catch _ { return }  // fit.tests checks these refusals.
+  quoted = best.quoted_at(F64(quarters) / 4.0 * best.estimates.half_life)
+  text = of_fit(series, quoted, background)
+  expect words_of_the_rest(text) == words_of_the_rest(of_fit(series, best, background))
+
+  // This series starts at 0 s.
+  lines = text.lines()
+  sentence = lines.first_where(line => line.contains("true rate at")) else panic("it's there")
+  [time] = numbers_in(sentence) else panic("it names one time")
+  expect time == F64(quarters) / 4.0 * best.estimates.half_life
+  expect_row(
+    lines[1],
+    "initial rate",
+    samples.true_rate(best.estimates, time),
+    quoted.quote.standard_error,
+  )
+}
+
+// A longer rate may widen its column.
+fn words_of_the_rest(report: Str) -> List<Text> {
+  report.lines()
+    .filter(line => not line.contains("initial rate"))
+    .map(line => line.words().list().join(" "))
+}
