@@ -52,7 +52,11 @@ fn summary(fit: Fit, background: Background, comparisons: [Comparison]) -> Text 
     }
   }
 
-  if is_loose(fit, :initial_rate) or is_loose(fit, :half_life) {
+  // A precise quote doesn't mend a loose fit, and a precise fit gives a loose quote far enough
+  // away.
+  if is_loose(fit.estimates.initial_rate, fit.standard_errors.initial_rate)
+      or is_loose(fit.estimates.half_life, fit.standard_errors.half_life)
+      or is_loose(fit.quote.rate, fit.quote.standard_error) {
     text += "The initial rate or the half-life is uncertain by over {loose_percent}%, "
       + "so the standard errors may all be far too small.\n"
   }
@@ -65,9 +69,7 @@ fn summary(fit: Fit, background: Background, comparisons: [Comparison]) -> Text 
 // size begin to miss the truth, even the dead time's when it looks precise.
 const loose_percent = 10.0
 
-fn is_loose(fit: Fit, parameter: Parameter) -> Bool {
-  fit.standard_errors.get(parameter) / fit.estimates.get(parameter) > loose_percent / 100.0
-}
+fn is_loose(estimate: F64, error: F64) -> Bool { error / estimate > loose_percent / 100.0 }
 
 fn residuals_table(heading: Str, intervals: [Interval], comparisons: [Comparison]) -> Text {
   var rows: List<List<Text>> = [[heading, "live", "count", "expected", "residual"]]

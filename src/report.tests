@@ -221,3 +221,49 @@ fn words_of_the_rest(report: Str) -> List<Text> {
     .filter(line => not line.contains("initial rate"))
     .map(line => line.words().list().join(" "))
 }
+
+test "a precise fit gets the warning at a time where its rate is uncertain by over 10%" {
+  series = samples.noiseless(samples.source(5e4, 153.0, 4e-6), 10, 60.0)
+  (half_lives, is_far) =
+    each((-300.0, true), (-30.0, false), (0.0, false), (30.0, false), (300.0, true))
+  quoted = fit.of(series, fit.default_limit).quoted_at(153.0 * half_lives)
+  expect (quoted.quote.standard_error > 0.1 * quoted.quote.rate) == is_far
+  expect warns_of_errors(of_fit(series, quoted)) == is_far
+}
+
+test "a loose fit keeps its warning at a time where its rate looks precise" {
+  series = samples.of_counts(10.0, [7000, 4000, 2100])
+  quoted = fit.of(series, fit.default_limit).quoted_at(25.0)
+  expect quoted.quote.standard_error < 0.1 * quoted.quote.rate
+  expect quoted.standard_errors.half_life < 0.1 * quoted.estimates.half_life
+  expect of_fit(series, quoted).contains("uncertain by over 10%")
+}
+
+test "however near or far the time, a rate's error without a warning covers the truth" {
+  set_time_limit(120s)
+  var rng = random.new(2), worst_pulls = List<F64>()
+  for _ in 0..400 {
+    rate = F64(10).pow(2.0 + 5.0 * rng.float())
+    truth = samples.source(rate, 1.0, F64(10).pow(3.0 * rng.float() - 2.0) / rate)
+    (size, half_lives) = (rng.between(4, 12), F64(10).pow(rng.float()))
+    series = samples.noisy(edit rng, truth, size, half_lives / F64(size))
+    best = fit.of(series, fit.default_limit) catch _ { continue }
+
+    var pulls = List<F64>()
+    for time in [-300.0, -30.0, -3.0, 0.5 * half_lives, half_lives, 30.0, 300.0] {
+      quoted = best.quoted_at(time) catch :out_of_range_at(_) { continue }
+      if warns_of_errors(of_fit(series, quoted)) { continue }
+
+      miss = quoted.quote.rate - samples.true_rate(truth, time)
+      pulls.push(miss.abs() / quoted.quote.standard_error)
+    }
+
+    if pulls.max() is some(worst) { worst_pulls.push(worst) }
+  }
+
+  // A rate's miss is a mix of two normal ones, which puts the worst beyond 3 in at most 1.1% of
+  // fits.
+  expect worst_pulls.count(pull => pull > 5.0) == 0
+  expect worst_pulls.count(pull => pull > 3.0) <= worst_pulls.size / 50
+  expect worst_pulls.size >= 100  // Warning of every fit won't do.
+}
