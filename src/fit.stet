@@ -35,7 +35,26 @@ pub type Fit {
     and is_usable_error(@standard_errors.dead_time)
   claim if @standard_errors.background is some(error) { is_usable_error(error) }
 
+  // The quote is the fitted source's rate at the time that it names, with that rate's own error.
+  claim if @quote.time == @start {
+    identical(@quote.rate, @estimates.initial_rate)
+      and identical(@quote.standard_error, @standard_errors.initial_rate)
+  } else {
+    identical(@quote, carried_to(@quote.time, @start, @estimates, @matrix))
+  }
+
+  // However far off the time is, a source never reads as gone, as infinite or as exactly known.
+  claim @quote.rate > 0.0 and @quote.rate.is_finite() and is_usable_error(@quote.standard_error)
+
 spec fn is_usable_error(error: F64) -> Bool { error > 0.0 and error.is_finite() }
+
+// The rate is the initial one times 2^(-(time - start) / half-life). It's worked out in halves, to
+// round as it has to where a part would overflow.
+spec fn carried_to(time: F64, start: F64, source: Parameters<F64>, matrix: Information) -> Quote {
+  half_lives = (time / 2.0 - start / 2.0) / source.half_life * 2.0
+  rate = source.initial_rate * (-half_lives / 2.0).exp2() * (-half_lives / 2.0).exp2()
+  Quote { time, rate, standard_error: matrix.log_rate_variance(half_lives).sqrt() * rate }
+}
 
 pub type Refusal =
   | no_counts
@@ -78,11 +97,15 @@ pub fn of(series: Series, limit: ConditionLimit, background: Background = :ignor
 }
 
 // The search settled on the estimates, and each standard error is its own parameter's, from the
-// information matrix at those estimates.
+// information matrix at those estimates. The rate is quoted at the start of the first interval.
 spec fn is_fit_at(series: Series, background: Background, found: search.Outcome, fit: Fit) -> Bool {
   matrix = information.at(series, fit.estimates, background) else return false
   found.is_settled
     and identical(fit.estimates, found.parameters)
+    and identical(fit.matrix, matrix)
+    and series.intervals.first() is some(first)
+    and fit.start == first.start
+    and fit.quote.time == first.start
     and identical(fit.standard_errors.initial_rate, matrix.standard_error(:initial_rate))
     and identical(fit.standard_errors.half_life, matrix.standard_error(:half_life))
     and identical(fit.standard_errors.dead_time, matrix.standard_error(:dead_time))
@@ -179,6 +202,21 @@ fn is_in_range(errors: Parameters<F64>) -> Bool {
 
 // Returns the same fit, with its rate quoted at the given time, or else at the start.
 pub fn Fit.quoted_at(self, chosen: F64?) -> Fit {
+  spec wanted = chosen else @start
+  claim if succeeds { result.quote.time == wanted }
+
+  // The time changes nothing else, and at the start it changes nothing at all.
+  claim if succeeds { identical(result, Fit { ..self, quote: result.quote }) }
+  claim if wanted == @start and @quote.time == @start { succeeds and result.quote == @quote }
+
+  // A time is refused only if its rate or its error is beyond the normal floats.
+  spec carried = carried_to(wanted, @start, @estimates, @matrix)
+  claim succeeds
+    == (wanted == @start or (is_normal(carried.rate) and is_normal(carried.standard_error)))
+  claim if fails refusal {
+    refusal is :out_of_range_at(named) and identical(named, wanted)
+  }
+
   time = chosen else @start
   if time == @start {
     return Fit { ..self, quote: quote_at_start(@start, @estimates, @standard_errors) }
@@ -194,6 +232,8 @@ pub fn Fit.quoted_at(self, chosen: F64?) -> Fit {
 
   Fit { ..self, quote: Quote { time, rate, standard_error } }
 }
+
+spec fn is_normal(x: F64) -> Bool { x >= 2.2250738585072014e-308 and x.is_finite() }
 
 fn quote_at_start(start: F64, estimates: Parameters<F64>, errors: Parameters<F64>) -> Quote {
   Quote { time: start, rate: estimates.initial_rate, standard_error: errors.initial_rate }

@@ -209,6 +209,8 @@ spec fn Information.inverse_diagonal(self, parameter: Parameter) -> F64 {
 // each half-life by the half-life. Summing squares over the modes takes in their correlation, with
 // no large terms that cancel.
 pub fn Information.relative_rate_error(self, half_lives: F64) -> F64 {
+  claim identical(result, @log_rate_variance(half_lives).sqrt())
+
   slope = half_lives * model.ln_2
   @modes
     .sum(mode => {
@@ -216,4 +218,16 @@ pub fn Information.relative_rate_error(self, half_lives: F64) -> F64 {
       along * along / mode.value
     })
     .sqrt()
+}
+
+// This is g' M^-1 g, for the matrix M and the gradient g of the rate's logarithm.
+pub spec fn Information.log_rate_variance(self, half_lives: F64) -> F64 {
+  var variance = 0.0
+  for mode in @modes {
+    along = mode.vector[Int(Parameter.initial_rate)]
+      + half_lives * model.ln_2 * mode.vector[Int(Parameter.half_life)]
+    variance += along * along / mode.value
+  }
+
+  variance
 }
