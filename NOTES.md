@@ -2,13 +2,13 @@
 
 ## Open questions about the spec
 
-- **What if the rate at the time that `--at` gives is beyond the range of floats?** The ticket allows
-  any finite time, but about 1,000 half-lives from the run, as with `--at 0` on a Unix clock, the
-  rate would print as 0 or infinity. That isn't the fitted source's rate, so we refuse, with exit
-  code 3, as for any other estimate that's out of range.
+- **What if the rate at the time that `--at` gives is beyond the range of floats?** The ticket
+  allows any finite time, but about 1,000 half-lives from the run, as with `--at 0` on a Unix clock,
+  the rate would print as 0 or infinity. That isn't the fitted source's rate, so we refuse, with
+  exit code 3, as for any other estimate that's out of range.
 - **Which rate does the 10% warning go by, with `--at`?** The ticket doesn't say. To keep rule 4 we
-  warn, in today's words, if either the rate at the first start or the one at the chosen time is that
-  uncertain. So a report may warn though the rate and the half-life in its table look precise.
+  warn, in today's words, if either the rate at the first start or the one at the chosen time is
+  that uncertain. So a report may warn though the rate and the half-life in its table look precise.
 
 ## Rules that must always hold
 

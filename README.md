@@ -3,7 +3,7 @@
 Fits the initial rate, the half-life and the detector's dead time together to the counts from a
 decaying source, by Poisson likelihood. It prints the estimates, their standard errors and a
 residual for each interval, or refuses if the data can't tell two of the parameters apart. It can
-also allow for a constant background.
+also allow for a constant background, and give the rate at a time that you choose.
 
 ## Running it
 
@@ -79,6 +79,31 @@ That prints the following, with ten more residuals. Without the option, the dead
 A fit is refused if the background with no source, or a level rate that drops at once to the
 background, explains the counts as well.
 
+## The rate at another time
+
+`--at TIME` gives the rate at the end of an irradiation, say, or at the time on a certificate. TIME
+is in seconds on the series' own clock, and may be before, during or after the run. If the first
+example's source was drawn two minutes before counting began:
+
+    tmp/deadtime examples/barium-137m.txt --at -120
+
+That begins as follows. The rest of the report is as it is without the option.
+
+    parameter        estimate  standard error  unit
+    initial rate      85955.1             308  1/s
+    half-life         153.214           0.185  s
+    dead time     3.97024e-06        7.25e-08  s
+
+    The initial rate is the true rate at -120 s.
+
+The row has the source's true rate then, by the fitted half-life and without any background. Its
+error is to first order, and includes the half-life's error and the correlation of the two. It works
+with each way of giving the background, and a blank's clock plays no part.
+
+The report warns you if that rate is uncertain by over 10%. A fit that's warned of without `--at`
+keeps its warning, even at a time where the rate looks precise. About 1,000 half-lives from the run,
+the rate is too large or too small to compute with, and the command refuses with exit code 3.
+
 ## What the numbers mean
 
 - **The model.** The source's true rate halves with each half-life, and any background adds a
@@ -96,7 +121,7 @@ background, explains the counts as well.
   one's unit gives it the same diagonal entry as the initial rate. A refusal names the two
   parameters whose effects on the counts are most alike. Counting for several half-lives usually
   mends it. The number takes no account of how many counts there are, so a fit that passes can still
-  be imprecise.
+  be imprecise. Here, and in the pair, the rate is the one at the first start, even with `--at`.
 - **Residuals** are deviance residuals, and are roughly standard normal if the model holds and the
   counts aren't tiny. The deviance is the sum of their squares, a blank's included. If it's far
   above the degrees of freedom, the model doesn't describe the data, and the standard errors are too
@@ -122,22 +147,31 @@ background, explains the counts as well.
 - **Fits.** The estimates are where the search settled. The condition number and each parameter's
   standard error come from the information matrix at those estimates, by the formulas above, applied
   to its computed eigenvalues and eigenvectors. A ratio of 1e14 or more counts as infinite.
+- **The chosen time.** The rate that's handed to the report is the fitted initial rate, halved for
+  each half-life from the first start to the time that's handed over with it. That's the time that
+  was read from `--at`, or else the first start. Its error is the first-order one, from the same
+  eigenvalues and eigenvectors. At the first start, both are the fit's own. The time changes nothing
+  else in the fit, nor the words in which a series is refused. A time is refused exactly when it
+  isn't the first start and its computed rate or error is beyond the normal floats. Reading the
+  time, printing these three numbers, the rounding in them, and that the printed residuals stay the
+  same, are only tested.
 - **Refusals.** The reason is true of the place where the search ended. A condition number that's
   refused is the one there, and is over the limit. For that refusal, or a search that found no peak,
   the pair is of two fitted parameters, and no two are more alike in the matrix. "Every count is
   zero" is the reason exactly when that's so of the series. A fit is otherwise refused only if its
   numbers are out of range.
-- **The command.** It fits the input, with the limit and the background that the command line gives.
-  Once it has read the input, it exits with 0 only after printing that fit's report and nothing
-  else. A rejected line exits with 1 and a refused fit with 3, and neither prints anything on
-  standard output.
+- **The command.** It fits the input, with the limit, the background and the time that the command
+  line gives. Once it has read the input, it exits with 0 only after printing that fit's report and
+  nothing else. A rejected line exits with 1 and a refused fit or time with 3, and none of those
+  prints anything on standard output.
 
 **Checked on every run,** with a proof that no fit can skip the check: the dead time and the
 background are zero or more, the half-life, the rate and the standard errors are positive, and all
-are finite. The computed condition number is within the limit, however the background is given. The
-fit is more likely, by more than a tie (1e-6 in the log-likelihood, plus rounding), than the best
-that was found of the level rates that drop at once to the background, or to nothing if there's
-none. Those include the background with no source.
+are finite. That goes for the rate at a chosen time, and its error, too. The computed condition
+number is within the limit, however the background is given. The fit is more likely, by more than a
+tie (1e-6 in the log-likelihood, plus rounding), than the best that was found of the level rates
+that drop at once to the background, or to nothing if there's none. Those include the background
+with no source.
 
 **Only tested:** the proofs stop at the numerical work, the wording and the reading of files.
 
@@ -146,6 +180,8 @@ none. Those include the background with no source.
 - The information matrix, its units, its eigenvalues and its eigenvectors decide the values of the
   condition number, the standard errors and the pair. Those are tested against a separate reference,
   and the errors also against the scatter of simulated experiments. So is the warning about them.
+  The rate at a chosen time and its error are tested in both ways too, and against a fit that begins
+  at that time.
 - The messages, and the report's digits and residuals, are tested by reading them back. Opening and
   reading the input is tested through the whole command.
 - That the search finds a peak, and the highest one, is tested against a grid of sources. The search

@@ -22,7 +22,7 @@ Options is cli.Cli {
   file as "FILE", background as "--background RATE", blank as "--blank FILE", at as "--at TIME"
 }
 
-type Time = F64 where it.is_finite(), "must be a finite number"
+type Time = F64 where it.is_finite()
 
 type BackgroundOption = hold(Rate) | fit
 

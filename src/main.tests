@@ -305,6 +305,15 @@ test "README.md's example of a blank is right" with scenarios {
   })
 }
 
+test "README.md's example of a chosen time is right" with scenarios {
+  with_tool(() => {
+    stdout = report_file.utf8_lossy()
+      .replace("49945.8             147", "85955.1             308")
+      .replace("at 0 s.", "at -120 s.")
+    expect run_command("counts --at -120") == CommandResult { stdout }
+  })
+}
+
 test "a blank that can't be used is named, after any fault in the series" with scenarios {
   with_tool(() => {
     write_file("blank.txt", "# no source\n0 600 309\n500 300 141\n900 0 1\n")

@@ -40,6 +40,13 @@ grep -q '^half-life  *20000 ' out
 grep -q '^dead time  *4e-09 ' out
 [ "$(wc -l < out)" -eq 100010 ]
 
+# Two half-lives earlier, the rate was four times as high, and the rest of the report is the same.
+grep -v 'initial rate' out > rest
+expect_exit 0 "$PROGRAM" long --at -40000
+grep -q '^initial rate  *2e+08 ' out
+expect_text out 'the true rate at -40000 s.'
+grep -v 'initial rate' out | cmp - rest
+
 # The same source above a background of a million counts a second, and a blank of 10,000 intervals.
 awk 'BEGIN {
   decay = log(2) / 20000
