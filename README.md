@@ -129,65 +129,69 @@ the rate is too large or too small to compute with, and the command refuses with
 
 ## What's proved and what's tested
 
+The proofs cover which input is accepted, which numbers reach the report, and when a fit is refused.
+They don't show that the numbers are right, or that a series with a good fit gets one. Those are only
+tested, as the last list says.
+
 **Proved,** for every run that ends without a panic:
 
 - **Reading.** Every data line becomes an interval, unchanged and in order, and nothing else does.
-  The input is rejected exactly when it has a bad line, and the line that's named is the first bad
-  one. [src/format.stet](src/format.stet) says what a bad line is. It leaves the meaning of a number
-  to the standard library. Parsing never panics.
+  The input is rejected exactly when it has a bad line, and the first one is named.
+  [src/format.stet](src/format.stet) says what a bad line is, and leaves the meaning of a number to
+  the standard library. Parsing never panics.
 - **Intervals.** One is accepted exactly when its live time is above zero, its count isn't negative,
   its end is finite, it starts after the previous one starts, and it doesn't overlap that one by
   more than rounding (1e-15 of the times, which is about 2 µs on a Unix clock).
-- **Blanks.** A blank is read by the same rules, and all of its intervals are handed to the fit and
-  the report. If it's empty or has a bad line, the command exits with 1 and names the file and the
-  first such line. A bad series is reported first. That each interval then counts in the likelihood,
-  and has its residual printed, is only tested.
+- **Blanks.** A blank is read by the same rules, and all of it is handed to the fit and the report.
+  If it's empty or has a bad line, the command exits with 1 and names the file and any first bad
+  line. A bad series is reported first.
 - **Held backgrounds.** A fit's background is exactly the rate that was read from the option.
-  Reading the rate, and its use in the numerical work, are only tested.
-- **Fits.** The estimates are where the search settled. The condition number and each parameter's
-  standard error come from the information matrix at those estimates, by the formulas above, applied
-  to its computed eigenvalues and eigenvectors. A ratio of 1e14 or more counts as infinite.
-- **The chosen time.** The rate that's handed to the report is the fitted initial rate, halved for
-  each half-life from the first start to the time that's handed over with it. That's the time that
-  was read from `--at`, or else the first start. Its error is the first-order one, from the same
-  eigenvalues and eigenvectors. At the first start, both are the fit's own. The time changes nothing
-  else in the fit, nor the words in which a series is refused. A time is refused exactly when it
-  isn't the first start and its computed rate or error is beyond the normal floats. Reading the
-  time, printing these three numbers, the rounding in them, and that the printed residuals stay the
-  same, are only tested.
-- **Refusals.** The reason is true of the place where the search ended. A condition number that's
-  refused is the one there, and is over the limit. For that refusal, or a search that found no peak,
-  the pair is of two fitted parameters, and no two are more alike in the matrix. "Every count is
-  zero" is the reason exactly when that's so of the series. A fit is otherwise refused only if its
-  numbers are out of range.
-- **The command.** It fits the input, with the limit, the background and the time that the command
-  line gives. Once it has read the input, it exits with 0 only after printing that fit's report and
-  nothing else. A rejected line exits with 1 and a refused fit or time with 3, and none of those
-  prints anything on standard output.
+- **Fits.** The estimates are those that the search ended on. The standard errors and the condition
+  number follow from the eigenvalues and eigenvectors that were computed for those estimates. A
+  condition number of 1e14 or more counts as infinite.
+- **The chosen time.** The rate that's handed to the report is the fitted source's at the time read
+  from `--at`, or else at the first start. Its error is the first-order one, from the same matrix.
+  The time changes nothing else in the fit, nor the words in which a series is refused. The first
+  start gives the fit's own rate and error. Any other time is refused exactly when its rate or error
+  is too large or too small to compute with.
+- **Refusals.** "Every count is zero" is the reason exactly when that's so of the series. A
+  condition number that's refused is over the limit, and is the one where the search ended. For that
+  refusal, and for "no peak", the pair is the two fitted parameters that are most alike there. "No
+  peak" is said only if the search reports none, and "too large or too small" only if an estimate or
+  an error is out of range or no matrix was computed.
+- **The command.** It fits the input with the limit, the background and the time that were read from
+  the command line. Once it has read the input, it exits with 0 only after printing that fit's
+  report and nothing else. A rejected line exits with 1, and a refused fit or time with 3, with
+  nothing on standard output.
 
-**Checked on every run,** with a proof that no fit can skip the check: the dead time and the
-background are zero or more, the half-life, the rate and the standard errors are positive, and all
-are finite. That goes for the rate at a chosen time, and its error, too. The computed condition
-number is within the limit, however the background is given. The fit is more likely, by more than a
-tie (1e-6 in the log-likelihood, plus rounding), than the best that was found of the level rates
-that drop at once to the background, or to nothing if there's none. Those include the background
-with no source.
+**Checked on every run,** with a proof that no fit can skip the check:
 
-**Only tested:** the proofs stop at the numerical work, the wording and the reading of files.
+- The dead time and the background are zero or more. The half-life, the rate and the standard errors
+  are positive, at a chosen time too. All are finite.
+- The computed condition number is within the limit, however the background is given.
+- The fit is more likely than the best step that was found, by over 1e-6 in the log-likelihood. A
+  step is a level rate that drops at once to the background, or to nothing if there's none.
 
-- The expected counts, their derivatives and the likelihoods are tested against textbook formulas.
-- Finding the best level rate that drops at once is tested against grids, and cases worked by hand.
-- The information matrix, its units, its eigenvalues and its eigenvectors decide the values of the
-  condition number, the standard errors and the pair. Those are tested against a separate reference,
-  and the errors also against the scatter of simulated experiments. So is the warning about them.
-  The rate at a chosen time and its error are tested in both ways too, and against a fit that begins
-  at that time.
-- The messages, and the report's digits and residuals, are tested by reading them back. Opening and
-  reading the input is tested through the whole command.
-- That the search finds a peak, and the highest one, is tested against a grid of sources. The search
-  covers true rates of up to e^256 times the observed one. It can still miss a peak that's narrow,
-  is further out, or all but ties with another. Against a separate search, none of about 24,000
-  random fits was off by more than 0.01 in the deviance.
-- With a background, the tests check that the search ends on a peak that's as likely as the truth.
-  In one comparison with a separate search, on about 18,000 random series, it fell short by more
-  than 0.01 in the deviance once, by 0.02, on a series that was over the condition limit.
+**Only tested:**
+
+- **The likelihood.** The expected counts, their derivatives and the likelihood are tested against
+  textbook formulas. That includes the use of a held rate, and of every interval of a blank.
+- **The search.** That it finds a peak, and the highest one, is tested against a grid of sources. It
+  covers true rates of up to e^256 times the observed one, and can miss a peak that's narrow, is
+  further out, or all but ties with another. Against a separate search, none of about 24,000 random
+  fits was off by more than 0.01 in the deviance. With a background, the tests check only that the
+  peak is as likely as the truth. In one comparison on about 18,000 such series, it fell short by
+  over 0.01 once, by 0.02, on a series that was over the condition limit.
+- **The best step.** Finding it is tested against grids, and cases worked by hand. So is counting
+  the background with no source as a step.
+- **The information matrix.** It and its eigenvalues and eigenvectors decide the standard errors,
+  the condition number and a refusal's pair. Those are tested against a separate reference, and the
+  errors also against the scatter of simulated experiments. So are the rate at a chosen time and its
+  error.
+- **The 10% warning.** That errors can be trusted when there's no warning is tested on weak data
+  only with no background. With one, it can fail: [REVIEWS.md](REVIEWS.md) has a short run, and a
+  count long after it, whose errors are far too small.
+- **Options, files and printing.** Reading the options' values and the files is tested through the
+  whole command. The messages and the report are tested by reading them back. That includes the
+  printed time, rate and error, that each line of a blank gets a residual, and that `--at` changes
+  no residual.
