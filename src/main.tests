@@ -572,3 +572,72 @@ test "a time whose rate is beyond the range of floats is named, and prints no fi
     )
   })
 }
+
+const short_run = "0 20 165510\n20 20 162722\n40 20 160310\n60 20 157804\n80 20 153986\n"
+
+// The counts were drawn with a half-life of 153.1 s. The last is only background.
+test "a half-life that rests on one late count is warned of" with scenarios {
+  with_tool(() => {
+    stdout = """
+      parameter        estimate  standard error  unit
+      initial rate      17201.9        1.38e+03  1/s
+      half-life         402.259            23.5  s
+      dead time     6.15874e-05        4.83e-06  s
+      background            0.5            held  1/s
+
+      The initial rate is the true rate at 0 s, without the background.
+      A half-life 5 errors away fits nearly as well, so the standard errors may all be far too small.
+      The condition number is 1.008e+04, and the limit is 1000000.
+      The deviance is 4.01, with 3 degrees of freedom.
+
+      start  live   count   expected  residual
+          0    20  165510  165659.87     -0.37
+         20    20  162722  162862.60     -0.35
+         40    20  160310  160065.04      0.61
+         60    20  157804  157268.85      1.35
+         80    20  153986  154475.70     -1.25
+       7200   600     327     326.31      0.04
+
+      """
+    expect run_command("--background 0.5", input: "{short_run}7200 600 327\n")
+      == CommandResult { stdout }
+
+    input = "{short_run}7200 600 340\n"
+    write_file("blank.txt", "0 3600 1800\n")
+    for result in [
+      run_command("--blank blank.txt", input: input),
+      run_command("--background fit", input: "{input}14400 3600 1800\n"),
+    ] {
+      expect result.exit_code == 0
+      expect result.stdout.contains("background.\n{stdout.lines()[7]}\nThe condition number")
+    }
+  })
+}
+
+test "the same run is only called loose if its late count is just the background" with scenarios {
+  with_tool(() => {
+    stdout = """
+      parameter       estimate  standard error  unit
+      initial rate      104963        7.47e+04  1/s
+      half-life        89.8836            45.1  s
+      dead time     0.00011067         7.1e-06  s
+      background           0.5            held  1/s
+
+      The initial rate is the true rate at 0 s, without the background.
+      The initial rate or the half-life is uncertain by over 10%, so the standard errors may all be far too small.
+      The condition number is 5.736e+05, and the limit is 1000000.
+      The deviance is 1.74, with 3 degrees of freedom.
+
+      start  live   count   expected  residual
+          0    20  165510  165331.74      0.44
+         20    20  162722  163017.61     -0.73
+         40    20  160310  160398.28     -0.22
+         60    20  157804  157446.74      0.90
+         80    20  153986  154137.63     -0.39
+       7200   600     300     299.98      0.00
+
+      """
+    expect run_command("--background 0.5", input: "{short_run}7200 600 300\n")
+      == CommandResult { stdout }
+  })
+}
