@@ -191,3 +191,91 @@ fn product(a: Square, b: Square, factor: F64) -> Square {
 fn diagonal_sum(m: Square) -> F64 { sum_to(m.size, i => m[i][i]) }
 
 fn sum_to(size: Size, term: fn(Int) -> F64) -> F64 { List.filled_by(size, i => term(i)).sum() }
+
+// The textbook deviance of a series and any blank.
+pub fn deviance(series: Series, source: Parameters<F64>, background: Background) -> F64 {
+  var sum = series.intervals.sum(interval => {
+    start = interval.start - series.intervals[0].start
+    count_deviance(interval.count, samples.mean_count(source, start, interval.live))
+  })
+
+  if background is :fitted(blank) {
+    for interval in blank.intervals {
+      sum += count_deviance(interval.count, samples.mean_blank_count(source, interval.live))
+    }
+  }
+
+  sum
+}
+
+fn count_deviance(count: Int, mean: F64) -> F64 {
+  if count == 0 { return 2.0 * mean }
+  2.0 * (mean - F64(count) + F64(count) * ((F64(count) - mean) / mean).log1p())
+}
+
+// Returns the least deviance with the half-life held at the source's. It starts from the source's
+// own load and from a few others.
+pub fn refitted_deviance(series: Series, source: Parameters<F64>, background: Background) -> F64 {
+  own_load = source.initial_rate * source.dead_time
+  observed = source.initial_rate / (1.0 + own_load)
+  least = [own_load, 0.1, 10.0, 1e4].map(load => {
+    lowest_near([0.0, load.log1p().sqrt(), 0.0], ((x, y, z)) => {
+      // The squares keep the dead time and the background within their bounds.
+      rate = observed * (x + y * y).exp()
+      var other = Parameters { ..source, initial_rate: rate, dead_time: (y * y).expm1() / rate }
+      if background is :fitted(_) {
+        other.background = (source.get(:background).sqrt() + z / series.total_live().sqrt()).powi(2)
+      }
+
+      deviance(series, other, background)
+    })
+  })
+
+  least.min() else panic("there are starts")
+}
+
+data Corner { at: [F64; 3], value: F64 }
+
+// Nelder and Mead's search, which is begun again twice in case its simplex has collapsed.
+fn lowest_near(start: [F64; 3], f: fn((F64, F64, F64)) -> F64) -> F64 {
+  var best = corner_at(start, f)
+  for size in [0.1, 0.01, 0.001] {
+    var corners: List<Corner> = [best]
+    for i in 0..3 {
+      var at = copy best.at
+      at[i] += size
+      corners.push(corner_at(at, f))
+    }
+
+    for _ in 0..500 {
+      corners.sort_by(corner => corner.value)
+      if corners[3].value - corners[0].value < 1e-5 { break }
+      improve(edit corners, f)
+    }
+
+    best = corners.min_by(corner => corner.value) else panic("there are four")
+  }
+
+  best.value
+}
+
+fn corner_at(at: [F64; 3], f: fn((F64, F64, F64)) -> F64) -> Corner {
+  value = f((at[0], at[1], at[2]))
+  Corner { at, value: if value.is_nan() { F64.infinity() } else { value } }
+}
+
+// Moves the worst corner along its line through the middle of the others, or else shrinks them all.
+fn improve(edit corners: List<Corner>, f: fn((F64, F64, F64)) -> F64) {
+  middle = between(between(corners[0].at, corners[1].at, 0.5), corners[2].at, 1.0 / 3.0)
+  tries = [0.5, 2.0, 3.0].map(share => corner_at(between(corners[3].at, middle, share), f))
+  next = tries.min_by(corner => corner.value) else panic("there are three")
+  if next.value < corners[3].value {
+    corners[3] = next
+  } else {
+    for i in 1..4 { corners[i] = corner_at(between(corners[0].at, corners[i].at, 0.5), f) }
+  }
+}
+
+fn between(a: [F64; 3], b: [F64; 3], share: F64) -> [F64; 3] {
+  [a[0] + share * (b[0] - a[0]), a[1] + share * (b[1] - a[1]), a[2] + share * (b[2] - a[2])]
+}

@@ -99,6 +99,29 @@ pub fn background_experiment(seed: u32) -> Experiment {
   Experiment { truth, series }
 }
 
+// A run of a few half-lives at most, at a heavy load, and two counts when the source is all but gone.
+pub fn gapped_experiment(seed: u32) -> Experiment {
+  var rng = random.new(seed)
+  rate = F64(10).pow(6.0 + 2.0 * rng.float())
+  truth = with_background(
+    source(rate, 1.0, F64(10).pow(1.2 * rng.float()) / rate),
+    F64(10).pow(1.0 + 2.0 * rng.float()),
+  )
+
+  var series = Series(), start = 0.0, live = F64(10).pow(rng.float() - 1.4)
+  for left in reverse 0..rng.between(6, 8) {
+    if left < 2 {
+      start += 15.0 + 30.0 * rng.float()
+      live = 1.0 + 4.0 * rng.float()
+    }
+
+    series.add(Interval { start, live, count: poisson(edit rng, mean_count(truth, start, live)) })
+    start += live
+  }
+
+  Experiment { truth, series }
+}
+
 // Counts for as long as the series did, in one to three intervals, on a clock of its own.
 pub fn blank_for(experiment: Experiment, seed: u32) -> Series {
   var rng = random.new(~seed)

@@ -1,0 +1,77 @@
+// These tests read the warnings from the report, as its user does.
+import ./background { Background }
+import ./fit { Fit }
+import ./model { Parameters }
+import ./reference
+import ./report
+import ./samples { Experiment }
+import ./series { Series }
+
+const other_half_life =
+  "A half-life 5 errors away fits nearly as well, so the standard errors may all be far too small."
+
+// Returns the lines between the rate's time and the condition number, without any remarks.
+fn warnings_in(series: Series, best: Fit, background: Background) -> List<Text> {
+  lines = report.of_fit(series, best, background).lines()
+  time = lines.find_where(line => line.contains("is the true rate at")) else panic("it's there")
+  end = lines.find_where(line => line.starts_with("The condition")) else panic("it's there")
+  lines[time + 1..end].filter(line => not line.contains("at its bound")).map(line => "{line}")
+}
+
+// Takes each way of giving the background in turn.
+fn background_for(experiment: Experiment, seed: u32) -> Background {
+  match seed % 3 {
+    0 => :held(experiment.truth.get(:background))
+    1 => :fitted(Series())
+    else => :fitted(samples.blank_for(experiment, seed))
+  }
+}
+
+fn is_precise(best: Fit) -> Bool {
+  best.standard_errors.initial_rate <= 0.1 * best.estimates.initial_rate
+    and best.standard_errors.half_life <= 0.1 * best.estimates.half_life
+}
+
+test "however long the gap after a short run, errors without a warning cover the truth" {
+  set_time_limit(120s)
+  var misses = List<u32>(), trusted = 0
+  for seed in u32(0)..300 {
+    experiment = samples.gapped_experiment(seed)
+    background = background_for(experiment, seed)
+    best = fit.of(experiment.series, fit.default_limit, background) catch _ { continue }
+    if not warnings_in(experiment.series, best, background).is_empty() { continue }
+
+    trusted += 1
+    if background.fitted_parameters().any(each => {
+      not best.estimates.get(each)
+        .is_near(experiment.truth.get(each), 5.0 * best.standard_errors.get(each))
+    }) {
+      misses.push(seed)
+    }
+  }
+
+  expect misses == []
+  expect trusted >= 100  // Warning of every fit won't do.
+}
+
+test "a precise fit is warned of just when the reference fits a half-life 5 errors away as well" {
+  set_time_limit(120s)
+  var warned = 0, trusted = 0
+  for seed in u32(1000)..1200 {
+    experiment = samples.gapped_experiment(seed)
+    (series, background) = (experiment.series, background_for(experiment, seed))
+    best = fit.of(series, 1e12, background) catch _ { continue }
+    if not is_precise(best) { continue }
+
+    is_near = [-5.0, 5.0].any(errors => {
+      half_life = best.estimates.half_life + errors * best.standard_errors.half_life
+      reference.refitted_deviance(series, Parameters { ..best.estimates, half_life }, background)
+        < reference.deviance(series, best.estimates, background) + 8.0
+    })
+
+    expect (seed, warnings_in(series, best, background).has(other_half_life)) == (seed, is_near)
+    if is_near { warned += 1 } else { trusted += 1 }
+  }
+
+  expect warned >= 5 and trusted >= 50
+}
