@@ -28,13 +28,18 @@ fn Estimate.components(self) -> [F64; 4] {
 
 fn Estimate.length(self) -> F64 { @components().sum(x => x * x).sqrt() }
 
+// A fitted parameter that a refit keeps at one value. Its component of the estimate has no effect.
+pub type Pin = half_life(F64)
+
 fn parameters_at<T: Elementary>(
   components: [T; 4],
   series: Series,
   background: Background,
+  pin: Pin? = none,
 ) -> Parameters<T> {
   [log_rate, log_half_life, log_undercount, log_floor] = components
-  (initial_rate, half_life, load) = (log_rate.exp(), log_half_life.exp(), log_undercount.expm1())
+  (initial_rate, load) = (log_rate.exp(), log_undercount.expm1())
+  half_life = if pin is some(:half_life(pinned)) { T(pinned) } else { log_half_life.exp() }
   source = Parameters { initial_rate, half_life, dead_time: load / initial_rate }
   if background is :fitted(_) {
     return source.with_floor(log_floor.expm1() * floor_unit(series, background))
@@ -75,13 +80,18 @@ fn estimate_of(parameters: Parameters<F64>, series: Series, background: Backgrou
   }
 }
 
-fn Estimate.misfit(self, series: Series, background: Background) -> F64 {
-  likelihood.misfit(series, parameters_at(@components(), series, background), background)
+fn Estimate.misfit(self, series: Series, background: Background, pin: Pin? = none) -> F64 {
+  likelihood.misfit(series, parameters_at(@components(), series, background, pin), background)
 }
 
 // If it isn't settled, the likelihood was still rising, was flat or is higher toward a cliff, and
-// `parameters` is only where the search gave up.
-pub data Outcome { parameters: Parameters<F64>, misfit: F64, is_settled: Bool }
+// `parameters` is only where the search gave up. `rivals` has the other places where a climb ended.
+pub data Outcome {
+  parameters: Parameters<F64>,
+  misfit: F64,
+  is_settled: Bool,
+  rivals: List<Parameters<F64>> = [],
+}
 
 pub fn most_likely(series: Series, background: Background = :ignored) -> Outcome {
   require series.intervals.any(interval => interval.count > 0)
@@ -111,7 +121,39 @@ pub fn most_likely(series: Series, background: Background = :ignored) -> Outcome
     best.is_settled = false
   }
 
+  best.rivals = rivals_of(best.parameters, peaks, series, background)
   best
+}
+
+const same_peak = 1e-3  // Most climbs end on one peak, and much closer together than this.
+
+fn rivals_of(
+  best: Parameters<F64>,
+  peaks: [Outcome],
+  series: Series,
+  background: Background,
+) -> List<Parameters<F64>> {
+  var seen: List<Estimate> = [estimate_of(best, series, background)]
+  var rivals = List<Parameters<F64>>()
+  for peak in peaks {
+    here = estimate_of(peak.parameters, series, background)
+    if seen.any(other => (here - other).length() <= same_peak) { continue }
+
+    seen.push(here)
+    rivals.push(peak.parameters)
+  }
+
+  rivals
+}
+
+// Pins one parameter, and climbs from a peak to the most likely values of the others.
+pub fn refit(
+  series: Series,
+  background: Background,
+  peak: Parameters<F64>,
+  pin: Pin,
+) -> Parameters<F64> {
+  climb(series, background, estimate_of(peak, series, background), pin).parameters
 }
 
 // A background that isn't fitted stays as it was given.
@@ -165,11 +207,17 @@ fn saturated_starts(series: Series, background: Background, duration: F64) -> Li
 const rough_gain = 1e-3  // A start needn't be exact, so it stops at a step that gains this little.
 
 // Fits the other parameters at the start's saturation.
-fn best_at(series: Series, background: Background, start: Estimate, steps: Size) -> Estimate {
+fn best_at(
+  series: Series,
+  background: Background,
+  start: Estimate,
+  steps: Size,
+  pin: Pin? = none,
+) -> Estimate {
   var estimate = start
   for _ in 0..steps {
-    here = expand(series, background, estimate).at_fixed_saturation()
-    (step, gain) = here.downhill_step(series, background) else break
+    here = expand(series, background, estimate, pin).at_fixed_saturation()
+    (step, gain) = here.downhill_step(series, background, pin) else break
     estimate = estimate + step
     if gain <= rough_gain + here.rounding { break }
   }
@@ -235,13 +283,13 @@ const max_steps = 200
 const max_corrections = 5
 const max_idle_steps = 5  // A step is idle if it gains no more than rounding error.
 
-fn climb(series: Series, background: Background, start: Estimate) -> Outcome {
+fn climb(series: Series, background: Background, start: Estimate, pin: Pin? = none) -> Outcome {
   claim identical(result.misfit, likelihood.misfit(series, result.parameters, background))
   claim keeps_to(background, result.parameters)
 
   var estimate = start, idle_steps = 0, is_settled = false
   for _ in 0..max_steps {
-    here = expand(series, background, estimate)
+    here = expand(series, background, estimate, pin)
     tolerance = if idle_steps == 0 { settled_step } else { settled_idle_step }
     if here.newton_step(damping: 0.0) is some(step) and here.is_final(step, tolerance) {
       estimate = estimate + step
@@ -249,13 +297,13 @@ fn climb(series: Series, background: Background, start: Estimate) -> Outcome {
       break
     }
 
-    (step, gain) = here.downhill_step(series, background) else break
+    (step, gain) = here.downhill_step(series, background, pin) else break
     estimate = estimate + step
     idle_steps = if gain > here.rounding { 0 } else { idle_steps + 1 }
     if idle_steps == max_idle_steps { break }
   }
 
-  parameters = parameters_at(estimate.components(), series, background)
+  parameters = parameters_at(estimate.components(), series, background, pin)
   Outcome { parameters, misfit: likelihood.misfit(series, parameters, background), is_settled }
 }
 
@@ -273,16 +321,16 @@ data Expansion {
   hessian: [[F64; 4]; 4],
 }
 
-fn expand(series: Series, background: Background, at: Estimate) -> Expansion {
+fn expand(series: Series, background: Background, at: Estimate, pin: Pin? = none) -> Expansion {
   if background is :fitted(_) {
-    expand_along<4>(series, background, at)
+    expand_along<4>(series, background, at, pin)
   } else {
-    expand_along<3>(series, background, at)
+    expand_along<3>(series, background, at, pin)
   }
 }
 
 // Takes derivatives by only the first n components, since each one costs time.
-fn expand_along<n>(series: Series, background: Background, at: Estimate) -> Expansion {
+fn expand_along<n>(series: Series, background: Background, at: Estimate, pin: Pin?) -> Expansion {
   var variables = [Dual<Dual<F64, n>, n>(0.0); 4]
   for i, component in at.components() { variables[i].v.v = component }
   for i in 0..n {
@@ -290,12 +338,15 @@ fn expand_along<n>(series: Series, background: Background, at: Estimate) -> Expa
     variables[i].d[i].v = 1.0
   }
 
-  misfit = likelihood.misfit(series, parameters_at(variables, series, background), background)
+  misfit = likelihood.misfit(series, parameters_at(variables, series, background, pin), background)
   var gradient = [0.0; 4], hessian = [[0.0; 4]; 4]
   for i in 0..n {
     gradient[i] = misfit.v.d[i]
     for j in 0..n { hessian[i][j] = misfit.d[i].d[j] }
   }
+
+  // A pinned half-life has no slope and no curvature, but a step divides by the curvature.
+  if pin is some(:half_life(_)) { hessian[1][1] = 1.0 }
 
   rounding = rounding_error(background.total_count(series), misfit.real())
   Expansion { at, misfit: misfit.real(), rounding, gradient, hessian }
@@ -321,7 +372,12 @@ fn Expansion.at_fixed_saturation(self) -> Expansion {
 
 // Returns the least damped step that doesn't make the fit worse, and how far it lowers the misfit.
 // Damping shortens a step and turns it toward the steepest descent, as in Levenberg's method.
-fn Expansion.downhill_step(self, series: Series, background: Background) -> (Estimate, F64)? {
+fn Expansion.downhill_step(
+  self,
+  series: Series,
+  background: Background,
+  pin: Pin? = none,
+) -> (Estimate, F64)? {
   scale = @gradient.sum(x => x.abs()) + @hessian.sum(row => row.sum(x => x.abs()))
   var reach = longest_step
   for doublings in 0..80 {
@@ -329,14 +385,14 @@ fn Expansion.downhill_step(self, series: Series, background: Background) -> (Est
     step = @newton_step(damping) else continue
     if not (step.length() <= reach) { continue }
 
-    gain = @misfit - (@at + step).misfit(series, background)
+    gain = @misfit - (@at + step).misfit(series, background, pin)
     if gain >= -@rounding { return (step, gain) }
 
     // A background can make a valley so narrow that a straight step leaves it at once. So the
     // other components get a chance to lead back into it, at the new saturation.
     if not background.is_zero() and step.log_undercount != 0.0 {
-      bent = best_at(series, background, @at + step, max_corrections)
-      bent_gain = @misfit - bent.misfit(series, background)
+      bent = best_at(series, background, @at + step, max_corrections, pin)
+      bent_gain = @misfit - bent.misfit(series, background, pin)
       if bent_gain > @rounding { return (bent - @at, bent_gain) }
     }
 

@@ -335,3 +335,40 @@ test "follows a valley that's too narrow for straight steps" {
   outcome = most_likely(series, :fitted(Series()))
   expect outcome.is_settled and outcome.misfit.is_near(3.851841, 1e-5)
 }
+
+test "a refit keeps the pinned half-life, and the likelihood is level along the others" (
+  seed: u32,
+) {
+  experiment = samples.background_experiment(seed)
+  samples.Experiment { truth, series } = experiment
+  background: Background = match seed % 3 {
+    0 => :held(truth.get(:background))
+    1 => :fitted(Series())
+    else => :fitted(samples.blank_for(experiment, seed))
+  }
+
+  found = refit(series, background, truth, :half_life(1.01 * truth.half_life))
+  expect found.half_life == 1.01 * truth.half_life
+  expect_level(series, background, found, except: :half_life)
+}
+
+fn expect_level(
+  series: Series,
+  background: Background,
+  found: Parameters<F64>,
+  except: model.Parameter,
+) {
+  // The reference divides by each mean, and a blank's may be zero.
+  nearby = with_background(found, found.get(:background) + 1e-100)
+  for parameter in background.fitted_parameters().filter(each => each != except) {
+    score = reference.score(series, nearby, parameter, background)
+    expect found.get(parameter) >= 0.0
+    expect score <= 1e-6 and (found.get(parameter) == 0.0 or score >= -1e-6)
+  }
+}
+
+test "a lesser peak is kept as a rival, once, and a lone peak has none" {
+  [rival] = most_likely(samples.batches(39206160)).rivals else panic("the grid had two peaks")
+  expect (rival.initial_rate * rival.dead_time).ln().is_near(5.5, 0.1)
+  expect most_likely(samples.noiseless(source(5e4, 153.0, 4e-6), 10, 90.0)).rivals.is_empty()
+}
