@@ -18,7 +18,8 @@
 3. The estimates are the ones that make my counts most likely, except that the search may miss a
    peak that's narrow or nearly tied with another, as README.md says.
 4. Where the model holds, the standard errors say how far the estimates really scatter, or else the
-   report warns me. Where it doesn't hold, they promise nothing.
+   report warns me, except that its rules can miss a misleading fit, as README.md says. Where it
+   doesn't hold, they promise nothing.
 5. However the background is given, I never get a fit whose condition number is over the limit. I'm
    told instead which two parameters my data can't tell apart. The reason that I'm given for a
    refusal is true, and it never names a parameter that wasn't fitted.

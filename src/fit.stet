@@ -15,13 +15,14 @@ pub data Quote { time: F64, rate: F64, standard_error: F64 }
 
 // Only this module can make a Fit, and a report needs one. The background has a standard error only
 // if it was fitted. The estimates' rate is always the one at the start of the first interval, and
-// the quote has the rate to report.
+// the quote has the rate to report. The rivals are where the search's other climbs ended.
 pub type Fit {
   pub readonly estimates: Parameters<F64>,
   pub readonly standard_errors: Parameters<F64>,
   pub readonly condition_number: F64,
   pub readonly limit: ConditionLimit,
   pub readonly quote: Quote,
+  pub readonly rivals: List<Parameters<F64>>,
   start: F64,
   matrix: Information,
 }
@@ -181,7 +182,8 @@ fn judge(
 
   start = series.intervals[0].start
   quote = quote_at_start(start, estimates, standard_errors)
-  Fit { estimates, standard_errors, condition_number, limit, quote, start, matrix }
+  rivals = outcome.rivals
+  Fit { estimates, standard_errors, condition_number, limit, quote, rivals, start, matrix }
 }
 
 // The search keeps to these bounds, unless its floats overflow or underflow.

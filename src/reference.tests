@@ -272,7 +272,9 @@ fn improve(edit corners: List<Corner>, f: fn((F64, F64, F64)) -> F64) {
   if next.value < corners[3].value {
     corners[3] = next
   } else {
-    for i in 1..4 { corners[i] = corner_at(between(corners[0].at, corners[i].at, 0.5), f) }
+    for i in 1..4 {
+      corners[i] = corner_at(between(corners[0].at, corners[i].at, 0.5), f)
+    }
   }
 }
 

@@ -6,6 +6,7 @@ import ./fit { ConditionLimit, Fit, Refusal }
 import ./likelihood { Comparison }
 import ./model { Parameter }
 import ./series { Interval, Series }
+import ./warning { Warning, errors_away, loose_percent }
 
 pub fn of_fit(series: Series, fit: Fit, background: Background = :ignored) -> Text {
   blank = background.blank_intervals()
@@ -13,7 +14,7 @@ pub fn of_fit(series: Series, fit: Fit, background: Background = :ignored) -> Te
   of_blank = likelihood.compare_blank(blank, fit.estimates)
   var sections: List<Text> = [
     estimates_table(fit, background),
-    summary(fit, background, of_series + of_blank),
+    summary(fit, background, of_series + of_blank, warning.of(series, fit, background)),
     residuals_table("start", series.intervals, of_series),
   ]
 
@@ -40,7 +41,12 @@ fn estimates_table(fit: Fit, background: Background) -> Text {
   unicode.format_table(rows, [:left, :right, :right, :left])
 }
 
-fn summary(fit: Fit, background: Background, comparisons: [Comparison]) -> Text {
+fn summary(
+  fit: Fit,
+  background: Background,
+  comparisons: [Comparison],
+  warnings: [Warning],
+) -> Text {
   deviance = comparisons.sum(each => each.residual * each.residual)
   freedom = (comparisons.size - background.fitted_parameters().size).with_noun("degree", "degrees")
 
@@ -52,24 +58,18 @@ fn summary(fit: Fit, background: Background, comparisons: [Comparison]) -> Text 
     }
   }
 
-  // A precise quote doesn't mend a loose fit, and a precise fit gives a loose quote far enough
-  // away.
-  if is_loose(fit.estimates.initial_rate, fit.standard_errors.initial_rate)
-      or is_loose(fit.estimates.half_life, fit.standard_errors.half_life)
-      or is_loose(fit.quote.rate, fit.quote.standard_error) {
-    text += "The initial rate or the half-life is uncertain by over {loose_percent}%, "
-      + "so the standard errors may all be far too small.\n"
-  }
-
+  for each in warnings { text += "{warning_text(each)}\n" }
   text += "The condition number is {condition_text(fit.condition_number, fit.limit)}, and the limit is {fit.limit}.\n"
   text + "The deviance is {deviance.to_fixed(2)}, with {freedom} of freedom.\n"
 }
 
-// The information matrix describes only the top of the peak. In simulations, errors beyond this
-// size begin to miss the truth, even the dead time's when it looks precise.
-const loose_percent = 10.0
-
-fn is_loose(estimate: F64, error: F64) -> Bool { error / estimate > loose_percent / 100.0 }
+fn warning_text(warning: Warning) -> Text {
+  doubt = "so the standard errors may all be far too small."
+  match warning {
+    :loose_fit => "The initial rate or the half-life is uncertain by over {loose_percent}%, {doubt}"
+    :other_half_life => "A half-life {errors_away} errors away fits nearly as well, {doubt}"
+  }
+}
 
 fn residuals_table(heading: Str, intervals: [Interval], comparisons: [Comparison]) -> Text {
   var rows: List<List<Text>> = [[heading, "live", "count", "expected", "residual"]]

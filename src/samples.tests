@@ -99,7 +99,8 @@ pub fn background_experiment(seed: u32) -> Experiment {
   Experiment { truth, series }
 }
 
-// A run of a few half-lives at most, at a heavy load, and two counts when the source is all but gone.
+// A run of a few half-lives at most, at a heavy load, and two counts when the source is all but
+// gone.
 pub fn gapped_experiment(seed: u32) -> Experiment {
   var rng = random.new(seed)
   rate = F64(10).pow(6.0 + 2.0 * rng.float())

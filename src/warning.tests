@@ -1,11 +1,7 @@
 // These tests read the warnings from the report, as its user does.
-import ./background { Background }
-import ./fit { Fit }
-import ./model { Parameters }
 import ./reference
 import ./report
 import ./samples { Experiment }
-import ./series { Series }
 
 const other_half_life =
   "A half-life 5 errors away fits nearly as well, so the standard errors may all be far too small."
@@ -35,7 +31,7 @@ fn is_precise(best: Fit) -> Bool {
 test "however long the gap after a short run, errors without a warning cover the truth" {
   set_time_limit(120s)
   var misses = List<u32>(), trusted = 0
-  for seed in u32(0)..300 {
+  for seed in u32(0)..600 {
     experiment = samples.gapped_experiment(seed)
     background = background_for(experiment, seed)
     best = fit.of(experiment.series, fit.default_limit, background) catch _ { continue }
@@ -57,7 +53,7 @@ test "however long the gap after a short run, errors without a warning cover the
 test "a precise fit is warned of just when the reference fits a half-life 5 errors away as well" {
   set_time_limit(120s)
   var warned = 0, trusted = 0
-  for seed in u32(1000)..1200 {
+  for seed in u32(1000)..1400 {
     experiment = samples.gapped_experiment(seed)
     (series, background) = (experiment.series, background_for(experiment, seed))
     best = fit.of(series, 1e12, background) catch _ { continue }
