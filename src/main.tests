@@ -641,3 +641,64 @@ test "the same run is only called loose if its late count is just the background
       == CommandResult { stdout }
   })
 }
+
+fn barium_ending_in(count: Int) -> Text { counts.replace(" 67003", " {count}") }
+
+test "a series whose last digit is cut off is warned of" with scenarios {
+  with_tool(() => {
+    stdout = """
+      parameter       estimate  standard error  unit
+      initial rate     66361.1             195  1/s
+      half-life        134.324           0.148  s
+      dead time     9.6927e-06        5.83e-08  s
+
+      The initial rate is the true rate at 0 s.
+      The model fits the counts poorly, so the standard errors may all be far too small.
+      The condition number is 225, and the limit is 1000000.
+      The deviance is 74798.23, with 7 degrees of freedom.
+
+      start  live    count    expected  residual
+          0    60  2233931  2200659.16     22.37
+         90    60  1566118  1594496.91    -22.54
+        180    60  1077832  1108750.50    -29.50
+        270    60   736413   746826.24    -12.08
+        360    60   497423   491551.27      8.36
+        450    60   334661   318396.31     28.58
+        540    60   225348   204038.27     46.39
+        630    60   150150   129839.21     54.99
+        720    60   100183    82249.31     60.44
+        810    60     6700    51951.83   -251.11
+
+      """
+    expect run_command("", input: barium_ending_in(6700)) == CommandResult { stdout }
+  })
+}
+
+test "a deviance that's high, but within its limit, isn't warned of" with scenarios {
+  with_tool(() => {
+    stdout = """
+      parameter        estimate  standard error  unit
+      initial rate      50282.1             148  1/s
+      half-life         152.716           0.183  s
+      dead time     4.12177e-06        7.21e-08  s
+
+      The initial rate is the true rate at 0 s.
+      The condition number is 284.3, and the limit is 1000000.
+      The deviance is 28.30, with 7 degrees of freedom.
+
+      start  live    count    expected  residual
+          0    60  2233931  2233651.88      0.19
+         90    60  1566118  1565535.58      0.47
+        180    60  1077832  1079674.70     -1.77
+        270    60   736413   736014.44      0.46
+        360    60   497423   497680.13     -0.36
+        450    60   334661   334643.44      0.03
+        540    60   225348   224159.98      2.51
+        630    60   150150   149766.55      0.99
+        720    60   100183    99889.45      0.93
+        810    60    65503    66545.85     -4.05
+
+      """
+    expect run_command("", input: barium_ending_in(65503)) == CommandResult { stdout }
+  })
+}
