@@ -1,7 +1,12 @@
 // These tests read the warnings from the report, as its user does.
+import random
 import ./reference
 import ./report
 import ./samples { Experiment }
+import ./series { Interval }
+
+const poor_fit =
+  "The model fits the counts poorly, so the standard errors may all be far too small."
 
 const other_half_life =
   "A half-life 5 errors away fits nearly as well, so the standard errors may all be far too small."
@@ -70,4 +75,80 @@ test "a precise fit is warned of just when the reference fits a half-life 5 erro
   }
 
   expect warned >= 5 and trusted >= 50
+}
+
+// Moves one count by up to 15 of its standard deviations, or now and then cuts off its last digit.
+fn damaged(edit rng: random.Rng, series: Series) -> Series {
+  at = rng.below(series.intervals.size)
+  var changed = Series()
+  for i, interval in series.intervals {
+    change = (F64(interval.count) + 1.0).sqrt().to_int_clamped(1, 1_000_000) * rng.between(-15, 15)
+    count = if rng.chance(0.1) { interval.count / 10 } else { max(interval.count + change, 0) }
+    changed.add(if i == at { Interval { ..interval, count } } else { interval })
+  }
+
+  changed
+}
+
+test "damage to a series or a blank is warned of, and alone, just when the deviance is too high" {
+  set_time_limit(120s)
+  var rng = random.new(3), warned = 0, passed = 0
+  for seed in u32(0)..200 {
+    experiment = if seed % 4 == 0 {
+      samples.experiment(seed)
+    } else {
+      samples.background_experiment(seed)
+    }
+
+    var series = copy experiment.series
+    var background: Background = if seed % 4 == 0 {
+      :ignored
+    } else {
+      background_for(experiment, seed)
+    }
+
+    if background is :fitted(blank) and not blank.intervals.is_empty() {
+      background = :fitted(damaged(edit rng, blank))
+    } else {
+      series = damaged(edit rng, series)
+    }
+
+    best = fit.of(series, 1e12, background) catch _ { continue }
+    freedom = series.intervals.size
+      + background.blank_intervals().size
+      - if background is :fitted(_) { 4 } else { 3 }
+    warnings = warnings_in(series, best, background)
+    if reference.deviance(series, best.estimates, background) > F64(2 * freedom + 20) {
+      expect warnings == [poor_fit]
+      warned += 1
+    } else {
+      expect not warnings.has(poor_fit)
+      passed += 1
+    }
+  }
+
+  expect warned >= 40 and passed >= 40
+}
+
+test "the deviance's limit is twice the degrees of freedom, plus 20" {
+  (last, deviance, is_poor) = each((65334, "33.97", false), (65330, "34.11", true))
+  var series = Series()
+  for i, count in [
+    2233931,
+    1566118,
+    1077832,
+    736413,
+    497423,
+    334661,
+    225348,
+    150150,
+    100183,
+    last,
+  ] {
+    series.add(Interval { start: 90.0 * F64(i), live: 60.0, count })
+  }
+
+  text = report.of_fit(series, fit.of(series, fit.default_limit))
+  expect text.contains("The deviance is {deviance}, with 7 degrees of freedom.")
+  expect text.contains(poor_fit) == is_poor
 }
