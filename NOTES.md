@@ -44,8 +44,8 @@
 - Times are read as floats, which at 1.8e9 s are 0.24 µs apart. So on a Unix clock, an overlap of up
   to 1.8 µs passes as rounding, even between intervals of 2 µs.
 - A rejected line stops the run. Nothing is fitted to the other lines.
-- A loose fit is printed with a warning, and exits with 0. A poor fit gets no warning, and only its
-  deviance and residuals show it.
+- The warnings go by the numbers before they're rounded, so a deviance that's printed as just its
+  limit may be warned of.
 - Line numbers count blank lines and comments.
 - Lines end with LF or CR LF. One with a carriage return within its text, even in a comment, is
   rejected.

@@ -24,6 +24,10 @@ pub fn Background.blank_intervals(self) -> [Interval] {
   if self is :fitted(blank) { blank.intervals } else { [] }
 }
 
+pub fn Background.degrees_of_freedom(self, series: Series) -> Int {
+  series.intervals.size + @blank_intervals().size - @fitted_parameters().size
+}
+
 // These two add up the series and any blank.
 pub fn Background.total_count(self, series: Series) -> F64 {
   series.total_count() + if self is :fitted(blank) { blank.total_count() } else { 0.0 }

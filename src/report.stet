@@ -14,7 +14,7 @@ pub fn of_fit(series: Series, fit: Fit, background: Background = :ignored) -> Te
   of_blank = likelihood.compare_blank(blank, fit.estimates)
   var sections: List<Text> = [
     estimates_table(fit, background),
-    summary(fit, background, of_series + of_blank, warning.of(series, fit, background)),
+    summary(series, fit, background, of_series + of_blank),
     residuals_table("start", series.intervals, of_series),
   ]
 
@@ -41,14 +41,9 @@ fn estimates_table(fit: Fit, background: Background) -> Text {
   unicode.format_table(rows, [:left, :right, :right, :left])
 }
 
-fn summary(
-  fit: Fit,
-  background: Background,
-  comparisons: [Comparison],
-  warnings: [Warning],
-) -> Text {
+fn summary(series: Series, fit: Fit, background: Background, comparisons: [Comparison]) -> Text {
   deviance = comparisons.sum(each => each.residual * each.residual)
-  freedom = (comparisons.size - background.fitted_parameters().size).with_noun("degree", "degrees")
+  freedom = background.degrees_of_freedom(series).with_noun("degree", "degrees")
 
   aside = if background is :ignored { "" } else { ", without the background" }
   var text = "The initial rate is the true rate at {fit.quote.time} s{aside}.\n"
@@ -58,7 +53,7 @@ fn summary(
     }
   }
 
-  for each in warnings { text += "{warning_text(each)}\n" }
+  for each in warning.of(series, fit, background) { text += "{warning_text(each)}\n" }
   text += "The condition number is {condition_text(fit.condition_number, fit.limit)}, and the limit is {fit.limit}.\n"
   text + "The deviance is {deviance.to_fixed(2)}, with {freedom} of freedom.\n"
 }
@@ -66,6 +61,7 @@ fn summary(
 fn warning_text(warning: Warning) -> Text {
   doubt = "so the standard errors may all be far too small."
   match warning {
+    :poor_fit => "The model fits the counts poorly, {doubt}"
     :loose_fit => "The initial rate or the half-life is uncertain by over {loose_percent}%, {doubt}"
     :other_half_life => "A half-life {errors_away} errors away fits nearly as well, {doubt}"
   }

@@ -19,11 +19,12 @@ test "a dead time on its bound is pointed out" {
 test "a fitted background on its bound is pointed out after the dead time, and a held one isn't" {
   series = samples.of_counts(10.0, [830000, 400000, 200000, 100000, 45000])
   remark = "is at its bound of zero, so the standard errors are only a guide.\n"
+  poor = "The model fits the counts poorly, so the standard errors may all be far too small.\n"
   fitted: Background = :fitted(Series())
   expect of_fit(series, fit.of(series, fit.default_limit, fitted), fitted)
-    .contains("background.\nThe dead time {remark}The background {remark}The condition")
+    .contains("background.\nThe dead time {remark}The background {remark}{poor}The condition")
   expect of_fit(series, fit.of(series, fit.default_limit, :held(0.0)), :held(0.0))
-    .contains("background.\nThe dead time {remark}The condition")
+    .contains("background.\nThe dead time {remark}{poor}The condition")
 }
 
 fn warns_of_errors(report: Str) -> Bool { report.contains("so the standard errors") }

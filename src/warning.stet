@@ -6,11 +6,13 @@ import ./model { Parameters }
 import ./search { Pin }
 import ./series { Series }
 
-pub type Warning = loose_fit | other_half_life
+pub type Warning = poor_fit | loose_fit | other_half_life
 
 // Returns the warnings in the order that they're printed.
 pub fn of(series: Series, fit: Fit, background: Background) -> List<Warning> {
   (estimates, errors) = (fit.estimates, fit.standard_errors)
+  highest_deviance = 2.0 * F64(background.degrees_of_freedom(series)) + 20.0
+  if deviance(series, estimates, background) > highest_deviance { return [:poor_fit] }
 
   // A precise quote doesn't mend a loose fit, and a precise fit gives a loose quote far enough
   // away.
