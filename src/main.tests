@@ -702,3 +702,48 @@ test "a deviance that's high, but within its limit, isn't warned of" with scenar
     expect run_command("", input: barium_ending_in(65503)) == CommandResult { stdout }
   })
 }
+
+// These were drawn with a background of 0.002 a second.
+const days_run = """
+  0 10800 641773
+  10800 10800 207058
+  21600 10800 66160
+  32400 10800 21457
+  43200 10800 6974
+  54000 10800 2216
+  64800 10800 674
+  75600 10800 252
+  """
+
+test "a background that an empty blank makes look too well known is warned of" with scenarios {
+  with_tool(() => {
+    write_file("blank.txt", "0 600 0\n")
+    stdout = """
+      parameter        estimate  standard error  unit
+      initial rate      99.5581           0.757  1/s
+      half-life         6600.45              17  s
+      dead time     2.89349e-05        0.000103  s
+      background     7.9159e-06        0.000138  1/s
+
+      The initial rate is the true rate at 0 s, without the background.
+      A background 5 errors higher fits nearly as well, so its standard error is too small.
+      The condition number is 417.9, and the limit is 1000000.
+      The deviance is 8.15, with 5 degrees of freedom.
+
+      start   live   count   expected  residual
+          0  10800  641773  641839.17     -0.08
+      10800  10800  207058  206740.25      0.70
+      21600  10800   66160   66534.13     -1.45
+      32400  10800   21457   21406.34      0.35
+      43200  10800    6974    6886.58      1.05
+      54000  10800    2216    2215.44      0.01
+      64800  10800     674     712.75     -1.46
+      75600  10800     252     229.34      1.47
+
+      blank  live  count  expected  residual
+          0   600      0      0.00     -0.10
+
+      """
+    expect run_command("--blank blank.txt", input: days_run) == CommandResult { stdout }
+  })
+}
