@@ -213,9 +213,14 @@ fn count_deviance(count: Int, mean: F64) -> F64 {
   2.0 * (mean - F64(count) + F64(count) * ((F64(count) - mean) / mean).log1p())
 }
 
-// Returns the least deviance with the half-life held at the source's. It starts from the source's
-// own load and from a few others.
-pub fn refitted_deviance(series: Series, source: Parameters<F64>, background: Background) -> F64 {
+// Returns the least deviance with the half-life or the background held at the source's. It starts
+// from the source's own load and from a few others.
+pub fn refitted_deviance(
+  series: Series,
+  source: Parameters<F64>,
+  background: Background,
+  held: Parameter,
+) -> F64 {
   own_load = source.initial_rate * source.dead_time
   observed = source.initial_rate / (1.0 + own_load)
   least = [own_load, 0.1, 10.0, 1e4].map(load => {
@@ -223,7 +228,9 @@ pub fn refitted_deviance(series: Series, source: Parameters<F64>, background: Ba
       // The squares keep the dead time and the background within their bounds.
       rate = observed * (x + y * y).exp()
       var other = Parameters { ..source, initial_rate: rate, dead_time: (y * y).expm1() / rate }
-      if background is :fitted(_) {
+      if held == :background {
+        other.half_life *= z.exp()
+      } else if background is :fitted(_) {
         other.background = (source.get(:background).sqrt() + z / series.total_live().sqrt()).powi(2)
       }
 

@@ -123,11 +123,19 @@ pub fn gapped_experiment(seed: u32) -> Experiment {
   Experiment { truth, series }
 }
 
-// Counts for as long as the series did, in one to three intervals, on a clock of its own.
-pub fn blank_for(experiment: Experiment, seed: u32) -> Series {
+// A strong source, counted for 8 to 16 half-lives above a background of 1 to 100 counts in each.
+pub fn quiet_experiment(seed: u32) -> Experiment {
+  var rng = random.new(seed)
+  rate = F64(10).pow(5.0 + 2.0 * rng.float())
+  truth = with_background(source(rate, 1.0, 0.1 / rate), F64(10).pow(2.0 * rng.float()))
+  Experiment { truth, series: noisy(edit rng, truth, 8, 1.0 + rng.float()) }
+}
+
+// Counts for a share of the time that the series did, in one to three intervals, on its own clock.
+pub fn blank_for(experiment: Experiment, seed: u32, share: F64 = 1.0) -> Series {
   var rng = random.new(~seed)
   size = rng.between(1, 3)
-  live = experiment.series.total_live() / F64(size)
+  live = share * experiment.series.total_live() / F64(size)
   var counts = List<Int>()
   for _ in 0..size {
     counts.push(poisson(edit rng, mean_blank_count(experiment.truth, live)))

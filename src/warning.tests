@@ -1,5 +1,6 @@
 // These tests read the warnings from the report, as its user does.
 import random
+import ./model { Parameter }
 import ./reference
 import ./report
 import ./samples { Experiment }
@@ -10,6 +11,9 @@ const poor_fit =
 
 const other_half_life =
   "A half-life 5 errors away fits nearly as well, so the standard errors may all be far too small."
+
+const higher_background =
+  "A background 5 errors higher fits nearly as well, so its standard error is too small."
 
 // Returns the lines between the rate's time and the condition number, without any remarks.
 fn warnings_in(series: Series, best: Fit, background: Background) -> List<Text> {
@@ -33,6 +37,28 @@ fn is_precise(best: Fit) -> Bool {
     and best.standard_errors.half_life <= 0.1 * best.estimates.half_life
 }
 
+// Returns whether every estimate is within 5 standard errors of the truth.
+fn covers(best: Fit, truth: Parameters<F64>, background: Background) -> Bool {
+  background.fitted_parameters().all(each => {
+    best.estimates.get(each).is_near(truth.get(each), 5.0 * best.standard_errors.get(each))
+  })
+}
+
+// Returns whether the deviance rises by under 8, with a parameter held this many errors higher.
+fn fits_by_reference(
+  series: Series,
+  best: Fit,
+  background: Background,
+  held: Parameter,
+  errors: F64,
+) -> Bool {
+  value = best.estimates.get(held) + errors * best.standard_errors.get(held)
+  var moved = copy best.estimates
+  if held == :half_life { moved.half_life = value } else { moved.background = value }
+  reference.refitted_deviance(series, moved, background, held)
+    < reference.deviance(series, best.estimates, background) + 8.0
+}
+
 test "however long the gap after a short run, errors without a warning cover the truth" {
   set_time_limit(120s)
   var misses = List<u32>(), trusted = 0
@@ -43,12 +69,7 @@ test "however long the gap after a short run, errors without a warning cover the
     if not warnings_in(experiment.series, best, background).is_empty() { continue }
 
     trusted += 1
-    if background.fitted_parameters().any(each => {
-      not best.estimates.get(each)
-        .is_near(experiment.truth.get(each), 5.0 * best.standard_errors.get(each))
-    }) {
-      misses.push(seed)
-    }
+    if not covers(best, experiment.truth, background) { misses.push(seed) }
   }
 
   expect misses == []
@@ -65,9 +86,7 @@ test "a precise fit is warned of just when the reference fits a half-life 5 erro
     if not is_precise(best) { continue }
 
     is_near = [-5.0, 5.0].any(errors => {
-      half_life = best.estimates.half_life + errors * best.standard_errors.half_life
-      reference.refitted_deviance(series, Parameters { ..best.estimates, half_life }, background)
-        < reference.deviance(series, best.estimates, background) + 8.0
+      fits_by_reference(series, best, background, :half_life, errors)
     })
 
     expect (seed, warnings_in(series, best, background).has(other_half_life)) == (seed, is_near)
@@ -151,4 +170,58 @@ test "the deviance's limit is twice the degrees of freedom, plus 20" {
   text = report.of_fit(series, fit.of(series, fit.default_limit))
   expect text.contains("The deviance is {deviance}, with 7 degrees of freedom.")
   expect text.contains(poor_fit) == is_poor
+}
+
+// It expects from 0.02 to 30 counts.
+fn short_blank(experiment: Experiment, seed: u32) -> Background {
+  :fitted(samples.blank_for(experiment, seed, share: if seed % 2 == 0 { 0.002 } else { 0.02 }))
+}
+
+test "however few counts a blank has, errors without a warning cover the truth" {
+  set_time_limit(120s)
+  var misses = List<u32>(), trusted = 0
+  for seed in u32(0)..200 {
+    experiment = samples.quiet_experiment(seed)
+    background = short_blank(experiment, seed)
+    best = fit.of(experiment.series, fit.default_limit, background)
+    if not warnings_in(experiment.series, best, background).is_empty() { continue }
+
+    trusted += 1
+    if not covers(best, experiment.truth, background) { misses.push(seed) }
+  }
+
+  expect misses == []
+  expect trusted >= 100  // Warning of every fit won't do.
+}
+
+test "a background is warned of just when the reference fits one 5 errors higher as well" {
+  set_time_limit(120s)
+  var warned = 0, trusted = 0
+  for seed in u32(1000)..1150 {
+    experiment = if seed % 5 == 0 {
+      samples.background_experiment(seed)
+    } else {
+      samples.quiet_experiment(seed)
+    }
+
+    series = experiment.series
+    background: Background = if seed % 3 == 0 {
+      :fitted(Series())
+    } else {
+      short_blank(experiment, seed)
+    }
+
+    best = fit.of(series, 1e12, background) catch _ { continue }
+    warnings = warnings_in(series, best, background)
+    if warnings.any(line => line.ends_with("may all be far too small.")) {
+      expect warnings.size == 1
+      continue
+    }
+
+    is_near = fits_by_reference(series, best, background, :background, 5.0)
+    expect (seed, warnings == [higher_background]) == (seed, is_near)
+    if is_near { warned += 1 } else { trusted += 1 }
+  }
+
+  expect warned >= 10 and trusted >= 50
 }
