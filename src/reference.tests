@@ -214,7 +214,8 @@ fn count_deviance(count: Int, mean: F64) -> F64 {
 }
 
 // Returns the least deviance with the half-life or the background held at the source's. It starts
-// from the source's own load and from a few others.
+// from the source's own load and from a few others, one of them with a much shorter half-life
+// if that's free.
 pub fn refitted_deviance(
   series: Series,
   source: Parameters<F64>,
@@ -223,8 +224,9 @@ pub fn refitted_deviance(
 ) -> F64 {
   own_load = source.initial_rate * source.dead_time
   observed = source.initial_rate / (1.0 + own_load)
-  least = [own_load, 0.1, 10.0, 1e4].map(load => {
-    lowest_near([0.0, load.log1p().sqrt(), 0.0], ((x, y, z)) => {
+  starts = [(own_load, 0.0), (0.1, 0.0), (10.0, 0.0), (1e4, 0.0), (100.0, -2.0)]
+  least = starts.map(((load, shift)) => {
+    lowest_near([0.0, load.log1p().sqrt(), shift], ((x, y, z)) => {
       // The squares keep the dead time and the background within their bounds.
       rate = observed * (x + y * y).exp()
       var other = Parameters { ..source, initial_rate: rate, dead_time: (y * y).expm1() / rate }

@@ -64,6 +64,8 @@ fn warning_text(warning: Warning) -> Text {
     :poor_fit => "The model fits the counts poorly, {doubt}"
     :loose_fit => "The initial rate or the half-life is uncertain by over {loose_percent}%, {doubt}"
     :other_half_life => "A half-life {errors_away} errors away fits nearly as well, {doubt}"
+    :higher_background => "A background {errors_away} errors higher fits nearly as well, "
+      + "so its standard error is too small."
   }
 }
 

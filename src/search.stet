@@ -17,7 +17,7 @@ data Estimate {
   log_rate: F64,
   log_half_life: F64,
   log_undercount: F64,   // ln(true rate / observed rate) at the start, which is never below zero
-  log_floor: F64 = 0.0,  // ln(1 + floor / floor_unit), or zero if it isn't fitted
+  log_floor: F64 = 0.0,  // ln(1 + floor / floor_unit), or zero if the search doesn't move it
 }
 
 Estimate is vector
@@ -29,7 +29,11 @@ fn Estimate.components(self) -> [F64; 4] {
 fn Estimate.length(self) -> F64 { @components().sum(x => x * x).sqrt() }
 
 // A fitted parameter that a refit keeps at one value. Its component of the estimate has no effect.
-pub type Pin = half_life(F64)
+pub type Pin = half_life(F64) | background(F64)
+
+fn moves_floor(background: Background, pin: Pin?) -> Bool {
+  background is :fitted(_) and pin is not some(:background(_))
+}
 
 fn parameters_at<T: Elementary>(
   components: [T; 4],
@@ -41,11 +45,15 @@ fn parameters_at<T: Elementary>(
   (initial_rate, load) = (log_rate.exp(), log_undercount.expm1())
   half_life = if pin is some(:half_life(pinned)) { T(pinned) } else { log_half_life.exp() }
   source = Parameters { initial_rate, half_life, dead_time: load / initial_rate }
-  if background is :fitted(_) {
+  if moves_floor(background, pin) {
     return source.with_floor(log_floor.expm1() * floor_unit(series, background))
   }
 
-  held = background.held_rate() else return source
+  held = match pin {
+    some(:background(pinned)) if background is :fitted(_) => pinned
+    else => background.held_rate() else return source
+  }
+
   Parameters { ..source, dead_time: load / (initial_rate + held), background: T(held) }
 }
 
@@ -65,14 +73,19 @@ fn floor_unit(series: Series, background: Background) -> F64 {
   lowest
 }
 
-fn estimate_of(parameters: Parameters<F64>, series: Series, background: Background) -> Estimate {
-  is_fitted = background is :fitted(_)
-  source = if is_fitted { parameters.above_floor() } else { parameters }
+fn estimate_of(
+  parameters: Parameters<F64>,
+  series: Series,
+  background: Background,
+  pin: Pin? = none,
+) -> Estimate {
+  has_floor = moves_floor(background, pin)
+  source = if has_floor { parameters.above_floor() } else { parameters }
   Estimate {
     log_rate: source.initial_rate.ln(),
     log_half_life: source.half_life.ln(),
     log_undercount: ((source.initial_rate + source.get(:background)) * source.dead_time).log1p(),
-    log_floor: if is_fitted {
+    log_floor: if has_floor {
       (parameters.floor() / floor_unit(series, background)).log1p()
     } else {
       0.0
@@ -153,7 +166,7 @@ pub fn refit(
   peak: Parameters<F64>,
   pin: Pin,
 ) -> Parameters<F64> {
-  climb(series, background, estimate_of(peak, series, background), pin).parameters
+  climb(series, background, estimate_of(peak, series, background, pin), pin).parameters
 }
 
 // A background that isn't fitted stays as it was given.
@@ -322,7 +335,7 @@ data Expansion {
 }
 
 fn expand(series: Series, background: Background, at: Estimate, pin: Pin? = none) -> Expansion {
-  if background is :fitted(_) {
+  if moves_floor(background, pin) {
     expand_along<4>(series, background, at, pin)
   } else {
     expand_along<3>(series, background, at, pin)

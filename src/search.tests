@@ -352,6 +352,16 @@ test "a refit keeps the pinned half-life, and the likelihood is level along the 
   expect_level(series, background, found, except: :half_life)
 }
 
+test "a refit keeps the pinned background, and still counts the blank" (seed: u32) {
+  experiment = samples.background_experiment(seed)
+  samples.Experiment { truth, series } = experiment
+  background: Background = :fitted(samples.blank_for(experiment, seed))
+  pinned = 1.001 * truth.get(:background)
+  found = refit(series, background, truth, :background(pinned))
+  expect found.background == pinned
+  expect_level(series, background, found, except: :background)
+}
+
 fn expect_level(
   series: Series,
   background: Background,

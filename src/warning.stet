@@ -6,7 +6,7 @@ import ./model { Parameters }
 import ./search { Pin }
 import ./series { Series }
 
-pub type Warning = poor_fit | loose_fit | other_half_life
+pub type Warning = poor_fit | loose_fit | other_half_life | higher_background
 
 // Returns the warnings in the order that they're printed.
 pub fn of(series: Series, fit: Fit, background: Background) -> List<Warning> {
@@ -29,7 +29,15 @@ pub fn of(series: Series, fit: Fit, background: Background) -> List<Warning> {
     return [:other_half_life]
   }
 
-  []
+  var warnings = List<Warning>()
+  if errors.background is some(error) {
+    higher = estimates.get(:background) + errors_away * error
+    if fits_nearly_as_well(series, fit, background, :background(higher)) {
+      warnings.push(:higher_background)
+    }
+  }
+
+  warnings
 }
 
 // The information matrix describes only the top of the peak. In simulations, errors beyond this

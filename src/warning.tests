@@ -1,5 +1,6 @@
 // These tests read the warnings from the report, as its user does.
 import random
+import ./input
 import ./model { Parameter }
 import ./reference
 import ./report
@@ -224,4 +225,40 @@ test "a background is warned of just when the reference fits one 5 errors higher
   }
 
   expect warned >= 10 and trusted >= 50
+}
+
+// A separate search found that the deviance rises by 50.8 below, and by 7.0 above.
+test "a longer half-life is tried too" {
+  series = input.parse("""
+    0       7.03877 65790395
+    7.03877 7.03877 64826055
+    14.0776 7.03877 63873207
+    24.6357 7.03877 62442777
+    31.6745 7.03877 61463495
+    42.2326 7.03877 60033428
+    4812.56 26.6193 237
+    7045.47 21.8081 120
+    """)
+  background: Background = :fitted(samples.of_counts(159.603, [1174]))
+  expect warnings_in(series, fit.of(series, 1e12, background), background) == [other_half_life]
+}
+
+test "a higher background is warned of though it only fits well from a lesser peak" {
+  series = input.parse("""
+    0        11.94694 4097508
+    11.94694 11.94694 4076330
+    29.86735 11.94694 4057104
+    41.81429 11.94694 4024283
+    5468.198 387.0861 21
+    6863.703 303.9525 2
+    15880    24.26946 0
+    """)
+  background: Background = :fitted(Series())
+  best = fit.of(series, fit.default_limit, background)
+  higher = best.estimates.get(:background) + 5.0 * best.standard_errors.get(:background)
+  from_best = search.refit(series, background, best.estimates, :background(higher))
+  expect deviance(series, from_best, background)
+    > deviance(series, best.estimates, background) + 8.0
+  expect fits_by_reference(series, best, background, :background, 5.0)
+  expect warnings_in(series, best, background) == [higher_background]
 }
