@@ -747,3 +747,28 @@ test "a background that an empty blank makes look too well known is warned of" w
     expect run_command("--blank blank.txt", input: days_run) == CommandResult { stdout }
   })
 }
+
+test "a second blank is a usage error, ahead of a bad series" with scenarios {
+  with_tool(() => {
+    write_file("before.txt", "0 600 309\n")
+    write_file("after.txt", "4000 300 141\n")
+    for input in [tube_file.utf8_lossy(), "0 10 -1\n"] {
+      result = run_command("--blank before.txt --blank after.txt", input: input)
+      expect result.exit_code == 2 and result.stdout == "" and result.stderr.contains("--blank")
+    }
+  })
+}
+
+test "any other option that's repeated takes its last value" with scenarios {
+  (first, last) = each(
+    ("--at 60", "--at -120"),
+    ("--max-condition 2", "--max-condition 1000"),
+    ("--background fit", "--background 0.5"),
+    ("--background 0.5", "--background fit --blank blank"),
+  )
+  with_tool(() => {
+    write_file("blank", blank_file)
+    result = run_command("tube {first} {last}")
+    expect result.exit_code == 0 and result == run_command("tube {last}")
+  })
+}
