@@ -772,3 +772,39 @@ test "any other option that's repeated takes its last value" with scenarios {
     expect result.exit_code == 0 and result == run_command("tube {last}")
   })
 }
+
+type BlankName = before | after
+type Argument = blank(name: BlankName) | joined_blank(name: BlankName) | fit | at | limit
+
+test "whatever the command line, every blank that it names is in the fit, or there's no fit" (
+  arguments: [Argument?; 4],
+) with scenarios {
+  with_tool(() => {
+    write_file("before", "0 600 309\n")
+    write_file("after", "4000 300 141\n5000 100 47\n")
+    var command = "tube", blanks = 0, counts_named = List<Text>()
+    for argument in arguments.filter_map(each => each) {
+      command += match argument {
+        :blank(name) => " --blank {name.name}"
+        :joined_blank(name) => " --blank={name.name}"
+        :fit => " --background fit"
+        :at => " --at 60"
+        :limit => " --max-condition 1e5"
+      }
+
+      if argument is :blank(name) | :joined_blank(name) {
+        blanks += 1
+        counts_named.append(if name == :before { ["309"] } else { ["141", "47"] })
+      }
+    }
+
+    result = run_command(command)
+    if result.exit_code != 0 {
+      expect blanks > 1 and result.exit_code == 2 and result.stdout == ""
+      return
+    }
+
+    (_, rows) = result.stdout.cut_text("blank  live  count  expected  residual\n")
+    expect (rows else "").lines().map(row => "{row.words().list()[2]}") == counts_named
+  })
+}
