@@ -25,7 +25,8 @@
    refusal is true, and it never names a parameter that wasn't fitted.
 6. I never get a negative dead time, or a half-life that isn't positive.
 7. I never get a negative background, and a held one is used exactly as I gave it.
-8. Every line of my blank counts in the fit and gets a residual, or else the first bad one is named.
+8. Every line of every blank that I name counts in the fit and gets a residual, or I get no fit. The
+   first bad line is named.
 9. The rate that I get is the fitted source's at the time that the report names.
 10. The time that I choose never changes the half-life, the dead time, the background or a residual.
 

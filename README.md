@@ -34,7 +34,8 @@ standard input:
     $ printf '0 10 500\n10 10 500\n20 10 500\n' | tmp/deadtime
     deadtime: no fit: the data can't tell the initial rate from the dead time: the condition number is infinite, and the limit is 1000000
 
-`--max-condition N` sets the limit on the condition number, from 1 to 1e12.
+`--max-condition N` sets the limit on the condition number, from 1 to 1e12. If an option other than
+`--blank` is repeated, its last value is used.
 
 The exit code is 0 for a fit, 1 for a rejected line or an empty series or blank, 2 for a bad option
 or an unreadable file, 3 for a refused fit and 4 if the report couldn't be written. A closed pipe,
@@ -52,7 +53,8 @@ doesn't always show it. There are three ways to allow for it:
 | `--background RATE` | Holds it at a true rate per second, of zero or more | You know it far better than this run could tell it. The errors take it as exact |
 
 A blank has the form and rules of a series, on its own clock. It has to be a file, not `-`, and
-can't go with a held rate.
+can't go with a held rate. A second `--blank` is a bad option, so put the blanks from before and
+after a run in one file.
 
     tmp/deadtime examples/barium-137m-tube.txt --blank examples/tube-blank.txt
 

@@ -55,6 +55,14 @@ fn stop(failure: Failure, message: Str) -> u8 {
   io.report(failure.exit_code, "deadtime: {system.unquoted_line(message)}")
 }
 
+// The parser keeps only an option's last value. It would keep them all in a List, but then the help
+// would say that --blank can be repeated. It never takes such a word as another option's value.
+fn blanks_named() -> Size {
+  words = Env.args()
+  end = words.find_where(word => word == "--") else words.size
+  words[..end].count(word => word == "--blank" or word.starts_with("--blank="))
+}
+
 fn read_all(file: cli.FileOrDash?) -> List<u8> {
   reader = io.reader_or_stdin(file?.path())
   reader.read_all()
@@ -79,6 +87,10 @@ fn main() -> u8 {
   claim every fit_and_print(_, _) returned code { result == code }
 
   options = cli.read<Options>("deadtime") catch e { return cli.report(e) }
+  if blanks_named() > 1 {
+    return cli.report(cli.invalid("deadtime", "--blank can be given only once"))
+  }
+
   bytes = read_all(options.file) catch e { return stop(:unreadable, "{e}") }
   fit_and_print(bytes, options)
 }

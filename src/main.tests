@@ -808,3 +808,12 @@ test "whatever the command line, every blank that it names is in the fit, or the
     expect (rows else "").lines().map(row => "{row.words().list()[2]}") == counts_named
   })
 }
+
+test "a file that's called --blank isn't a second blank" with scenarios {
+  with_tool(() => {
+    write_file("blank", blank_file)
+    write_file("--blank", tube_file)
+    expect run_command("--blank blank -- --blank") == run_command("tube --blank blank")
+    expect run_command("--blank=--blank tube").exit_code == 0
+  })
+}
