@@ -817,3 +817,86 @@ test "a file that's called --blank isn't a second blank" with scenarios {
     expect run_command("--blank=--blank tube").exit_code == 0
   })
 }
+
+test "a warning names the first start, if the rate that's loose isn't the table's" with scenarios {
+  input = """
+    0 2 976
+    150 2 953
+    300 2 911
+    450 2 838
+    600 2 725
+    750 2 572
+    900 2 404
+    1050 2 256
+    1200 2 148
+    1350 2 81
+    1500 2 43
+    1650 2 22
+    """
+  with_tool(() => {
+    stdout = """
+      parameter       estimate  standard error  unit
+      initial rate     340.316            17.8  1/s
+      half-life        152.997            5.55  s
+      dead time     0.00200025        4.61e-05  s
+
+      The initial rate is the true rate at 900 s.
+      The rate at 0 s or the half-life is uncertain by over 10%, so the standard errors may all be far too small.
+      The condition number is 607.8, and the limit is 1000000.
+      The deviance is 0.00, with 9 degrees of freedom.
+
+      start  live  count  expected  residual
+          0     2    976    975.47      0.02
+        150     2    953    952.84      0.01
+        300     2    911    911.15      0.00
+        450     2    838    838.73     -0.03
+        600     2    725    725.03      0.00
+        750     2    572    572.03      0.00
+        900     2    404    403.87      0.01
+       1050     2    256    255.62      0.02
+       1200     2    148    148.25     -0.02
+       1350     2     81     81.06     -0.01
+       1500     2     43     42.80      0.03
+       1650     2     22     22.16     -0.03
+
+      """
+    expect run_command("--at 900", input: input) == CommandResult { stdout }
+    expect run_command("--at 0", input: input).stdout
+      .contains("\nThe initial rate or the half-life is")
+  })
+}
+
+test "a rate that's loose only at the chosen time casts no doubt on the other errors"
+    with scenarios {
+  with_tool(() => {
+    write_file("blank.txt", "0 600 0\n")
+    stdout = """
+      parameter        estimate  standard error  unit
+      initial rate  1.56428e-21        2.01e-22  1/s
+      half-life         6600.45              17  s
+      dead time     2.89349e-05        0.000103  s
+      background     7.9159e-06        0.000138  1/s
+
+      The initial rate is the true rate at 500000 s, without the background.
+      A background 5 errors higher fits nearly as well, so its standard error is too small.
+      The rate at 500000 s is uncertain by over 10%, so its standard error is only a guide.
+      The condition number is 417.9, and the limit is 1000000.
+      The deviance is 8.15, with 5 degrees of freedom.
+
+      start   live   count   expected  residual
+          0  10800  641773  641839.17     -0.08
+      10800  10800  207058  206740.25      0.70
+      21600  10800   66160   66534.13     -1.45
+      32400  10800   21457   21406.34      0.35
+      43200  10800    6974    6886.58      1.05
+      54000  10800    2216    2215.44      0.01
+      64800  10800     674     712.75     -1.46
+      75600  10800     252     229.34      1.47
+
+      blank  live  count  expected  residual
+          0   600      0      0.00     -0.10
+
+      """
+    expect run_command("--blank blank.txt --at 500000", input: days_run) == CommandResult { stdout }
+  })
+}
