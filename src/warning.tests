@@ -262,3 +262,50 @@ test "a higher background is warned of though it only fits well from a lesser pe
   expect fits_by_reference(series, best, background, :background, 5.0)
   expect warnings_in(series, best, background) == [higher_background]
 }
+
+test "at any time, each warning about a loose rate is true, and no loose fit goes without one" {
+  set_time_limit(120s)
+  var rng = random.new(4), seen = Set<Text>()
+  for _ in 0..150 {
+    rate = F64(10).pow(2.0 + 4.0 * rng.float())
+    truth = samples.source(rate, 1.0, F64(10).pow(3.0 * rng.float() - 2.0) / rate)
+    start = F64(rng.between(-3, 3))
+    var series = Series()
+    for interval in samples.noisy(edit rng, truth, rng.between(4, 12), 0.5).intervals {
+      series.add(Interval { ..interval, start: start + interval.start })
+    }
+
+    best = fit.of(series, fit.default_limit) catch _ { continue }
+    for time in [start, start + 3.0, 0.0, -40.0] {
+      quoted = best.quoted_at(time) catch :out_of_range_at(_) { continue }
+      warnings = warnings_in(series, quoted, :ignored)
+      loose = "is uncertain by over 10%, so"
+      doubt = "or the half-life {loose} the standard errors may all be far too small."
+      (kind, expected) = if warnings == [poor_fit]
+          or (warnings == [other_half_life] and is_precise(best)) {
+        continue
+      } else if not is_precise(best) and time == start {
+        ("the table's", ["The initial rate {doubt}"].list())
+      } else if not is_precise(best) {
+        ("the start's", ["The rate at {start} s {doubt}"].list())
+      } else if quoted.quote.standard_error > 0.1 * quoted.quote.rate {
+        ("the time's", ["The rate at {time} s {loose} its standard error is only a guide."].list())
+      } else {
+        ("none", List<Text>())
+      }
+
+      expect warnings == expected
+      seen.add(kind)
+    }
+  }
+
+  expect seen.size == 4
+}
+
+test "the chosen time never hides or changes a warning about the half-life" {
+  series =
+    input.parse("0 20 165510\n20 20 162722\n40 20 160310\n60 20 157804\n80 20 153986\n7200 600 327")
+  quoted = fit.of(series, fit.default_limit, :held(0.5)).quoted_at(-2000.0)
+  expect quoted.quote.standard_error > 0.1 * quoted.quote.rate
+  expect warnings_in(series, quoted, :held(0.5)) == [other_half_life]
+}
