@@ -2,13 +2,7 @@
 
 ## Open questions about the spec
 
-- **What if the rate at the time that `--at` gives is beyond the range of floats?** The ticket
-  allows any finite time, but about 1,000 half-lives from the run, as with `--at 0` on a Unix clock,
-  the rate would print as 0 or infinity. That isn't the fitted source's rate, so we refuse, with
-  exit code 3, as for any other estimate that's out of range.
-- **Which rate does the 10% warning go by, with `--at`?** The ticket doesn't say. To keep rule 4 we
-  warn, in today's words, if either the rate at the first start or the one at the chosen time is
-  that uncertain. So a report may warn though the rate and the half-life in its table look precise.
+None.
 
 ## Rules that must always hold
 
@@ -29,6 +23,9 @@
    first bad line is named.
 9. The rate that I get is the fitted source's at the time that the report names.
 10. The time that I choose never changes the half-life, the dead time, the background or a residual.
+11. A warning is true of its report, and never changes a number or the exit code.
+12. I'm always warned if the half-life, or the rate at the first start or at my time, is uncertain
+    by over 10%.
 
 ## Other rules
 

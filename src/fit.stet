@@ -23,7 +23,7 @@ pub type Fit {
   pub readonly limit: ConditionLimit,
   pub readonly quote: Quote,
   pub readonly rivals: List<Parameters<F64>>,
-  start: F64,
+  pub readonly start: F64,
   matrix: Information,
 }
   claim @estimates.dead_time >= 0.0 and @estimates.dead_time.is_finite()

@@ -53,19 +53,23 @@ fn summary(series: Series, fit: Fit, background: Background, comparisons: [Compa
     }
   }
 
-  for each in warning.of(series, fit, background) { text += "{warning_text(each)}\n" }
+  for each in warning.of(series, fit, background) { text += "{warning_text(each, fit)}\n" }
   text += "The condition number is {condition_text(fit.condition_number, fit.limit)}, and the limit is {fit.limit}.\n"
   text + "The deviance is {deviance.to_fixed(2)}, with {freedom} of freedom.\n"
 }
 
-fn warning_text(warning: Warning) -> Text {
+fn warning_text(warning: Warning, fit: Fit) -> Text {
+  loose = "is uncertain by over {loose_percent}%"
   doubt = "so the standard errors may all be far too small."
   match warning {
     :poor_fit => "The model fits the counts poorly, {doubt}"
-    :loose_fit => "The initial rate or the half-life is uncertain by over {loose_percent}%, {doubt}"
+    :loose_fit if fit.quote.time == fit.start =>
+      "The initial rate or the half-life {loose}, {doubt}"
+    :loose_fit => "The rate at {fit.start} s or the half-life {loose}, {doubt}"
     :other_half_life => "A half-life {errors_away} errors away fits nearly as well, {doubt}"
     :higher_background => "A background {errors_away} errors higher fits nearly as well, "
       + "so its standard error is too small."
+    :loose_quote => "The rate at {fit.quote.time} s {loose}, so its standard error is only a guide."
   }
 }
 

@@ -27,7 +27,9 @@ test "a fitted background on its bound is pointed out after the dead time, and a
     .contains("background.\nThe dead time {remark}{poor}The condition")
 }
 
-fn warns_of_errors(report: Str) -> Bool { report.contains("so the standard errors") }
+fn warns_of_errors(report: Str) -> Bool {
+  report.contains("so the standard errors") or report.contains("so its standard error")
+}
 
 // These were drawn with a half-life of 80 s and a dead time of 1 ms, and from a steady source.
 test "a fit that's many standard errors from the truth comes with a warning" {
@@ -219,7 +221,7 @@ test "a chosen time changes only the rate's row, its sentence and the warning" (
 // A longer rate may widen its column.
 fn words_of_the_rest(report: Str) -> List<Text> {
   report.lines()
-    .filter(line => not line.contains("initial rate"))
+    .filter(line => not line.contains("initial rate") and not line.starts_with("The rate at"))
     .map(line => line.words().list().join(" "))
 }
 

@@ -6,19 +6,17 @@ import ./model { Parameters }
 import ./search { Pin }
 import ./series { Series }
 
-pub type Warning = poor_fit | loose_fit | other_half_life | higher_background
+pub type Warning = poor_fit | loose_fit | other_half_life | higher_background | loose_quote
 
-// Returns the warnings in the order that they're printed.
+// Returns the warnings in the order that they're printed. One that doubts every error comes alone.
 pub fn of(series: Series, fit: Fit, background: Background) -> List<Warning> {
   (estimates, errors) = (fit.estimates, fit.standard_errors)
   highest_deviance = 2.0 * F64(background.degrees_of_freedom(series)) + 20.0
   if deviance(series, estimates, background) > highest_deviance { return [:poor_fit] }
 
-  // A precise quote doesn't mend a loose fit, and a precise fit gives a loose quote far enough
-  // away.
+  // This goes by the rate at the first start, since a precise quote doesn't mend a loose fit.
   if is_loose(estimates.initial_rate, errors.initial_rate)
-      or is_loose(estimates.half_life, errors.half_life)
-      or is_loose(fit.quote.rate, fit.quote.standard_error) {
+      or is_loose(estimates.half_life, errors.half_life) {
     return [:loose_fit]
   }
 
@@ -37,6 +35,7 @@ pub fn of(series: Series, fit: Fit, background: Background) -> List<Warning> {
     }
   }
 
+  if is_loose(fit.quote.rate, fit.quote.standard_error) { warnings.push(:loose_quote) }
   warnings
 }
 
