@@ -138,7 +138,7 @@ spec fn is_reason_against(
   }
 }
 
-spec fn is_possible(source: Parameters<F64>) -> Bool {
+pub spec fn is_possible(source: Parameters<F64>) -> Bool {
   source.initial_rate > 0.0
     and source.half_life > 0.0
     and source.dead_time >= 0.0
@@ -187,7 +187,7 @@ fn judge(
 }
 
 // The search keeps to these bounds, unless its floats overflow or underflow.
-fn is_physical(estimates: Parameters<F64>) -> Bool {
+pub fn is_physical(estimates: Parameters<F64>) -> Bool {
   0.0 < estimates.initial_rate < F64.infinity()
     and 0.0 < estimates.half_life < F64.infinity()
     and 0.0 <= estimates.dead_time < F64.infinity()

@@ -166,6 +166,8 @@ pub fn refit(
   peak: Parameters<F64>,
   pin: Pin,
 ) -> Parameters<F64> {
+  claim keeps_pin(background, pin, result)
+
   climb(series, background, estimate_of(peak, series, background, pin), pin).parameters
 }
 
@@ -175,6 +177,15 @@ spec fn keeps_to(background: Background, parameters: Parameters<F64>) -> Bool {
     :ignored => parameters.background is none
     :held(rate) => parameters.get(:background) == rate
     :fitted(_) => parameters.background is not none
+  }
+}
+
+// Only a fitted background can be pinned.
+pub spec fn keeps_pin(background: Background, pin: Pin, parameters: Parameters<F64>) -> Bool {
+  match pin {
+    :half_life(pinned) => identical(parameters.half_life, pinned)
+    :background(pinned) =>
+      background is not :fitted(_) or identical(parameters.get(:background), pinned)
   }
 }
 
@@ -299,6 +310,7 @@ const max_idle_steps = 5  // A step is idle if it gains no more than rounding er
 fn climb(series: Series, background: Background, start: Estimate, pin: Pin? = none) -> Outcome {
   claim identical(result.misfit, likelihood.misfit(series, result.parameters, background))
   claim keeps_to(background, result.parameters)
+  claim if pin is some(pinned) { keeps_pin(background, pinned, result.parameters) }
 
   var estimate = start, idle_steps = 0, is_settled = false
   for _ in 0..max_steps {

@@ -1,6 +1,6 @@
 // Decides what a report says against its own standard errors.
 import ./background { Background }
-import ./fit { Fit }
+import ./fit { Fit, is_physical, is_possible }
 import ./likelihood
 import ./model { Parameters }
 import ./search { Pin }
@@ -10,6 +10,44 @@ pub type Warning = poor_fit | loose_fit | other_half_life | higher_background | 
 
 // Returns the warnings in the order that they're printed. One that doubts every error comes alone.
 pub fn of(series: Series, fit: Fit, background: Background) -> List<Warning> {
+  spec best = fit.estimates
+  spec error_of = fit.standard_errors
+  spec lowest = 2.0 * likelihood.misfit(series, best, background)
+  spec is_poor = lowest > 2.0 * F64(background.degrees_of_freedom(series)) + 20.0
+  spec is_loose_fit =
+    error_of.initial_rate / best.initial_rate > 0.1 or error_of.half_life / best.half_life > 0.1
+  spec is_loose_quote = fit.quote.standard_error / fit.quote.rate > 0.1
+
+  // Looking for warnings can't cost a fit its report. The search's recursion is one level deep.
+  claim never panics except ["deep recursion"]
+
+  // Each warning is true.
+  claim if result.has(:poor_fit) { is_poor }
+  claim if result.has(:loose_fit) { is_loose_fit }
+  claim if result.has(:loose_quote) { is_loose_quote }
+  claim if result.has(:other_half_life) {
+    has_fit(series, background, lowest, :half_life(best.half_life - 5.0 * error_of.half_life))
+      or has_fit(series, background, lowest, :half_life(best.half_life + 5.0 * error_of.half_life))
+  }
+
+  claim if result.has(:higher_background) {
+    error_of.background is some(error)
+      and has_fit(series, background, lowest, :background(best.get(:background) + 5.0 * error))
+  }
+
+  // Nothing that's poor or loose goes without a warning, and the gravest one hides the others.
+  claim if is_poor {
+    result == [:poor_fit]
+  } else if is_loose_fit {
+    result == [:loose_fit]
+  } else if result.has(:other_half_life) {
+    result.size == 1
+  } else if is_loose_quote {
+    result == [:loose_quote] or result == [:higher_background, :loose_quote]
+  } else {
+    result.is_empty() or result == [:higher_background]
+  }
+
   (estimates, errors) = (fit.estimates, fit.standard_errors)
   highest_deviance = 2.0 * F64(background.degrees_of_freedom(series)) + 20.0
   if deviance(series, estimates, background) > highest_deviance { return [:poor_fit] }
@@ -39,6 +77,15 @@ pub fn of(series: Series, fit: Fit, background: Background) -> List<Warning> {
   warnings
 }
 
+// Some source within the bounds has the pinned value, and a deviance under 8 above the lowest.
+spec fn has_fit(series: Series, background: Background, lowest: F64, pin: Pin) -> Bool {
+  any other: Parameters<F64> {
+    is_possible(other)
+      and 2.0 * likelihood.misfit(series, other, background) < lowest + 8.0
+      and search.keeps_pin(background, pin, other)
+  }
+}
+
 // The information matrix describes only the top of the peak. In simulations, errors beyond this
 // size begin to miss the truth, even the dead time's when it looks precise.
 pub const loose_percent = 10.0
@@ -50,13 +97,21 @@ pub const errors_away = 5.0
 const small_rise = 8.0
 
 fn fits_nearly_as_well(series: Series, fit: Fit, background: Background, pin: Pin) -> Bool {
+  claim if result {
+    has_fit(series, background, deviance(series, fit.estimates, background), pin)
+  }
+
   highest = deviance(series, fit.estimates, background) + small_rise
 
-  // A lesser peak may be the better one once a parameter is pinned, but it's no better than before.
-  ([fit.estimates].list() + fit.rivals).any(peak => {
-    deviance(series, peak, background) < highest
-      and deviance(series, search.refit(series, background, peak, pin), background) < highest
-  })
+  // Once a parameter is pinned, a lesser peak may be the better one. But pinning can't raise it.
+  for peak in [fit.estimates].list() + fit.rivals {
+    if not (deviance(series, peak, background) < highest) { continue }
+
+    other = search.refit(series, background, peak, pin)
+    if is_physical(other) and deviance(series, other, background) < highest { return true }
+  }
+
+  false
 }
 
 fn deviance(series: Series, parameters: Parameters<F64>, background: Background) -> F64 {

@@ -309,3 +309,15 @@ test "the chosen time never hides or changes a warning about the half-life" {
   expect quoted.quote.standard_error > 0.1 * quoted.quote.rate
   expect warnings_in(series, quoted, :held(0.5)) == [other_half_life]
 }
+
+test "another unit of time gives the same warnings" {
+  unit = F64(10).powi(each(-290, -9, 0, 9, 290))
+  var gapped = samples.of_counts(20.0 * unit, [165510, 162722, 160310, 157804, 153986])
+  gapped.add(Interval { start: 7200.0 * unit, live: 600.0 * unit, count: 327 })
+  held: Background = :held(0.5 / unit)
+  expect warnings_in(gapped, fit.of(gapped, fit.default_limit, held), held) == [other_half_life]
+
+  quiet = samples.of_counts(18.0 * unit, [641773, 207058, 66160, 21457, 6974, 2216, 674, 252])
+  blank: Background = :fitted(samples.of_counts(unit, [0]))
+  expect warnings_in(quiet, fit.of(quiet, fit.default_limit, blank), blank) == [higher_background]
+}
