@@ -2,7 +2,8 @@
 
 ## Open questions about the spec
 
-None.
+- **Is "twice the degrees of freedom plus 20" 2n + 20, or 2(n + 20)?** The ticket's cases fit both.
+  We take 2n + 20, the plainer reading, which also warns of more.
 
 ## Rules that must always hold
 

@@ -2,8 +2,9 @@
 
 Fits the initial rate, the half-life and the detector's dead time together to the counts from a
 decaying source, by Poisson likelihood. It prints the estimates, their standard errors and a
-residual for each interval, or refuses if the data can't tell two of the parameters apart. It can
-also allow for a constant background, and give the rate at a time that you choose.
+residual for each interval, or refuses if the data can't tell two of the parameters apart. It warns
+you of errors that may mislead. It can also allow for a constant background, and give the rate at a
+time that you choose.
 
 ## Running it
 
@@ -106,17 +107,54 @@ The report warns you if that rate is uncertain by over 10%. A fit that's warned 
 keeps its warning, even at a time where the rate looks precise. About 1,000 half-lives from the run,
 the rate is too large or too small to compute with, and the command refuses with exit code 3.
 
+## Warnings
+
+Warnings come just above the condition number, one to a line. They change no number, and the exit
+code stays 0. "Nearly as well" means that the deviance rises by less than 8 when the parameter is
+held there, and the other fitted ones are refitted within their bounds.
+
+The first of these that applies is printed alone. Each ends "so the standard errors may all be far
+too small".
+
+| It begins | When |
+|-|-|
+| The model fits the counts poorly | The deviance is over 2 × the degrees of freedom + 20 |
+| The initial rate or the half-life is uncertain by over 10% | That's so of the rate at the first start, or of the half-life. If `--at` gives another time, it names the first start, as in "The rate at 0 s or the half-life" |
+| A half-life 5 errors away fits nearly as well | That's so of one five standard errors above or below the estimate |
+
+Otherwise each of these that applies is printed, in this order. Each doubts just one error.
+
+| It begins | When |
+|-|-|
+| A background 5 errors higher fits nearly as well | That's so of a fitted background |
+| The rate at 900 s is uncertain by over 10% | That's so of the rate at the time that `--at` gives |
+
+**A report with no warning can still mislead:**
+
+- Damage or a wrong model passes if the deviance stays within its limit. With 1,500 taken off the
+  first example's last count, the half-life moves by 2.7 errors and there's no warning. A long series
+  may scatter 1.4 times as much as it should, and a fit with no degrees of freedom can match wrong
+  counts exactly. So look at the residuals too.
+- Some mistakes hardly raise the deviance, such as a wrong held background, or live times that an
+  instrument has already corrected for dead time.
+- Only those two half-lives and that one background are tried. A good fit that's nearer or further
+  off isn't looked for, nor is another rate or dead time, or a lower background.
+- The refit climbs from the peaks that the search found, so it can miss a fit that lies elsewhere.
+- A rare draw looks like another source. In simulations where the model held, many with a short run
+  and a long gap, one of about 31,000 fits with no warning was over 5 errors off. It was 16 errors
+  off in the half-life, after a late interval had 7 counts where the background gives 1.4.
+
 ## What the numbers mean
 
 - **The model.** The source's true rate halves with each half-life, and any background adds a
   constant to it. Of that total r, a non-paralyzable detector sees r / (1 + r × dead time), in a
   blank too. That's integrated exactly over each interval.
-- **Standard errors** come from the inverse of the expected (Fisher) information matrix. If the
-  model is right, they're reliable while the initial rate and the half-life are known to within 10%.
-  Beyond that, the truth can be many errors away, even from a dead time that looks precise, and the
-  report warns you. Even a steady source can get such a fit. Collect more counts, for longer.
-  So that empty intervals don't make it look exactly known, the matrix takes a fitted background as
-  at least one count in the total live time. Its error is rough if it rests on only a few counts.
+- **Standard errors** come from the inverse of the expected (Fisher) information matrix. They
+  describe only the top of the likelihood's peak. Where a warning doubts them all, the truth can be
+  many errors away, even from a dead time that looks precise. Even a steady source can get such a
+  fit. Collect more counts, for longer. So that empty intervals don't make it look exactly known,
+  the matrix takes a fitted background as at least one count in the total live time. Its error can
+  still be ten times too small if it rests on only a few counts, which its warning is for.
 - **The condition number** is that matrix's largest eigenvalue over its smallest, with the rate and
   the half-life in units of their estimates, and the dead time in units of the mean time between
   counts at the start, background included. A held background has no row in the matrix. A fitted
@@ -124,6 +162,8 @@ the rate is too large or too small to compute with, and the command refuses with
   parameters whose effects on the counts are most alike. Counting for several half-lives usually
   mends it. The number takes no account of how many counts there are, so a fit that passes can still
   be imprecise. Here, and in the pair, the rate is the one at the first start, even with `--at`.
+  A long blank on a high background can raise the number, even past the limit, though the errors are
+  no worse. If so, raise `--max-condition`.
 - **Residuals** are deviance residuals, and are roughly standard normal if the model holds and the
   counts aren't tiny. The deviance is the sum of their squares, a blank's included. If it's far
   above the degrees of freedom, the model doesn't describe the data, and the standard errors are too
@@ -131,9 +171,9 @@ the rate is too large or too small to compute with, and the command refuses with
 
 ## What's proved and what's tested
 
-The proofs cover which input is accepted, which numbers reach the report, and when a fit is refused.
-They don't show that the numbers are right, or that a series with a good fit gets one. Those are only
-tested, as the last list says.
+The proofs cover which input is accepted, which numbers reach the report, when a fit is refused, and
+which warnings it may get. They don't show that the numbers are right, or that a series with a good
+fit gets one. Those are only tested, as the last list says.
 
 **Proved,** for every run that ends without a panic:
 
@@ -161,6 +201,10 @@ tested, as the last list says.
   refusal, and for "no peak", the pair is the two fitted parameters that are most alike there. "No
   peak" is said only if the search reports none, and "too large or too small" only if an estimate or
   an error is out of range or no matrix was computed.
+- **Warnings.** A fit whose computed deviance is over its limit, or whose half-life or rate (at the
+  first start or the chosen time) is uncertain by over 10%, always gets a warning. The warnings for
+  those are chosen only when they're true, and all come in the order above. Choosing them never
+  panics, unless the stack runs out.
 - **The command.** It fits the input with the limit, the background and the time that were read from
   the command line. Once it has read the input, it exits with 0 only after printing that fit's
   report and nothing else. A rejected line exits with 1, and a refused fit or time with 3, with
@@ -173,6 +217,8 @@ tested, as the last list says.
 - The computed condition number is within the limit, however the background is given.
 - The fit is more likely than the best step that was found, by over 1e-6 in the log-likelihood. A
   step is a level rate that drops at once to the background, or to nothing if there's none.
+- A warning that another half-life or background fits nearly as well rests on a source that was
+  found with that value, within the bounds, and with a computed deviance that's less than 8 higher.
 
 **Only tested:**
 
@@ -190,10 +236,12 @@ tested, as the last list says.
   the condition number and a refusal's pair. Those are tested against a separate reference, and the
   errors also against the scatter of simulated experiments. So are the rate at a chosen time and its
   error.
-- **The 10% warning.** That errors can be trusted when there's no warning is tested on weak data
-  only with no background. With one, it can fail: [REVIEWS.md](REVIEWS.md) has a short run, and a
-  count long after it, whose errors are far too small.
+- **The refits.** That a half-life or background that fits nearly as well is found is tested against
+  a separate search.
+- **Errors with no warning.** That they cover the truth is tested on weak data, on short runs with a
+  long gap, and on blanks with few counts or none.
 - **Options, files and printing.** Reading the options' values and the files is tested through the
-  whole command. The messages and the report are tested by reading them back. That includes the
-  printed time, rate and error, that each line of a blank gets a residual, and that `--at` changes
-  no residual.
+  whole command, and so is refusing a second blank. The messages and the report are tested by
+  reading them back. That includes the printed time, rate and error, the degrees of freedom, the
+  words of each warning, that each line of a blank gets a residual, and that `--at` changes no
+  residual.

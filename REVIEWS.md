@@ -130,3 +130,8 @@ each with that remark.
   rejected with its line. A Unix clock with `--at` gave the same numbers as a clock from zero.
 - A day of one-second intervals that were good, weak, steady or only background: 39 s at worst. A
   million intervals took 32 s, or 81 s with a fitted background, and 330 MB.
+
+## Since those reviews
+
+The input of each bug now gets a warning, and so does a very poor fit. A second `--blank` is refused,
+and README.md says that a long blank can raise the condition number.
