@@ -132,9 +132,9 @@ Otherwise each of these that applies is printed, in this order. Each doubts just
 **A report with no warning can still mislead:**
 
 - Damage or a wrong model passes if the deviance stays within its limit. With 1,500 taken off the
-  first example's last count, the half-life moves by 2.7 errors and there's no warning. A long series
-  may scatter 1.4 times as much as it should, and a fit with no degrees of freedom can match wrong
-  counts exactly. So look at the residuals too.
+  first example's last count, the half-life moves by 2.7 errors and there's no warning. A long
+  series may scatter 1.4 times as much as it should, and a fit with no degrees of freedom can match
+  wrong counts exactly. So look at the residuals too.
 - Some mistakes hardly raise the deviance, such as a wrong held background, or live times that an
   instrument has already corrected for dead time.
 - Only those two half-lives and that one background are tried. A good fit that's nearer or further

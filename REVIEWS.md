@@ -133,5 +133,5 @@ each with that remark.
 
 ## Since those reviews
 
-The input of each bug now gets a warning, and so does a very poor fit. A second `--blank` is refused,
-and README.md says that a long blank can raise the condition number.
+The input of each bug now gets a warning, and so does a very poor fit. A second `--blank` is
+refused, and README.md says that a long blank can raise the condition number.
