@@ -1,32 +1,25 @@
 # Notes
 
-## Open questions about the spec
-
-- **Is "twice the degrees of freedom plus 20" 2n + 20, or 2(n + 20)?** The ticket's cases fit both.
-  We take 2n + 20, the plainer reading, which also warns of more.
-
 ## Rules that must always hold
 
 1. A series is fitted only if its intervals are in order and don't overlap, and each has a live
    time above zero and a count of zero or more. No such series is turned away as malformed.
-2. Every data line is fitted, or else the first bad line is rejected and the message names it.
+2. Every data line of my series, and of every blank that I name, counts in the fit and gets a
+   residual, or I get no fit. A bad line stops the run, and the message names the first one.
 3. The estimates are the ones that make my counts most likely, except that the search may miss a
    peak that's narrow or nearly tied with another, as README.md says.
 4. Where the model holds, the standard errors say how far the estimates really scatter, or else the
    report warns me, except that its rules can miss a misleading fit, as README.md says. Where it
-   doesn't hold, they promise nothing.
+   doesn't hold, they promise nothing. I'm always warned if the half-life, or the rate at the first
+   start or at my time, is uncertain by over 10%. A warning is true of its report, and never changes
+   a number or the exit code.
 5. However the background is given, I never get a fit whose condition number is over the limit. I'm
    told instead which two parameters my data can't tell apart. The reason that I'm given for a
    refusal is true, and it never names a parameter that wasn't fitted.
-6. I never get a negative dead time, or a half-life that isn't positive.
-7. I never get a negative background, and a held one is used exactly as I gave it.
-8. Every line of every blank that I name counts in the fit and gets a residual, or I get no fit. The
-   first bad line is named.
-9. The rate that I get is the fitted source's at the time that the report names.
-10. The time that I choose never changes the half-life, the dead time, the background or a residual.
-11. A warning is true of its report, and never changes a number or the exit code.
-12. I'm always warned if the half-life, or the rate at the first start or at my time, is uncertain
-    by over 10%.
+6. I never get a negative dead time or background, or a half-life that isn't positive. A held
+   background is used exactly as I gave it.
+7. The rate that I get is the fitted source's at the time that the report names. The time that I
+   choose never changes the half-life, the dead time, the background or a residual.
 
 ## Other rules
 
@@ -34,15 +27,12 @@
 - The live time is the time that the counter was switched on, so an interval runs from its start to
   its start plus its live time. If an instrument has already taken its dead time off that figure,
   the fit will find little or none.
-- "Initial" means at the start of the first interval, wherever the clock's zero is. `--at` moves the
-  report's row to another time on the series' clock, but the condition number and a refusal's pair
-  still go by the first start.
+- "Initial" means at the start of the first interval, wherever the clock's zero is.
 - A time is refused if the rate then, or its error, is over 1.8e308, or is under 2.2e-308, where
   floats begin to lose digits. The message names the time. Any other refusal comes first, and the
   first interval's start is never refused.
 - Times are read as floats, which at 1.8e9 s are 0.24 µs apart. So on a Unix clock, an overlap of up
   to 1.8 µs passes as rounding, even between intervals of 2 µs.
-- A rejected line stops the run. Nothing is fitted to the other lines.
 - The warnings go by the numbers before they're rounded, so a deviance that's printed as just its
   limit may be warned of.
 - Line numbers count blank lines and comments.
