@@ -1,0 +1,110 @@
+// Options that are bad, or are repeated.
+import server/scenarios { run_command, write_file }
+import ./tool { blank_file, late_run, stopped, tube_file, with_tool }
+
+test "a limit that's out of range is a usage error" with scenarios {
+  limit = each("0.5", "1e13")
+  with_tool(() => {
+    expect run_command("counts --max-condition {limit}")
+      == stopped(2, "--max-condition: must be from 1 to 1e12 (see --help)")
+  })
+}
+
+test "a bad rate is a usage error" with scenarios {
+  rate = each("-1", "-1e-9", "inf", "nan", "1e999", "Fit", "0.5/s", "")
+  with_tool(() => {
+    expect run_command("tube --background={rate}") == stopped(
+      2,
+      "--background must be a finite rate of zero or more, or the word fit (see --help)",
+    )
+  })
+}
+
+test "a time that isn't a finite number is a usage error, ahead of a bad series" with scenarios {
+  time = each("noon", "inf", "-inf", "nan", "1e999", "5s", "1,5", "")
+  with_tool(() => {
+    for input in [late_run, "0 10 -1\n"] {
+      result = run_command("--at={time}", input: input)
+      expect result.exit_code == 2 and result.stdout == "" and result.stderr.contains("--at")
+    }
+  })
+}
+
+test "a blank can't go with a held rate, or be standard input" with scenarios {
+  options =
+    each("--background 0.5 --blank tube", "--blank tube --background 0", "--blank -", "--blank=-")
+  with_tool(() => {
+    result = run_command("tube {options}", input: "0 600 309\n")
+    expect result.exit_code == 2 and result.stdout == "" and result.stderr.contains("--blank")
+  })
+}
+
+test "a second blank is a usage error, ahead of a bad series" with scenarios {
+  with_tool(() => {
+    write_file("before.txt", "0 600 309\n")
+    write_file("after.txt", "4000 300 141\n")
+    for input in [tube_file.utf8_lossy(), "0 10 -1\n"] {
+      result = run_command("--blank before.txt --blank after.txt", input: input)
+      expect result.exit_code == 2 and result.stdout == "" and result.stderr.contains("--blank")
+    }
+  })
+}
+
+test "any other option that's repeated takes its last value" with scenarios {
+  (first, last) = each(
+    ("--at 60", "--at -120"),
+    ("--max-condition 2", "--max-condition 1000"),
+    ("--background fit", "--background 0.5"),
+    ("--background 0.5", "--background fit --blank blank"),
+  )
+  with_tool(() => {
+    write_file("blank", blank_file)
+    result = run_command("tube {first} {last}")
+    expect result.exit_code == 0 and result == run_command("tube {last}")
+  })
+}
+
+type BlankName = before | after
+type Argument = blank(name: BlankName) | joined_blank(name: BlankName) | fit | at | limit
+
+test "whatever the command line, every blank that it names is in the fit, or there's no fit" (
+  arguments: [Argument?; 4],
+) with scenarios {
+  with_tool(() => {
+    write_file("before", "0 600 309\n")
+    write_file("after", "4000 300 141\n5000 100 47\n")
+    var command = "tube", blanks = 0, counts_named = List<Text>()
+    for argument in arguments.filter_map(each => each) {
+      command += match argument {
+        :blank(name) => " --blank {name.name}"
+        :joined_blank(name) => " --blank={name.name}"
+        :fit => " --background fit"
+        :at => " --at 60"
+        :limit => " --max-condition 1e5"
+      }
+
+      if argument is :blank(name) | :joined_blank(name) {
+        blanks += 1
+        counts_named.append(if name == :before { ["309"] } else { ["141", "47"] })
+      }
+    }
+
+    result = run_command(command)
+    if result.exit_code != 0 {
+      expect blanks > 1 and result.exit_code == 2 and result.stdout == ""
+      return
+    }
+
+    (_, rows) = result.stdout.cut_text("blank  live  count  expected  residual\n")
+    expect (rows else "").lines().map(row => "{row.words().list()[2]}") == counts_named
+  })
+}
+
+test "a file that's called --blank isn't a second blank" with scenarios {
+  with_tool(() => {
+    write_file("blank", blank_file)
+    write_file("--blank", tube_file)
+    expect run_command("--blank blank -- --blank") == run_command("tube --blank blank")
+    expect run_command("--blank=--blank tube").exit_code == 0
+  })
+}
