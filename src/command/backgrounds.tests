@@ -119,6 +119,34 @@ test "a blank joins the fit, and has a table of its own" with scenarios {
   })
 }
 
+test "three intervals and a blank are fitted, with no degrees of freedom" with scenarios {
+  with_tool(() => {
+    write_file("blank.txt", "0 600 1500\n")
+    stdout = """
+      parameter        estimate  standard error  unit
+      initial rate      34876.2             460  1/s
+      half-life         151.644            1.11  s
+      dead time     7.18162e-06        4.09e-07  s
+      background        2.50004          0.0646  1/s
+
+      The initial rate is the true rate at 0 s, without the background.
+      The condition number is 1455, and the limit is 1000000.
+      The deviance is 0.00, with 0 degrees of freedom.
+
+      start  live    count    expected  residual
+          0    60  1500000  1500000.00      0.00
+        150    60   830000   830000.00      0.00
+        300    60   440000   440000.00      0.00
+
+      blank  live  count  expected  residual
+          0   600   1500   1500.00      0.00
+
+      """
+    expect run_command("--blank blank.txt", input: "0 60 1500000\n150 60 830000\n300 60 440000\n")
+      == CommandResult { stdout }
+  })
+}
+
 test "counts that call for a negative background get zero, with a remark" with scenarios {
   input = """
     0 100 164588

@@ -1,6 +1,6 @@
 // Reading a series and a blank, and rejecting them.
 import server/scenarios { CommandResult, run_command, write_file }
-import ./tool { counts, report_file, stopped, with_tool }
+import ./tool { counts, late_run, report_file, stopped, with_tool }
 
 test "fits a series from a file or standard input" with scenarios {
   with_tool(() => {
@@ -8,6 +8,36 @@ test "fits a series from a file or standard input" with scenarios {
     expect run_command("counts") == expected
     expect run_command("", input: counts) == expected
     expect run_command("-", input: counts) == expected
+  })
+}
+
+test "a file may have a header, comments, commas, CR LF and counts that are written as floats"
+    with scenarios {
+  with_tool(() => {
+    write_file(
+      "run.csv",
+      "# shelf 2\r\nStart, Live, Count\r\n0, 30, 82150\r\n30, 30, 4.002e4  # door open\r\n"
+        + "\r\n60, 30, 19930.0\r\n90, 30, 10060\r\n",
+    )
+    stdout = """
+      parameter     estimate  standard error  unit
+      initial rate   3801.65             128  1/s
+      half-life      29.5027           0.448  s
+      dead time            0        1.06e-05  s
+
+      The initial rate is the true rate at 0 s.
+      The dead time is at its bound of zero, so the standard errors are only a guide.
+      The condition number is 924, and the limit is 1000000.
+      The deviance is 9.16, with 1 degree of freedom.
+
+      start  live  count  expected  residual
+          0    30  82150  81845.45      1.06
+         30    30  40020  40447.41     -2.13
+         60    30  19930  19988.81     -0.42
+         90    30  10060   9878.32      1.82
+
+      """
+    expect run_command("run.csv") == CommandResult { stdout }
   })
 }
 
@@ -47,5 +77,14 @@ test "a blank that can't be used is named, after any fault in the series" with s
         == stopped(1, "line 1: the count is negative")
       expect run_command("--blank {name}", input: "") == stopped(1, "there are no intervals")
     }
+  })
+}
+
+test "a missing blank is named only if the series has no bad line" with scenarios {
+  with_tool(() => {
+    expect run_command("--blank missing.txt", input: "# run 7\n0 10 900\n\n10 0 500\n20 10 -1\n")
+      == stopped(1, "line 4: the live time must be above zero")
+    expect run_command("--blank missing.txt", input: late_run)
+      == stopped(2, "\"missing.txt\": no such file or folder")
   })
 }

@@ -1,5 +1,5 @@
 // Options that are bad, or are repeated.
-import server/scenarios { run_command, write_file }
+import server/scenarios { CommandResult, run_command, write_file }
 import ./tool { blank_file, late_run, stopped, tube_file, with_tool }
 
 test "a limit that's out of range is a usage error" with scenarios {
@@ -61,6 +61,35 @@ test "any other option that's repeated takes its last value" with scenarios {
     write_file("blank", blank_file)
     result = run_command("tube {first} {last}")
     expect result.exit_code == 0 and result == run_command("tube {last}")
+  })
+}
+
+test "options that are repeated together each take their last value" with scenarios {
+  with_tool(() => {
+    stdout = """
+      parameter        estimate  standard error  unit
+      initial rate      3341.39            10.9  1/s
+      half-life          152.59           0.491  s
+      dead time     2.01121e-05        6.78e-07  s
+      background              0            held  1/s
+
+      The initial rate is the true rate at 600 s, without the background.
+      The condition number is 373.2, and the limit is 500.
+      The deviance is 1.85, with 5 degrees of freedom.
+
+      start  live   count   expected  residual
+        300    60  556807  556969.12     -0.22
+        390    60  395295  394914.82      0.60
+        480    60  274568  274652.02     -0.16
+        570    60  188126  188335.27     -0.48
+        660    60  127705  127858.72     -0.43
+        750    60   86478   86199.64      0.95
+        840    60   57848   57837.47      0.04
+        930    60   38622   38681.94     -0.30
+
+      """
+    command = "- --background fit --at 0 --background 0 --at 600 --max-condition 500"
+    expect run_command(command, input: late_run) == CommandResult { stdout }
   })
 }
 

@@ -66,8 +66,9 @@ test "a refusal may name a fitted background" with scenarios {
 
 test "a series without counts is refused in words that are true of the blank" with scenarios {
   (count, aside) = each((0, ""), (7, ", apart from the blank's"))
+  live = each(10, 600)
   with_tool(() => {
-    write_file("blank.txt", "0 10 {count}\n")
+    write_file("blank.txt", "0 {live} {count}\n")
     expect run_command("--blank blank.txt", input: "0 10 0\n10 10 0\n20 10 0\n") == stopped(
       3,
       "no fit: the data can't tell the half-life from the dead time: every count is zero{aside}",

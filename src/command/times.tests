@@ -211,3 +211,13 @@ test "a time whose rate is beyond the range of floats is named, and prints no fi
     )
   })
 }
+
+test "a Unix time is too far from a run whose clock starts near zero" with scenarios {
+  with_tool(() => {
+    expect run_command("--at 1800000000", input: late_run) == stopped(
+      3,
+      "no fit: the times or rates are too large or too small to compute with: "
+        + "--at 1800000000 is too far from the run",
+    )
+  })
+}

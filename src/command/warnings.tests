@@ -34,6 +34,37 @@ test "a series whose last digit is cut off is warned of" with scenarios {
   })
 }
 
+// With 7 degrees of freedom the limit is 2 * 7 + 20, and not 2 * (7 + 20).
+test "a deviance of 47 with 7 degrees of freedom is warned of" with scenarios {
+  with_tool(() => {
+    stdout = """
+      parameter        estimate  standard error  unit
+      initial rate      50395.6             149  1/s
+      half-life          152.55           0.183  s
+      dead time     4.17247e-06         7.2e-08  s
+
+      The initial rate is the true rate at 0 s.
+      The model fits the counts poorly, so the standard errors may all be far too small.
+      The condition number is 283.6, and the limit is 1000000.
+      The deviance is 47.09, with 7 degrees of freedom.
+
+      start  live    count    expected  residual
+          0    60  2233931  2233400.22      0.36
+         90    60  1566118  1565777.65      0.27
+        180    60  1077832  1079902.76     -1.99
+        270    60   736413   736095.12      0.37
+        360    60   497423   497627.84     -0.29
+        450    60   334661   334510.31      0.26
+        540    60   225348   223993.38      2.86
+        630    60   150150   149598.29      1.43
+        720    60   100183    99736.97      1.41
+        810    60    65000    66416.46     -5.52
+
+      """
+    expect run_command("", input: barium_ending_in(65000)) == CommandResult { stdout }
+  })
+}
+
 test "a deviance that's high, but within its limit, isn't warned of" with scenarios {
   with_tool(() => {
     stdout = """
