@@ -3,30 +3,12 @@ import parallel
 import extra/dual { Dual, Elementary }
 import ./background { Background }
 import ./cliff
+import ./estimate { Estimate }
 import ./guesses
 import ./likelihood
 import ./model { Parameters }
+import ./newton { Expansion }
 import ./series { Series }
-
-// The search moves in logarithms. They keep the rate and the half-life positive, and they
-// straighten the narrow valleys of the likelihood, along which all three change by one factor.
-//
-// The counts fix the floor that a background leaves much better than its true rate. So where that's
-// fitted, the search moves the floor, and the first three describe the counts above it.
-data Estimate {
-  log_rate: F64,
-  log_half_life: F64,
-  log_undercount: F64,   // ln(true rate / observed rate) at the start, which is never below zero
-  log_floor: F64 = 0.0,  // ln(1 + floor / floor_unit), or zero if the search doesn't move it
-}
-
-Estimate is vector
-
-fn Estimate.components(self) -> [F64; 4] {
-  [@log_rate, @log_half_life, @log_undercount, @log_floor]
-}
-
-fn Estimate.length(self) -> F64 { @components().sum(x => x * x).sqrt() }
 
 // A fitted parameter that a refit keeps at one value. Its component of the estimate has no effect.
 pub type Pin = half_life(F64) | background(F64)
@@ -337,15 +319,6 @@ fn rounding_error(total_count: F64, misfit: F64) -> F64 {
   1e-12 * (misfit + (misfit * total_count).sqrt())
 }
 
-// The misfit and its derivatives at one estimate.
-data Expansion {
-  at: Estimate,
-  misfit: F64,
-  rounding: F64,
-  gradient: [F64; 4],
-  hessian: [[F64; 4]; 4],
-}
-
 fn expand(series: Series, background: Background, at: Estimate, pin: Pin? = none) -> Expansion {
   if moves_floor(background, pin) {
     expand_along<4>(series, background, at, pin)
@@ -425,67 +398,4 @@ fn Expansion.downhill_step(
   }
 
   none
-}
-
-// Returns the step to the minimum of the damped quadratic, among dead times and floors of zero or
-// more, or none if the quadratic curves downward.
-fn Expansion.newton_step(self, damping: F64) -> Estimate? {
-  var h = copy @hessian
-  for i in 0..4 { h[i][i] += damping }
-
-  to_bound = -@at.log_floor
-  if @step_with_free_floor(h) is some(step) and step.log_floor >= to_bound { return step }
-
-  // Otherwise the floor stops at zero, so long as it would go on falling from there.
-  var g = copy @gradient
-  for i in 0..4 { g[i] += h[i][3] * to_bound }
-  step = try @step_without_floor(h, g)
-  if g[3] + dot(h[3], step) < 0.0 { return none }
-  Estimate { ..step, log_floor: to_bound }
-}
-
-fn dot(row: [F64; 4], step: Estimate) -> F64 {
-  [0, 1, 2, 3].sum(i => row[i] * step.components()[i])
-}
-
-// Eliminates the floor's component first, and solves for it last.
-fn Expansion.step_with_free_floor(self, damped: [[F64; 4]; 4]) -> Estimate? {
-  if not (damped[3][3] > 0.0) { return none }
-
-  var h = copy damped, g = copy @gradient
-  for row in 0..3 {
-    factor = h[row][3] / h[3][3]
-    g[row] -= factor * g[3]
-    for column in 0..3 { h[row][column] -= factor * h[3][column] }
-  }
-
-  step = try @step_without_floor(h, g)
-  Estimate { ..step, log_floor: -(g[3] + dot(h[3], step)) / h[3][3] }
-}
-
-// Solves for the first three components. The dead time's is eliminated last, so that it can be
-// stopped at its bound before the other two are solved for.
-fn Expansion.step_without_floor(self, hessian: [[F64; 4]; 4], gradient: [F64; 4]) -> Estimate? {
-  var h = copy hessian, g = copy gradient
-  for pivot in 0..2 {
-    if not (h[pivot][pivot] > 0.0) { return none }
-    for row in pivot + 1..3 {
-      factor = h[row][pivot] / h[pivot][pivot]
-      g[row] -= factor * g[pivot]
-      for column in pivot..3 { h[row][column] -= factor * h[pivot][column] }
-    }
-  }
-
-  to_bound = -@at.log_undercount
-  log_undercount = if h[2][2] > 0.0 {
-    max(-g[2] / h[2][2], to_bound)
-  } else if g[2] >= 0.0 {
-    to_bound
-  } else {
-    return none
-  }
-
-  log_half_life = -(g[1] + h[1][2] * log_undercount) / h[1][1]
-  log_rate = -(g[0] + h[0][1] * log_half_life + h[0][2] * log_undercount) / h[0][0]
-  Estimate { log_rate, log_half_life, log_undercount }
 }
