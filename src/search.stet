@@ -75,8 +75,8 @@ fn estimate_of(
   }
 }
 
-fn Estimate.misfit(self, series: Series, background: Background, pin: Pin? = none) -> F64 {
-  likelihood.misfit(series, parameters_at(@components(), series, background, pin), background)
+fn misfit_at(at: Estimate, series: Series, background: Background, pin: Pin? = none) -> F64 {
+  likelihood.misfit(series, parameters_at(at.components(), series, background, pin), background)
 }
 
 // If it isn't settled, the likelihood was still rising, was flat or is higher toward a cliff, and
@@ -201,9 +201,9 @@ fn saturated_starts(series: Series, background: Background, duration: F64) -> Li
   var starts = List<Estimate>()
   for i, estimate in survey {
     here = expand(series, background, estimate)
-    (step, _) = here.downhill_step(series, background) else continue
+    (step, _) = downhill_step(here, series, background) else continue
     neighbor = survey.get(if step.log_undercount > 0.0 { i + 1 } else { i - 1 })
-    if neighbor is some(next) and next.misfit(series, background) < here.misfit { continue }
+    if neighbor is some(next) and misfit_at(next, series, background) < here.misfit { continue }
     starts.push(estimate)
   }
 
@@ -222,8 +222,8 @@ fn best_at(
 ) -> Estimate {
   var estimate = start
   for _ in 0..steps {
-    here = expand(series, background, estimate, pin).at_fixed_saturation()
-    (step, gain) = here.downhill_step(series, background, pin) else break
+    here = at_fixed_saturation(expand(series, background, estimate, pin))
+    (step, gain) = downhill_step(here, series, background, pin) else break
     estimate = estimate + step
     if gain <= rough_gain + here.rounding { break }
   }
@@ -259,7 +259,7 @@ fn best_guess(
     )
   }
 
-  tries.min_by(estimate => estimate.misfit(series, background)) else panic("there's a guess")
+  tries.min_by(estimate => misfit_at(estimate, series, background)) else panic("there's a guess")
 }
 
 // Roughly matches the mean time of the counts. A saturated detector's counts stay level for about
@@ -298,13 +298,13 @@ fn climb(series: Series, background: Background, start: Estimate, pin: Pin? = no
   for _ in 0..max_steps {
     here = expand(series, background, estimate, pin)
     tolerance = if idle_steps == 0 { settled_step } else { settled_idle_step }
-    if here.newton_step(damping: 0.0) is some(step) and here.is_final(step, tolerance) {
+    if here.newton_step(damping: 0.0) is some(step) and is_final(here, step, tolerance) {
       estimate = estimate + step
       is_settled = true
       break
     }
 
-    (step, gain) = here.downhill_step(series, background, pin) else break
+    (step, gain) = downhill_step(here, series, background, pin) else break
     estimate = estimate + step
     idle_steps = if gain > here.rounding { 0 } else { idle_steps + 1 }
     if idle_steps == max_idle_steps { break }
@@ -351,13 +351,13 @@ fn expand_along<n>(series: Series, background: Background, at: Estimate, pin: Pi
 }
 
 // If only the floor can explain a count, its steps away from zero start out tiny, but each gains.
-fn Expansion.is_final(self, step: Estimate, tolerance: F64) -> Bool {
-  step.length() <= tolerance and -@gradient[3] * step.log_floor <= rough_gain
+fn is_final(here: Expansion, step: Estimate, tolerance: F64) -> Bool {
+  step.length() <= tolerance and -here.gradient[3] * step.log_floor <= rough_gain
 }
 
 // With no slope along the saturation, and no coupling to it, a step leaves it alone.
-fn Expansion.at_fixed_saturation(self) -> Expansion {
-  var fixed = copy self
+fn at_fixed_saturation(here: Expansion) -> Expansion {
+  var fixed = copy here
   fixed.gradient[2] = 0.0
   for i in 0..4 {
     fixed.hessian[i][2] = 0.0
@@ -370,28 +370,28 @@ fn Expansion.at_fixed_saturation(self) -> Expansion {
 
 // Returns the least damped step that doesn't make the fit worse, and how far it lowers the misfit.
 // Damping shortens a step and turns it toward the steepest descent, as in Levenberg's method.
-fn Expansion.downhill_step(
-  self,
+fn downhill_step(
+  here: Expansion,
   series: Series,
   background: Background,
   pin: Pin? = none,
 ) -> (Estimate, F64)? {
-  scale = @gradient.sum(x => x.abs()) + @hessian.sum(row => row.sum(x => x.abs()))
+  scale = here.gradient.sum(x => x.abs()) + here.hessian.sum(row => row.sum(x => x.abs()))
   var reach = longest_step
   for doublings in 0..80 {
     damping = F64.epsilon() * scale * (F64(doublings).exp2() - 1.0)
-    step = @newton_step(damping) else continue
+    step = here.newton_step(damping) else continue
     if not (step.length() <= reach) { continue }
 
-    gain = @misfit - (@at + step).misfit(series, background, pin)
-    if gain >= -@rounding { return (step, gain) }
+    gain = here.misfit - misfit_at(here.at + step, series, background, pin)
+    if gain >= -here.rounding { return (step, gain) }
 
     // A background can make a valley so narrow that a straight step leaves it at once. So the
     // other components get a chance to lead back into it, at the new saturation.
     if not background.is_zero() and step.log_undercount != 0.0 {
-      bent = best_at(series, background, @at + step, max_corrections, pin)
-      bent_gain = @misfit - bent.misfit(series, background, pin)
-      if bent_gain > @rounding { return (bent - @at, bent_gain) }
+      bent = best_at(series, background, here.at + step, max_corrections, pin)
+      bent_gain = here.misfit - misfit_at(bent, series, background, pin)
+      if bent_gain > here.rounding { return (bent - here.at, bent_gain) }
     }
 
     reach = step.length() / 2.0
