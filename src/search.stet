@@ -1,83 +1,14 @@
 // Finds the most likely parameters, by Newton's method on exact derivatives.
 import parallel
-import extra/dual { Dual, Elementary }
 import ./background { Background }
 import ./cliff
 import ./estimate { Estimate }
 import ./guesses
+import ./landscape { Landscape, Pin, rounding_error }
 import ./likelihood
 import ./model { Parameters }
 import ./newton { Expansion }
 import ./series { Series }
-
-// A fitted parameter that a refit keeps at one value. Its component of the estimate has no effect.
-pub type Pin = half_life(F64) | background(F64)
-
-fn moves_floor(background: Background, pin: Pin?) -> Bool {
-  background is :fitted(_) and pin is not some(:background(_))
-}
-
-fn parameters_at<T: Elementary>(
-  components: [T; 4],
-  series: Series,
-  background: Background,
-  pin: Pin? = none,
-) -> Parameters<T> {
-  [log_rate, log_half_life, log_undercount, log_floor] = components
-  (initial_rate, load) = (log_rate.exp(), log_undercount.expm1())
-  half_life = if pin is some(:half_life(pinned)) { T(pinned) } else { log_half_life.exp() }
-  source = Parameters { initial_rate, half_life, dead_time: load / initial_rate }
-  if moves_floor(background, pin) {
-    return source.with_floor(log_floor.expm1() * floor_unit(series, background))
-  }
-
-  held = match pin {
-    some(:background(pinned)) if background is :fitted(_) => pinned
-    else => background.held_rate() else return source
-  }
-
-  Parameters { ..source, dead_time: load / (initial_rate + held), background: T(held) }
-}
-
-// Returns about the highest floor that the counts allow: the lowest rate of the blank together with
-// any tail of the series, if that had one more count. Below this the floor's valleys are straight,
-// and a logarithm would bend them.
-fn floor_unit(series: Series, background: Background) -> F64 {
-  blank = background.blank_intervals()
-  var count = 1.0 + blank.sum(interval => F64(interval.count))
-  var live = blank.sum(interval => interval.live), lowest = F64.infinity()
-  for interval in reverse series.intervals {
-    count += F64(interval.count)
-    live += interval.live
-    lowest = min(lowest, count / live)
-  }
-
-  lowest
-}
-
-fn estimate_of(
-  parameters: Parameters<F64>,
-  series: Series,
-  background: Background,
-  pin: Pin? = none,
-) -> Estimate {
-  has_floor = moves_floor(background, pin)
-  source = if has_floor { parameters.above_floor() } else { parameters }
-  Estimate {
-    log_rate: source.initial_rate.ln(),
-    log_half_life: source.half_life.ln(),
-    log_undercount: ((source.initial_rate + source.get(:background)) * source.dead_time).log1p(),
-    log_floor: if has_floor {
-      (parameters.floor() / floor_unit(series, background)).log1p()
-    } else {
-      0.0
-    },
-  }
-}
-
-fn misfit_at(at: Estimate, series: Series, background: Background, pin: Pin? = none) -> F64 {
-  likelihood.misfit(series, parameters_at(at.components(), series, background, pin), background)
-}
 
 // If it isn't settled, the likelihood was still rising, was flat or is higher toward a cliff, and
 // `parameters` is only where the search gave up. `rivals` has the other places where a climb ended.
@@ -100,9 +31,9 @@ pub fn most_likely(series: Series, background: Background = :ignored) -> Outcome
   claim if result.misfit - cliff.best(series, background).misfit > -margin { not result.is_settled }
 
   (best_cliff, total_count) = (cliff.best(series, background), background.total_count(series))
-  starts =
-    unsaturated_starts(series, background) + saturated_starts(series, background, best_cliff.end)
-  peaks = parallel.map(starts, start => climb(series, background, start))
+  landscape = Landscape(series, background)
+  starts = unsaturated_starts(landscape) + saturated_starts(landscape, best_cliff.end)
+  peaks = parallel.map(starts, start => climb(landscape, start))
   var best = peaks[0]
   for other in peaks[1..] {
     gain = best.misfit - other.misfit
@@ -116,22 +47,21 @@ pub fn most_likely(series: Series, background: Background = :ignored) -> Outcome
     best.is_settled = false
   }
 
-  best.rivals = rivals_of(best.parameters, peaks, series, background)
+  best.rivals = rivals_of(landscape, best.parameters, peaks)
   best
 }
 
 const same_peak = 1e-3  // Most climbs end on one peak, and much closer together than this.
 
 fn rivals_of(
+  landscape: Landscape,
   best: Parameters<F64>,
   peaks: [Outcome],
-  series: Series,
-  background: Background,
 ) -> List<Parameters<F64>> {
-  var seen: List<Estimate> = [estimate_of(best, series, background)]
+  var seen: List<Estimate> = [landscape.estimate_of(best)]
   var rivals = List<Parameters<F64>>()
   for peak in peaks {
-    here = estimate_of(peak.parameters, series, background)
+    here = landscape.estimate_of(peak.parameters)
     if seen.any(other => (here - other).length() <= same_peak) { continue }
 
     seen.push(here)
@@ -148,9 +78,10 @@ pub fn refit(
   peak: Parameters<F64>,
   pin: Pin,
 ) -> Parameters<F64> {
-  claim keeps_pin(background, pin, result)
+  claim keeps_pin(background, pin, result) and keeps_to(background, result)
 
-  climb(series, background, estimate_of(peak, series, background, pin), pin).parameters
+  pinned = Landscape(series, background).pinning(pin)
+  climb(pinned, pinned.estimate_of(peak)).parameters
 }
 
 // A background that isn't fitted stays as it was given.
@@ -178,12 +109,13 @@ fn tie_margin(total_count: F64, misfit: F64) -> F64 {
 }
 
 // The most likely comes first, and any that overflowed come last.
-fn unsaturated_starts(series: Series, background: Background) -> List<Estimate> {
+fn unsaturated_starts(landscape: Landscape) -> List<Estimate> {
+  (series, background) = (landscape.series, landscape.background)
   if background.is_zero() { return [guess(series, log_undercount: 0.0)] }
 
   guesses.unsaturated(series, background)
     .sorted_by(start => likelihood.misfit(series, start, background))
-    .map(start => estimate_of(start, series, background))
+    .map(start => landscape.estimate_of(start))
 }
 
 // These run from 1 to 256, since the largest float is only about e^709. Two peaks can lie within a
@@ -193,17 +125,17 @@ const surveyed_log_undercounts: List<F64> = List.filled_by(25, i => (F64(i) / 3.
 // Counts that fall slowly may come from a long half-life, or from a short one behind a saturated
 // detector, and each can have a peak of its own. So this finds the best fit at each saturation. It
 // leaves out those whose slope leads to a better neighbor, and so keeps one beside each peak.
-fn saturated_starts(series: Series, background: Background, duration: F64) -> List<Estimate> {
+fn saturated_starts(landscape: Landscape, duration: F64) -> List<Estimate> {
   survey = parallel.map(surveyed_log_undercounts, saturation => {
-    best_at(series, background, best_guess(series, background, duration, saturation), max_steps)
+    best_at(landscape, best_guess(landscape, duration, saturation), max_steps)
   })
 
   var starts = List<Estimate>()
   for i, estimate in survey {
-    here = expand(series, background, estimate)
-    (step, _) = downhill_step(here, series, background) else continue
+    here = landscape.expand(estimate)
+    (step, _) = downhill_step(landscape, here) else continue
     neighbor = survey.get(if step.log_undercount > 0.0 { i + 1 } else { i - 1 })
-    if neighbor is some(next) and misfit_at(next, series, background) < here.misfit { continue }
+    if neighbor is some(next) and landscape.misfit_at(next) < here.misfit { continue }
     starts.push(estimate)
   }
 
@@ -213,17 +145,12 @@ fn saturated_starts(series: Series, background: Background, duration: F64) -> Li
 const rough_gain = 1e-3  // A start needn't be exact, so it stops at a step that gains this little.
 
 // Fits the other parameters at the start's saturation.
-fn best_at(
-  series: Series,
-  background: Background,
-  start: Estimate,
-  steps: Size,
-  pin: Pin? = none,
-) -> Estimate {
+fn best_at(landscape: Landscape, start: Estimate, steps: Size) -> Estimate {
+  held = landscape.holding(:saturation)
   var estimate = start
   for _ in 0..steps {
-    here = at_fixed_saturation(expand(series, background, estimate, pin))
-    (step, gain) = downhill_step(here, series, background, pin) else break
+    here = held.expand(estimate)
+    (step, gain) = downhill_step(held, here) else break
     estimate = estimate + step
     if gain <= rough_gain + here.rounding { break }
   }
@@ -236,12 +163,8 @@ const final_log_loads = [-2.0, 0.0, 2.0, 4.0, 6.0]
 // If the detector stays saturated to the end, no count falls, and the misfit is a plateau with no
 // slope to follow. A start that beats the plateau can't step onto it, so this also tries the
 // half-lives at which the counts fall only after about `duration`, as the best cliff's do.
-fn best_guess(
-  series: Series,
-  background: Background,
-  duration: F64,
-  log_undercount: F64,
-) -> Estimate {
+fn best_guess(landscape: Landscape, duration: F64, log_undercount: F64) -> Estimate {
+  (series, background) = (landscape.series, landscape.background)
   var tries = List<Estimate>()
   if background.is_zero() { tries.push(guess(series, log_undercount)) }
   for final_log_load in final_log_loads {
@@ -254,12 +177,12 @@ fn best_guess(
         matching_total(series, half_life.ln(), log_undercount)
       } else {
         start = guesses.saturated(series, background, half_life, log_undercount.expm1())
-        estimate_of(start, series, background)
+        landscape.estimate_of(start)
       }
     )
   }
 
-  tries.min_by(estimate => misfit_at(estimate, series, background)) else panic("there's a guess")
+  tries.min_by(estimate => landscape.misfit_at(estimate)) else panic("there's a guess")
 }
 
 // Roughly matches the mean time of the counts. A saturated detector's counts stay level for about
@@ -275,7 +198,12 @@ fn guess(series: Series, log_undercount: F64) -> Estimate {
 
 // Chooses the rate at which the expected counts add up to the real ones.
 fn matching_total(series: Series, log_half_life: F64, log_undercount: F64) -> Estimate {
-  unit_rate = parameters_at([0.0, log_half_life, log_undercount, 0.0], series, :ignored)
+  unit_rate = Parameters {
+    initial_rate: 1.0,
+    half_life: log_half_life.exp(),
+    dead_time: log_undercount.expm1(),
+  }
+
   rate = series.total_count() / likelihood.compare(series, unit_rate).sum(each => each.expected)
   Estimate { log_rate: rate.ln(), log_half_life, log_undercount }
 }
@@ -289,14 +217,16 @@ const max_steps = 200
 const max_corrections = 5
 const max_idle_steps = 5  // A step is idle if it gains no more than rounding error.
 
-fn climb(series: Series, background: Background, start: Estimate, pin: Pin? = none) -> Outcome {
-  claim identical(result.misfit, likelihood.misfit(series, result.parameters, background))
-  claim keeps_to(background, result.parameters)
-  claim if pin is some(pinned) { keeps_pin(background, pinned, result.parameters) }
+fn climb(landscape: Landscape, start: Estimate) -> Outcome {
+  claim identical(
+    result.misfit,
+    likelihood.misfit(landscape.series, result.parameters, landscape.background),
+  )
+  claim landscape.allows(result.parameters)
 
   var estimate = start, idle_steps = 0, is_settled = false
   for _ in 0..max_steps {
-    here = expand(series, background, estimate, pin)
+    here = landscape.expand(estimate)
     tolerance = if idle_steps == 0 { settled_step } else { settled_idle_step }
     if here.newton_step(damping: 0.0) is some(step) and is_final(here, step, tolerance) {
       estimate = estimate + step
@@ -304,50 +234,14 @@ fn climb(series: Series, background: Background, start: Estimate, pin: Pin? = no
       break
     }
 
-    (step, gain) = downhill_step(here, series, background, pin) else break
+    (step, gain) = downhill_step(landscape, here) else break
     estimate = estimate + step
     idle_steps = if gain > here.rounding { 0 } else { idle_steps + 1 }
     if idle_steps == max_idle_steps { break }
   }
 
-  parameters = parameters_at(estimate.components(), series, background, pin)
-  Outcome { parameters, misfit: likelihood.misfit(series, parameters, background), is_settled }
-}
-
-// A smaller change in the misfit than this may be only rounding error.
-fn rounding_error(total_count: F64, misfit: F64) -> F64 {
-  1e-12 * (misfit + (misfit * total_count).sqrt())
-}
-
-fn expand(series: Series, background: Background, at: Estimate, pin: Pin? = none) -> Expansion {
-  if moves_floor(background, pin) {
-    expand_along<4>(series, background, at, pin)
-  } else {
-    expand_along<3>(series, background, at, pin)
-  }
-}
-
-// Takes derivatives by only the first n components, since each one costs time.
-fn expand_along<n>(series: Series, background: Background, at: Estimate, pin: Pin?) -> Expansion {
-  var variables = [Dual<Dual<F64, n>, n>(0.0); 4]
-  for i, component in at.components() { variables[i].v.v = component }
-  for i in 0..n {
-    variables[i].v.d[i] = 1.0
-    variables[i].d[i].v = 1.0
-  }
-
-  misfit = likelihood.misfit(series, parameters_at(variables, series, background, pin), background)
-  var gradient = [0.0; 4], hessian = [[0.0; 4]; 4]
-  for i in 0..n {
-    gradient[i] = misfit.v.d[i]
-    for j in 0..n { hessian[i][j] = misfit.d[i].d[j] }
-  }
-
-  // A pinned half-life has no slope and no curvature, but a step divides by the curvature.
-  if pin is some(:half_life(_)) { hessian[1][1] = 1.0 }
-
-  rounding = rounding_error(background.total_count(series), misfit.real())
-  Expansion { at, misfit: misfit.real(), rounding, gradient, hessian }
+  parameters = landscape.parameters_at(estimate.components())
+  Outcome { parameters, misfit: landscape.misfit_at(estimate), is_settled }
 }
 
 // If only the floor can explain a count, its steps away from zero start out tiny, but each gains.
@@ -355,27 +249,9 @@ fn is_final(here: Expansion, step: Estimate, tolerance: F64) -> Bool {
   step.length() <= tolerance and -here.gradient[3] * step.log_floor <= rough_gain
 }
 
-// With no slope along the saturation, and no coupling to it, a step leaves it alone.
-fn at_fixed_saturation(here: Expansion) -> Expansion {
-  var fixed = copy here
-  fixed.gradient[2] = 0.0
-  for i in 0..4 {
-    fixed.hessian[i][2] = 0.0
-    fixed.hessian[2][i] = 0.0
-  }
-
-  fixed.hessian[2][2] = 1.0
-  fixed
-}
-
 // Returns the least damped step that doesn't make the fit worse, and how far it lowers the misfit.
 // Damping shortens a step and turns it toward the steepest descent, as in Levenberg's method.
-fn downhill_step(
-  here: Expansion,
-  series: Series,
-  background: Background,
-  pin: Pin? = none,
-) -> (Estimate, F64)? {
+fn downhill_step(landscape: Landscape, here: Expansion) -> (Estimate, F64)? {
   scale = here.gradient.sum(x => x.abs()) + here.hessian.sum(row => row.sum(x => x.abs()))
   var reach = longest_step
   for doublings in 0..80 {
@@ -383,14 +259,14 @@ fn downhill_step(
     step = here.newton_step(damping) else continue
     if not (step.length() <= reach) { continue }
 
-    gain = here.misfit - misfit_at(here.at + step, series, background, pin)
+    gain = here.misfit - landscape.misfit_at(here.at + step)
     if gain >= -here.rounding { return (step, gain) }
 
     // A background can make a valley so narrow that a straight step leaves it at once. So the
     // other components get a chance to lead back into it, at the new saturation.
-    if not background.is_zero() and step.log_undercount != 0.0 {
-      bent = best_at(series, background, here.at + step, max_corrections, pin)
-      bent_gain = here.misfit - misfit_at(bent, series, background, pin)
+    if not landscape.background.is_zero() and step.log_undercount != 0.0 {
+      bent = best_at(landscape, here.at + step, max_corrections)
+      bent_gain = here.misfit - landscape.misfit_at(bent)
       if bent_gain > here.rounding { return (bent - here.at, bent_gain) }
     }
 

@@ -141,7 +141,7 @@ test "a peak isn't the best fit if a level rate that stops at once is more likel
     1.499 0.255 19
     1.755 0.036 1
     """)
-  peak = climb(series, :ignored, guess(series, log_undercount: 0.0))
+  peak = climb(Landscape(series, :ignored), guess(series, log_undercount: 0.0))
   steep = source(64.0 * F64(900).exp2(), 1.7706 / 900.0, 1.0 / 64.0)
   expect peak.is_settled and likelihood.misfit(series, steep) < peak.misfit - 0.1
   expect not most_likely(series).is_settled
@@ -281,8 +281,9 @@ test "a long empty tail gives a background of zero, where the source's counts un
 test "a climb from a floor of zero doesn't settle until the floor explains a stray count" {
   var series = samples.of_counts(1.0, [9000, 5000, 2600, 1300])
   series.add(Interval { start: 70.0, live: 100.0, count: 1 })
-  start = estimate_of(most_likely(series).parameters, series, :fitted(Series()))
-  outcome = climb(series, :fitted(Series()), start)
+  background: Background = :fitted(Series())
+  landscape = Landscape(series, background)
+  outcome = climb(landscape, landscape.estimate_of(most_likely(series).parameters))
   expect outcome.is_settled and outcome.parameters.get(:background).is_near(0.01, 1e-3)
 }
 

@@ -1,9 +1,10 @@
 // Decides what a report says against its own standard errors.
 import ./background { Background }
 import ./fit { Fit, is_physical, is_possible }
+import ./landscape { Pin }
 import ./likelihood
 import ./model { Parameters }
-import ./search { Pin }
+import ./search
 import ./series { Series }
 
 pub type Warning = poor_fit | loose_fit | other_half_life | higher_background | loose_quote
