@@ -1,5 +1,5 @@
 // The ways to allow for what a detector counts with no source near it.
-import ./model { Parameter }
+import ./model { Parameter, Parameters }
 import ./series { Interval, Series }
 
 // A true rate, per second.
@@ -16,6 +16,15 @@ pub fn Background.held_rate(self) -> F64? {
 // They're in the order of Parameter's cases.
 pub fn Background.fitted_parameters(self) -> List<Parameter> {
   if self is :fitted(_) { Parameter.all.list() } else { [:initial_rate, :half_life, :dead_time] }
+}
+
+// A background that isn't fitted stays as it was given.
+pub spec fn Background.is_kept_by(self, parameters: Parameters<F64>) -> Bool {
+  match self {
+    :ignored => parameters.background is none
+    :held(rate) => parameters.get(:background) == rate
+    :fitted(_) => parameters.background is not none
+  }
 }
 
 pub fn Background.is_zero(self) -> Bool { self is not :fitted(_) and @held_rate() is none }

@@ -141,7 +141,7 @@ test "a peak isn't the best fit if a level rate that stops at once is more likel
     1.499 0.255 19
     1.755 0.036 1
     """)
-  peak = climb(Landscape(series, :ignored), guess(series, log_undercount: 0.0))
+  peak = climb.to_peak(Landscape(series, :ignored), guess(series, log_undercount: 0.0))
   steep = source(64.0 * F64(900).exp2(), 1.7706 / 900.0, 1.0 / 64.0)
   expect peak.is_settled and likelihood.misfit(series, steep) < peak.misfit - 0.1
   expect not most_likely(series).is_settled
@@ -283,7 +283,7 @@ test "a climb from a floor of zero doesn't settle until the floor explains a str
   series.add(Interval { start: 70.0, live: 100.0, count: 1 })
   background: Background = :fitted(Series())
   landscape = Landscape(series, background)
-  outcome = climb(landscape, landscape.estimate_of(most_likely(series).parameters))
+  outcome = climb.to_peak(landscape, landscape.estimate_of(most_likely(series).parameters))
   expect outcome.is_settled and outcome.parameters.get(:background).is_near(0.01, 1e-3)
 }
 
@@ -320,7 +320,7 @@ test "a refit keeps the pinned half-life, and the likelihood is level along the 
     else => :fitted(samples.blank_for(experiment, seed))
   }
 
-  found = refit(series, background, truth, :half_life(1.01 * truth.half_life))
+  found = refit.from_peak(series, background, truth, :half_life(1.01 * truth.half_life))
   expect found.half_life == 1.01 * truth.half_life
   expect_level(series, background, found, except: :half_life)
 }
@@ -330,7 +330,7 @@ test "a refit keeps the pinned background, and still counts the blank" (seed: u3
   samples.Experiment { truth, series } = experiment
   background: Background = :fitted(samples.blank_for(experiment, seed))
   pinned = 1.001 * truth.get(:background)
-  found = refit(series, background, truth, :background(pinned))
+  found = refit.from_peak(series, background, truth, :background(pinned))
   expect found.background == pinned
   expect_level(series, background, found, except: :background)
 }

@@ -4,7 +4,7 @@ import ./fit { Fit, is_physical, is_possible }
 import ./landscape { Pin }
 import ./likelihood
 import ./model { Parameters }
-import ./search
+import ./refit
 import ./series { Series }
 
 pub type Warning = poor_fit | loose_fit | other_half_life | higher_background | loose_quote
@@ -83,7 +83,7 @@ spec fn has_fit(series: Series, background: Background, lowest: F64, pin: Pin) -
   any other: Parameters<F64> {
     is_possible(other)
       and 2.0 * likelihood.misfit(series, other, background) < lowest + 8.0
-      and search.keeps_pin(background, pin, other)
+      and refit.keeps_pin(background, pin, other)
   }
 }
 
@@ -108,7 +108,7 @@ fn fits_nearly_as_well(series: Series, fit: Fit, background: Background, pin: Pi
   for peak in [fit.estimates].list() + fit.rivals {
     if not (deviance(series, peak, background) < highest) { continue }
 
-    other = search.refit(series, background, peak, pin)
+    other = refit.from_peak(series, background, peak, pin)
     if is_physical(other) and deviance(series, other, background) < highest { return true }
   }
 
