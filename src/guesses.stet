@@ -1,13 +1,78 @@
-// Proposes starts for a search that allows for a background. The mean time of the counts then says
-// little about the half-life, since most of them may not come from the source.
+// Guesses a source from the counts alone, without taking any step.
 import ./background { Background }
+import ./estimate { Estimate }
+import ./landscape { Landscape }
 import ./likelihood
 import ./model { Parameters }
 import ./series { Series }
 
-// Returns a guess for each time scale of the series, from within its first interval to beyond its
-// end. A weak source can have a peak at any of them.
-pub fn unsaturated(series: Series, background: Background) -> List<Parameters<F64>> {
+// Returns guesses with little or no dead time. The most likely comes first, and any that overflowed
+// come last.
+pub fn unsaturated(landscape: Landscape) -> List<Estimate> {
+  (series, background) = (landscape.series, landscape.background)
+  if background.is_zero() { return [guess(series, log_undercount: 0.0)] }
+
+  at_each_time_scale(series, background)
+    .sorted_by(start => likelihood.misfit(series, start, background))
+    .map(start => landscape.estimate_of(start))
+}
+
+const final_log_loads = [-2.0, 0.0, 2.0, 4.0, 6.0]
+
+// Returns the most likely of a few guesses at one saturation.
+//
+// If the detector stays saturated to the end, no count falls, and the misfit is a plateau with no
+// slope to follow. A start that beats the plateau can't step onto it, so this also tries the
+// half-lives at which the counts fall only after about `duration`, as the best cliff's do.
+pub fn best_guess(landscape: Landscape, duration: F64, log_undercount: F64) -> Estimate {
+  (series, background) = (landscape.series, landscape.background)
+  var tries = List<Estimate>()
+  if background.is_zero() { tries.push(guess(series, log_undercount)) }
+  for final_log_load in final_log_loads {
+    half_lives = (log_undercount - final_log_load) / F64(2).ln()
+    if not (half_lives > 0.0) { continue }
+
+    half_life = duration / half_lives
+    tries.push(
+      if background.is_zero() {
+        matching_total(series, half_life.ln(), log_undercount)
+      } else {
+        start = above_background(series, background, half_life, log_undercount.expm1())
+        landscape.estimate_of(start)
+      }
+    )
+  }
+
+  tries.min_by(estimate => landscape.misfit_at(estimate)) else panic("there's a guess")
+}
+
+// Roughly matches the mean time of the counts, with no background. A saturated detector's counts
+// stay level for about log_undercount half-lives and then fall.
+pub fn guess(series: Series, log_undercount: F64) -> Estimate {
+  total = series.total_count()
+  mean_time = series.intervals.sum(interval => {
+    F64(interval.count) / total * (series.elapsed(interval) + interval.live / 2.0)
+  })
+
+  matching_total(series, (mean_time / (1.0 + log_undercount / 2.0)).ln(), log_undercount)
+}
+
+// Chooses the rate at which the expected counts add up to the real ones.
+fn matching_total(series: Series, log_half_life: F64, log_undercount: F64) -> Estimate {
+  unit_rate = Parameters {
+    initial_rate: 1.0,
+    half_life: log_half_life.exp(),
+    dead_time: log_undercount.expm1(),
+  }
+
+  rate = series.total_count() / likelihood.compare(series, unit_rate).sum(each => each.expected)
+  Estimate { log_rate: rate.ln(), log_half_life, log_undercount }
+}
+
+// With a background, the mean time of the counts says little about the half-life, since most of
+// them may not come from the source. So this returns a guess for each time scale of the series,
+// from within its first interval to beyond its end. A weak source can have a peak at any of them.
+fn at_each_time_scale(series: Series, background: Background) -> List<Parameters<F64>> {
   var mean_lives: List<F64> = [series.intervals[0].live / 3.0]
   for interval in series.intervals {
     end = series.elapsed(interval) + interval.live
@@ -21,13 +86,13 @@ pub fn unsaturated(series: Series, background: Background) -> List<Parameters<F6
     held = background.held_rate() else return free
 
     tries = [decay.above_held(series, held), lowered_to(free, held)]
-    tries.min_by(guess => likelihood.misfit(series, guess)) else panic("there are two")
+    tries.min_by(each => likelihood.misfit(series, each)) else panic("there are two")
   })
 }
 
 // `load` is what the source adds to the detector's undercount at the start, as a fraction of the
 // background's own undercount.
-pub fn saturated(
+fn above_background(
   series: Series,
   background: Background,
   half_life: F64,

@@ -1,4 +1,5 @@
 import random
+import ./guesses
 import ./input
 import ./reference
 import ./samples { source, with_background }
@@ -141,7 +142,7 @@ test "a peak isn't the best fit if a level rate that stops at once is more likel
     1.499 0.255 19
     1.755 0.036 1
     """)
-  peak = climb.to_peak(Landscape(series, :ignored), guess(series, log_undercount: 0.0))
+  peak = climb.to_peak(Landscape(series, :ignored), guesses.guess(series, log_undercount: 0.0))
   steep = source(64.0 * F64(900).exp2(), 1.7706 / 900.0, 1.0 / 64.0)
   expect peak.is_settled and likelihood.misfit(series, steep) < peak.misfit - 0.1
   expect not most_likely(series).is_settled
