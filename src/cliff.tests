@@ -1,13 +1,12 @@
 import ./model { Parameters }
+import ./reference
 import ./samples
 
 fn misfit_of(counts: [Int], background: Background) -> F64 {
   best(samples.of_counts(1.0, counts), background).misfit
 }
 
-fn textbook_misfit(count: F64, mean: F64) -> F64 {
-  if count == 0.0 { mean } else { count * (count / mean).ln() - count + mean }
-}
+fn textbook_misfit(count: F64, mean: F64) -> F64 { reference.count_deviance(count, mean) / 2.0 }
 
 // Tries a drop in each interval of one second, from one observed rate to another.
 fn misfit_between(counts: [Int], level: F64, floor: F64) -> F64 {

@@ -218,22 +218,15 @@ test "a lesser peak isn't reported where the highest one is over the limit" {
   expect of(series, default_limit) fails :ill_conditioned((:initial_rate, :half_life), _)
 }
 
-type Way = held | fitted | blank
-
 test "with a background, estimates scatter about the truth by their standard errors" {
   set_time_limit(120s)
   var rng = random.new(1)
   truth = with_background(source(2e4, 153.0, 1e-4), 40.0)
-  way = each(Way.all)
+  way = each(samples.ways_to_allow)
   var pulls = List<List<F64>>()
   for seed in 0..100 {
     series = samples.noisy(edit rng, truth, 10, 200.0)
-    background: Background = match way {
-      :held => :held(40.0)
-      :fitted => :fitted(Series())
-      :blank => :fitted(samples.blank_for(samples.Experiment { truth, series }, u32(seed)))
-    }
-
+    background = samples.background_for(samples.Experiment { truth, series }, way, u32(seed))
     fit = of(series, default_limit, background)
     pulls.push(background.fitted_parameters().map(parameter => {
       (fit.estimates.get(parameter) - truth.get(parameter)) / fit.standard_errors.get(parameter)

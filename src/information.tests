@@ -109,11 +109,7 @@ test "with a background, the errors, the condition number and the pair match the
 ) {
   experiment = samples.background_experiment(seed)
   samples.Experiment { truth, series } = experiment
-  background: Background = each(
-    :held(truth.get(:background)),
-    :fitted(Series()),
-    :fitted(samples.blank_for(experiment, seed)),
-  )
+  background = samples.background_for(experiment, each(samples.ways_to_allow), seed)
   estimates = if each(true, false) { truth } else { with_background(truth, 0.0) }
 
   actual = at(series, estimates, background) else panic("it's finite")
@@ -152,13 +148,7 @@ test "the rate's error at any time matches the reference's, however the backgrou
 ) {
   experiment = samples.background_experiment(seed)
   samples.Experiment { truth, series } = experiment
-  background: Background = each(
-    :ignored,
-    :held(truth.get(:background)),
-    :fitted(Series()),
-    :fitted(samples.blank_for(experiment, seed)),
-  )
-
+  background = samples.background_for(experiment, each(samples.Way.all), seed)
   actual = at(series, truth, background) else panic("it's finite")
   expected = reference.fisher(series, truth, background)
   for half_lives in [-100.0, -1.5, 0.0, 0.3, 2.0, 7.0, 100.0] {

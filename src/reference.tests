@@ -196,21 +196,22 @@ fn sum_to(size: Size, term: fn(Int) -> F64) -> F64 { List.filled_by(size, i => t
 pub fn deviance(series: Series, source: Parameters<F64>, background: Background) -> F64 {
   var sum = series.intervals.sum(interval => {
     start = interval.start - series.intervals[0].start
-    count_deviance(interval.count, samples.mean_count(source, start, interval.live))
+    count_deviance(F64(interval.count), samples.mean_count(source, start, interval.live))
   })
 
   if background is :fitted(blank) {
     for interval in blank.intervals {
-      sum += count_deviance(interval.count, samples.mean_blank_count(source, interval.live))
+      sum += count_deviance(F64(interval.count), samples.mean_blank_count(source, interval.live))
     }
   }
 
   sum
 }
 
-fn count_deviance(count: Int, mean: F64) -> F64 {
-  if count == 0 { return 2.0 * mean }
-  2.0 * (mean - F64(count) + F64(count) * ((F64(count) - mean) / mean).log1p())
+// The textbook deviance of one count.
+pub fn count_deviance(count: F64, mean: F64) -> F64 {
+  if count == 0.0 { return 2.0 * mean }
+  2.0 * (mean - count + count * ((count - mean) / mean).log1p())
 }
 
 // Returns the least deviance with the half-life or the background held at the source's. It starts

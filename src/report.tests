@@ -1,4 +1,5 @@
 import random
+import ./reference
 import ./samples
 import ./search
 
@@ -123,20 +124,23 @@ test "the report reads back as the fit, with the textbook residual for each inte
   var deviance = 0.0
   for i, interval in series.intervals {
     mean = samples.mean_count(estimates, interval.start - series.intervals[0].start, interval.live)
-    count = F64(interval.count)
-    square =
-      2.0 * (mean - count + if count > 0.0 { count * ((count - mean) / mean).log1p() } else { 0.0 })
-    deviance += square
-
-    [start, live, shown_count, expected, residual] =
-      numbers_in(lines[heading + 1 + i]) else panic("a row has five numbers")
-    expect (start, live, shown_count) == (interval.start, interval.live, count)
-    expect expected.is_near(mean, 0.0051)
-    expect residual.is_near(square.abs().sqrt().copysign(count - mean), 0.0051)
+    deviance += expect_residual(lines[heading + 1 + i], interval, mean)
   }
 
   [shown_deviance, freedom] = numbers_in(lines[heading - 2]) else panic("the line has two numbers")
   expect shown_deviance.is_near(deviance, 0.0051) and freedom == F64(series.intervals.size - 3)
+}
+
+// Checks an interval's row against the textbook, and returns the interval's deviance.
+fn expect_residual(line: Str, interval: Interval, mean: F64) -> F64 {
+  count = F64(interval.count)
+  square = reference.count_deviance(count, mean)
+  [start, live, shown_count, expected, residual] =
+    numbers_in(line) else panic("a row has five numbers")
+  expect (start, live, shown_count) == (interval.start, interval.live, count)
+  expect expected.is_near(mean, 0.0051)
+  expect residual.is_near(square.abs().sqrt().copysign(count - mean), 0.0051)
+  square
 }
 
 fn expect_row(line: Str, label: Str, estimate: F64, error: F64) {
@@ -168,16 +172,8 @@ test "each interval of a blank reads back with its textbook residual, and adds t
   expect lines[heading].words().first() == "blank"
   var deviance = likelihood.misfit(series, best.estimates) * 2.0
   for i, interval in blank.intervals {
-    (mean, count) = (samples.mean_blank_count(best.estimates, interval.live), F64(interval.count))
-    square =
-      2.0 * (mean - count + if count > 0.0 { count * ((count - mean) / mean).log1p() } else { 0.0 })
-    deviance += square
-
-    [start, live, shown_count, expected, residual] =
-      numbers_in(lines[heading + 1 + i]) else panic("a row has five numbers")
-    expect (start, live, shown_count) == (interval.start, interval.live, count)
-    expect expected.is_near(mean, 0.0051)
-    expect residual.is_near(square.abs().sqrt().copysign(count - mean), 0.0051)
+    mean = samples.mean_blank_count(best.estimates, interval.live)
+    deviance += expect_residual(lines[heading + 1 + i], interval, mean)
   }
 
   summary_line =
@@ -193,13 +189,7 @@ test "a chosen time changes only the rate's row, its sentence and the warning" (
 ) {
   experiment = samples.background_experiment(seed)
   series = experiment.series
-  background: Background = match seed % 4 {
-    0 => :ignored
-    1 => :held(experiment.truth.get(:background))
-    2 => :fitted(Series())
-    else => :fitted(samples.blank_for(experiment, seed))
-  }
-
+  background = samples.background_for(experiment, samples.way_for(seed, samples.Way.all), seed)
   best = fit.of(series, 1e12, background) catch _ { return }  // fit.tests checks these refusals.
   quoted = best.quoted_at(F64(quarters) / 4.0 * best.estimates.half_life)
   text = of_fit(series, quoted, background)

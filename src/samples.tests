@@ -1,5 +1,6 @@
 // Makes series for other tests. It calls none of the model's code, so that it can judge it.
 import random
+import ./background { Background }
 import ./model { Parameter, Parameters }
 import ./series { Interval, Series }
 
@@ -142,6 +143,24 @@ pub fn blank_for(experiment: Experiment, seed: u32, share: F64 = 1.0) -> Series 
   }
 
   of_counts(live, counts)
+}
+
+// The ways of giving the background. It's fitted from the series alone, or with a blank.
+pub type Way = ignored | held | fitted | blank
+
+pub const ways_to_allow: List<Way> = [:held, :fitted, :blank]
+
+// Takes each of the ways in turn, as the seed goes up.
+pub fn way_for(seed: u32, ways: [Way] = ways_to_allow) -> Way { ways[Int(seed) % ways.size] }
+
+// A held background is the true one, and the seed draws a blank.
+pub fn background_for(experiment: Experiment, way: Way, seed: u32) -> Background {
+  match way {
+    :ignored => :ignored
+    :held => :held(experiment.truth.get(:background))
+    :fitted => :fitted(Series())
+    :blank => :fitted(blank_for(experiment, seed))
+  }
 }
 
 // Short batches with long waits between them. The rate sinks slowly from one batch to the next, and

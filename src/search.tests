@@ -45,6 +45,23 @@ fn expect_peak(series: Series, found: Parameters<F64>) {
   }
 }
 
+// Checks by the reference that the likelihood has no slope along any fitted parameter, unless it
+// rises toward a bound that the parameter is on.
+fn expect_level(
+  series: Series,
+  background: Background,
+  found: Parameters<F64>,
+  except: model.Parameter? = none,
+) {
+  // The reference divides by each mean, and a blank's may be zero.
+  nearby = with_background(found, found.get(:background) + 1e-100)
+  for parameter in background.fitted_parameters().filter(each => each != except) {
+    score = reference.score(series, nearby, parameter, background)
+    expect found.get(parameter) >= 0.0
+    expect score <= 1e-6 and (found.get(parameter) == 0.0 or score >= -1e-6)
+  }
+}
+
 test "noisy counts settle on a peak that's at least as likely as the truth" (seed: u32) {
   var rng = random.new(seed)
   rate = F64(10).pow(3.0 + 4.0 * rng.float())
@@ -74,11 +91,7 @@ fn expect_most_likely(experiment: samples.Experiment) {
     return
   }
 
-  for parameter in samples.first_three {
-    score = reference.score(series, found, parameter)
-    is_on_bound = parameter == :dead_time and found.dead_time == 0.0
-    expect score <= 1e-6 and (is_on_bound or score >= -1e-6)
-  }
+  expect_level(series, :ignored, found)
 }
 
 test "no source on a wide grid is more likely than the search's best, or the cliff" (seed: u32) {
@@ -245,20 +258,14 @@ test "with a fitted background, the likelihood of the series and any blank peaks
 ) {
   experiment = samples.background_experiment(seed)
   samples.Experiment { truth, series } = experiment
-  blank = if each(true, false) { samples.blank_for(experiment, seed) } else { Series() }
-  outcome = most_likely(series, :fitted(blank))
-  found = outcome.parameters
-  expect samples.log_likelihood(series, found)
-      + samples.blank_log_likelihood(blank.intervals, found)
-    >= samples.log_likelihood(series, truth) + samples.blank_log_likelihood(blank.intervals, truth)
-  if lost_to_cliff(series, :fitted(blank), outcome) { return }
+  background = samples.background_for(experiment, each(:blank, :fitted), seed)
+  outcome = most_likely(series, background)
+  (found, blank) = (outcome.parameters, background.blank_intervals())
+  expect samples.log_likelihood(series, found) + samples.blank_log_likelihood(blank, found)
+    >= samples.log_likelihood(series, truth) + samples.blank_log_likelihood(blank, truth)
+  if lost_to_cliff(series, background, outcome) { return }
 
-  // The reference divides by each mean, and a blank's may be zero.
-  nearby = with_background(found, found.get(:background) + 1e-100)
-  for parameter in model.Parameter.all {
-    score = reference.score(series, nearby, parameter, :fitted(blank))
-    expect score <= 1e-6 and (found.get(parameter) == 0.0 or score >= -1e-6)
-  }
+  expect_level(series, background, found)
 }
 
 test "counts that call for a negative background get exactly zero, and the fit without one" {
@@ -315,12 +322,7 @@ test "a refit keeps the pinned half-life, and the likelihood is level along the 
 ) {
   experiment = samples.background_experiment(seed)
   samples.Experiment { truth, series } = experiment
-  background: Background = match seed % 3 {
-    0 => :held(truth.get(:background))
-    1 => :fitted(Series())
-    else => :fitted(samples.blank_for(experiment, seed))
-  }
-
+  background = samples.background_for(experiment, samples.way_for(seed), seed)
   found = refit.from_peak(series, background, truth, :half_life(1.01 * truth.half_life))
   expect found.half_life == 1.01 * truth.half_life
   expect_level(series, background, found, except: :half_life)
@@ -329,26 +331,11 @@ test "a refit keeps the pinned half-life, and the likelihood is level along the 
 test "a refit keeps the pinned background, and still counts the blank" (seed: u32) {
   experiment = samples.background_experiment(seed)
   samples.Experiment { truth, series } = experiment
-  background: Background = :fitted(samples.blank_for(experiment, seed))
+  background = samples.background_for(experiment, :blank, seed)
   pinned = 1.001 * truth.get(:background)
   found = refit.from_peak(series, background, truth, :background(pinned))
   expect found.background == pinned
   expect_level(series, background, found, except: :background)
-}
-
-fn expect_level(
-  series: Series,
-  background: Background,
-  found: Parameters<F64>,
-  except: model.Parameter,
-) {
-  // The reference divides by each mean, and a blank's may be zero.
-  nearby = with_background(found, found.get(:background) + 1e-100)
-  for parameter in background.fitted_parameters().filter(each => each != except) {
-    score = reference.score(series, nearby, parameter, background)
-    expect found.get(parameter) >= 0.0
-    expect score <= 1e-6 and (found.get(parameter) == 0.0 or score >= -1e-6)
-  }
 }
 
 test "a lesser peak is kept as a rival, once, and a lone peak has none" {

@@ -24,15 +24,6 @@ fn warnings_in(series: Series, best: Fit, background: Background) -> List<Text> 
   lines[time + 1..end].filter(line => not line.contains("at its bound")).map(line => "{line}")
 }
 
-// Takes each way of giving the background in turn.
-fn background_for(experiment: Experiment, seed: u32) -> Background {
-  match seed % 3 {
-    0 => :held(experiment.truth.get(:background))
-    1 => :fitted(Series())
-    else => :fitted(samples.blank_for(experiment, seed))
-  }
-}
-
 fn is_precise(best: Fit) -> Bool {
   best.standard_errors.initial_rate <= 0.1 * best.estimates.initial_rate
     and best.standard_errors.half_life <= 0.1 * best.estimates.half_life
@@ -65,7 +56,7 @@ test "however long the gap after a short run, errors without a warning cover the
   var misses = List<u32>(), trusted = 0
   for seed in u32(0)..600 {
     experiment = samples.gapped_experiment(seed)
-    background = background_for(experiment, seed)
+    background = samples.background_for(experiment, samples.way_for(seed), seed)
     best = fit.of(experiment.series, fit.default_limit, background) catch _ { continue }
     if not warnings_in(experiment.series, best, background).is_empty() { continue }
 
@@ -82,7 +73,8 @@ test "a precise fit is warned of just when the reference fits a half-life 5 erro
   var warned = 0, trusted = 0
   for seed in u32(1000)..1400 {
     experiment = samples.gapped_experiment(seed)
-    (series, background) = (experiment.series, background_for(experiment, seed))
+    (series, background) =
+      (experiment.series, samples.background_for(experiment, samples.way_for(seed), seed))
     best = fit.of(series, 1e12, background) catch _ { continue }
     if not is_precise(best) { continue }
 
@@ -124,7 +116,7 @@ test "damage to a series or a blank is warned of, and alone, just when the devia
     var background: Background = if seed % 4 == 0 {
       :ignored
     } else {
-      background_for(experiment, seed)
+      samples.background_for(experiment, samples.way_for(seed), seed)
     }
 
     if background is :fitted(blank) and not blank.intervals.is_empty() {
