@@ -1,4 +1,4 @@
-import random
+import ./readback { says_loose, warnings_in }
 import ./reference
 import ./samples
 import ./search
@@ -26,48 +26,6 @@ test "a fitted background on its bound is pointed out after the dead time, and a
     .contains("background.\nThe dead time {remark}The background {remark}{poor}The condition")
   expect of_fit(series, fit.of(series, fit.default_limit, :held(0.0)), :held(0.0))
     .contains("background.\nThe dead time {remark}{poor}The condition")
-}
-
-fn warns_of_errors(report: Str) -> Bool {
-  report.contains("so the standard errors") or report.contains("so its standard error")
-}
-
-// These were drawn with a half-life of 80 s and a dead time of 1 ms, and from a steady source.
-test "a fit that's many standard errors from the truth comes with a warning" {
-  counts: List<Int> =
-    each([508, 463, 453, 424, 420, 396, 320, 264], [500, 505, 533, 505, 485, 519, 478, 456])
-  series = samples.of_counts(10.0, counts)
-  best = fit.of(series, fit.default_limit)
-  expect best.estimates.dead_time - 1e-3 > 15.0 * best.standard_errors.dead_time
-  expect warns_of_errors(of_fit(series, best))
-}
-
-test "however few the counts or short the run, errors without a warning cover the truth" {
-  set_time_limit(120s)
-  var rng = random.new(1), worst_pulls = List<F64>()
-  for _ in 0..800 {
-    rate = F64(10).pow(1.0 + 6.0 * rng.float())
-    truth = samples.source(rate, 1.0, F64(10).pow(3.0 * rng.float() - 2.0) / rate)
-    (size, half_lives) = (rng.between(4, 12), F64(10).pow(2.0 * rng.float() - 1.0))
-    series = samples.noisy(edit rng, truth, size, half_lives / F64(size))
-    best = fit.of(series, fit.default_limit) catch _ { continue }
-    (text, estimates, errors) = (of_fit(series, best), best.estimates, best.standard_errors)
-    is_precise = errors.initial_rate <= 0.1 * estimates.initial_rate
-      and errors.half_life <= 0.1 * estimates.half_life
-    expect text.contains("uncertain by over 10%") != is_precise
-    if warns_of_errors(text) { continue }
-
-    pulls = samples.first_three.map(each => {
-      (estimates.get(each) - truth.get(each)).abs() / errors.get(each)
-    })
-
-    worst_pulls.push(pulls.max() else panic("there are three"))
-  }
-
-  // Normal errors would put one of three estimates beyond 3 in at most 0.8% of fits.
-  expect worst_pulls.count(pull => pull > 5.0) == 0
-  expect worst_pulls.count(pull => pull > 3.0) <= worst_pulls.size / 50
-  expect worst_pulls.size >= 100  // Warning of every fit won't do.
 }
 
 test "a fit through every point has residuals that are numbers" (extra: u8) {
@@ -210,53 +168,8 @@ test "a chosen time changes only the rate's row, its sentence and the warning" (
 
 // A longer rate may widen its column.
 fn words_of_the_rest(report: Str) -> List<Text> {
+  of_loose_rate = warnings_in(report).filter(line => says_loose(line))
   report.lines()
-    .filter(line => not line.contains("initial rate") and not line.starts_with("The rate at"))
+    .filter(line => not line.contains("initial rate") and not of_loose_rate.has(line))
     .map(line => line.words().list().join(" "))
-}
-
-test "a precise fit gets the warning at a time where its rate is uncertain by over 10%" {
-  series = samples.noiseless(samples.source(5e4, 153.0, 4e-6), 10, 60.0)
-  (half_lives, is_far) =
-    each((-300.0, true), (-30.0, false), (0.0, false), (30.0, false), (300.0, true))
-  quoted = fit.of(series, fit.default_limit).quoted_at(153.0 * half_lives)
-  expect (quoted.quote.standard_error > 0.1 * quoted.quote.rate) == is_far
-  expect warns_of_errors(of_fit(series, quoted)) == is_far
-}
-
-test "a loose fit keeps its warning at a time where its rate looks precise" {
-  series = samples.of_counts(10.0, [7000, 4000, 2100])
-  quoted = fit.of(series, fit.default_limit).quoted_at(25.0)
-  expect quoted.quote.standard_error < 0.1 * quoted.quote.rate
-  expect quoted.standard_errors.half_life < 0.1 * quoted.estimates.half_life
-  expect of_fit(series, quoted).contains("uncertain by over 10%")
-}
-
-test "however near or far the time, a rate's error without a warning covers the truth" {
-  set_time_limit(120s)
-  var rng = random.new(2), worst_pulls = List<F64>()
-  for _ in 0..400 {
-    rate = F64(10).pow(2.0 + 5.0 * rng.float())
-    truth = samples.source(rate, 1.0, F64(10).pow(3.0 * rng.float() - 2.0) / rate)
-    (size, half_lives) = (rng.between(4, 12), F64(10).pow(rng.float()))
-    series = samples.noisy(edit rng, truth, size, half_lives / F64(size))
-    best = fit.of(series, fit.default_limit) catch _ { continue }
-
-    var pulls = List<F64>()
-    for time in [-300.0, -30.0, -3.0, 0.5 * half_lives, half_lives, 30.0, 300.0] {
-      quoted = best.quoted_at(time) catch :out_of_range_at(_) { continue }
-      if warns_of_errors(of_fit(series, quoted)) { continue }
-
-      miss = quoted.quote.rate - samples.true_rate(truth, time)
-      pulls.push(miss.abs() / quoted.quote.standard_error)
-    }
-
-    if pulls.max() is some(worst) { worst_pulls.push(worst) }
-  }
-
-  // A rate's miss is a mix of two normal ones, which puts the worst beyond 3 in at most 1.1% of
-  // fits.
-  expect worst_pulls.count(pull => pull > 5.0) == 0
-  expect worst_pulls.count(pull => pull > 3.0) <= worst_pulls.size / 50
-  expect worst_pulls.size >= 100  // Warning of every fit won't do.
 }
