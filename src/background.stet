@@ -32,16 +32,3 @@ pub fn Background.is_zero(self) -> Bool { self is not :fitted(_) and @held_rate(
 pub fn Background.blank_intervals(self) -> [Interval] {
   if self is :fitted(blank) { blank.intervals } else { [] }
 }
-
-pub fn Background.degrees_of_freedom(self, series: Series) -> Int {
-  series.intervals.size + @blank_intervals().size - @fitted_parameters().size
-}
-
-// These two add up the series and any blank.
-pub fn Background.total_count(self, series: Series) -> F64 {
-  series.total_count() + if self is :fitted(blank) { blank.total_count() } else { 0.0 }
-}
-
-pub fn Background.total_live(self, series: Series) -> F64 {
-  series.total_live() + if self is :fitted(blank) { blank.total_live() } else { 0.0 }
-}

@@ -2,16 +2,20 @@
 // one as the detector saturates. A background with no source is a cliff of no height.
 import ./background { Background }
 import ./likelihood
-import ./series { Interval, Series }
+import ./measurement { Measurement }
+import ./series { Interval }
 
 // It drops during the interval that ends `end` seconds after the series starts.
 pub data Cliff { misfit: F64, end: F64 }
 
-pub fn best(series: Series, background: Background) -> Cliff {
-  require series.intervals.any(interval => interval.count > 0)
+pub fn best(measurement: Measurement) -> Cliff {
+  require measurement.series.intervals.any(interval => interval.count > 0)
 
-  claim if background.is_zero() { identical(result.misfit, likelihood.cliff_misfit(series)) }
+  claim if measurement.background.is_zero() {
+    identical(result.misfit, likelihood.cliff_misfit(measurement.series))
+  }
 
+  (series, background) = (measurement.series, measurement.background)
   if background.is_zero() {
     last =
       series.intervals.last_where(interval => interval.count > 0) else panic("there are counts")

@@ -1,9 +1,10 @@
 import ./model { Parameters }
 import ./reference
 import ./samples
+import ./series { Series }
 
 fn misfit_of(counts: [Int], background: Background) -> F64 {
-  best(samples.of_counts(1.0, counts), background).misfit
+  best(Measurement(samples.of_counts(1.0, counts), background)).misfit
 }
 
 fn textbook_misfit(count: F64, mean: F64) -> F64 { reference.count_deviance(count, mean) / 2.0 }
@@ -86,8 +87,8 @@ test "real parameters come as near to a saturated cliff as floats allow" {
     background: 25.0,
   }
 
-  series = samples.of_counts(1.0, [110, 90, 60, 24, 16])
-  expect likelihood.misfit(series, steep).is_near(best(series, :held(25.0)).misfit, 1e-9)
+  measurement = Measurement(samples.of_counts(1.0, [110, 90, 60, 24, 16]), :held(25.0))
+  expect likelihood.misfit(measurement, steep).is_near(best(measurement).misfit, 1e-9)
 }
 
 test "the misfit stays precise with huge counts" {

@@ -19,10 +19,7 @@ const max_corrections = 5
 const max_idle_steps = 5  // A step is idle if it gains no more than rounding error.
 
 pub fn to_peak(landscape: Landscape, start: Estimate) -> Peak {
-  claim identical(
-    result.misfit,
-    likelihood.misfit(landscape.series, result.parameters, landscape.background),
-  )
+  claim identical(result.misfit, likelihood.misfit(landscape.measurement, result.parameters))
   claim landscape.allows(result.parameters)
 
   var estimate = start, idle_steps = 0, is_settled = false
@@ -81,7 +78,7 @@ pub fn downhill_step(landscape: Landscape, here: Expansion) -> (Estimate, F64)? 
 
     // A background can make a valley so narrow that a straight step leaves it at once. So the
     // other components get a chance to lead back into it, at the new saturation.
-    if not landscape.background.is_zero() and step.log_undercount != 0.0 {
+    if not landscape.measurement.background.is_zero() and step.log_undercount != 0.0 {
       bent = at_saturation(landscape, here.at + step, max_corrections)
       bent_gain = here.misfit - landscape.misfit_at(bent)
       if bent_gain > here.rounding { return (bent - here.at, bent_gain) }

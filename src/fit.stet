@@ -1,6 +1,7 @@
 // Decides whether a series has a fit that may be reported.
 import ./background { Background }
 import ./information { Information }
+import ./measurement { Measurement }
 import ./model { Parameter, Parameters }
 import ./search
 import ./series { Series }
@@ -68,12 +69,12 @@ pub fn of(series: Series, limit: ConditionLimit, background: Background = :ignor
   // The limit is the caller's, and it's judged at the estimates that are returned.
   claim if succeeds {
     result.limit == limit
-      and information.at(series, result.estimates, background) is some(matrix)
+      and information.at(Measurement(series, background), result.estimates) is some(matrix)
       and matrix.condition_number() == result.condition_number
   }
 
   claim if succeeds {
-    is_fit_at(series, background, search.most_likely(series, background), result)
+    is_fit_at(series, background, search.most_likely(Measurement(series, background)), result)
   }
 
   claim (fails :no_counts) == every interval in series.intervals { interval.count == 0 }
@@ -89,18 +90,24 @@ pub fn of(series: Series, limit: ConditionLimit, background: Background = :ignor
 
   // Every other refusal has a true reason too, so a fit that may be reported always is.
   claim if fails refusal and refusal is not :no_counts {
-    is_reason_against(series, background, search.most_likely(series, background), limit, refusal)
+    is_reason_against(
+      series,
+      background,
+      search.most_likely(Measurement(series, background)),
+      limit,
+      refusal,
+    )
   }
 
   if not series.intervals.any(interval => interval.count > 0) { fail Refusal.no_counts }
 
-  judge(series, background, search.most_likely(series, background), limit)
+  judge(series, background, search.most_likely(Measurement(series, background)), limit)
 }
 
 // The search settled on the estimates, and each standard error is its own parameter's, from the
 // information matrix at those estimates. The rate is quoted at the start of the first interval.
 spec fn is_fit_at(series: Series, background: Background, found: search.Outcome, fit: Fit) -> Bool {
-  matrix = information.at(series, fit.estimates, background) else return false
+  matrix = information.at(Measurement(series, background), fit.estimates) else return false
   found.is_settled
     and identical(fit.estimates, found.parameters)
     and identical(fit.matrix, matrix)
@@ -125,7 +132,8 @@ spec fn is_reason_against(
   limit: ConditionLimit,
   refusal: Refusal,
 ) -> Bool {
-  matrix = information.at(series, found.parameters, background) else return refusal is :out_of_range
+  matrix = information.at(Measurement(series, background), found.parameters)
+    else return refusal is :out_of_range
   match refusal {
     :ill_conditioned(pair, condition_number) => condition_number > limit
       and condition_number == matrix.condition_number()
@@ -163,7 +171,7 @@ fn judge(
   estimates = outcome.parameters
   if not is_physical(estimates) { fail Refusal.out_of_range }
 
-  matrix = information.at(series, estimates, background) else fail Refusal.out_of_range
+  matrix = information.at(Measurement(series, background), estimates) else fail Refusal.out_of_range
   condition_number = matrix.condition_number()
   if not (condition_number <= limit) {
     fail Refusal.ill_conditioned(matrix.confounded_pair(), condition_number)

@@ -28,9 +28,9 @@ test "over repeated experiments, estimates scatter about the truth by their stan
 // A few experiments have no peak, or are over the limit by the reference's own account.
 fn fit_if_identified(series: Series) -> Fit? {
   of(series, default_limit) catch _ {
-    found = search.most_likely(series)
+    found = search.most_likely(Measurement(series, :ignored))
     expect not found.is_settled
-      or reference.fisher(series, found.parameters).condition_number() > default_limit
+      or reference.fisher(series, found.parameters, :ignored).condition_number() > default_limit
     return none
   }
 }
@@ -38,7 +38,7 @@ fn fit_if_identified(series: Series) -> Fit? {
 test "a fit's standard errors and condition number match the reference's" (seed: u32) {
   series = samples.experiment(seed).series
   fit = fit_if_identified(series) else return
-  expected = reference.fisher(series, fit.estimates)
+  expected = reference.fisher(series, fit.estimates, :ignored)
   expect (fit.condition_number / expected.condition_number()).is_near(1.0, 1e-6)
   for parameter in samples.first_three {
     expect (fit.standard_errors.get(parameter) / expected.standard_error(parameter)).is_near(
@@ -51,7 +51,7 @@ test "a fit's standard errors and condition number match the reference's" (seed:
 test "a refusal's condition number and pair match the reference's" (seed: u32) {
   series = samples.experiment(seed).series
   fit = fit_if_identified(series) else return
-  expected = reference.fisher(series, fit.estimates)
+  expected = reference.fisher(series, fit.estimates, :ignored)
   _ = of(series, 0.999 * expected.condition_number()) catch :ill_conditioned(pair, number) {
     expect (number / expected.condition_number()).is_near(1.0, 1e-6)
     expect expected.likeness(pair.0, pair.1).is_near(expected.greatest_likeness(), 1e-9)
@@ -116,7 +116,7 @@ test "a drop from a plateau to nothing, somewhere in a gap, has no best fit" {
 
 test "a search that didn't settle, or that left the physical range, is refused" {
   series = samples.of_counts(1.0, [900, 500, 260, 130])
-  found = search.most_likely(series)
+  found = search.most_likely(Measurement(series, :ignored))
   expect judge(
     series,
     :ignored,
@@ -187,7 +187,8 @@ test "across sources and schedules, the standard errors cover the truth as often
     samples.Experiment { truth, series } = samples.experiment(u32(seed))
 
     // Near its bound, the dead time's error is only a guide.
-    if truth.dead_time > 5.0 * reference.fisher(series, truth).standard_error(:dead_time) {
+    if truth.dead_time
+        > 5.0 * reference.fisher(series, truth, :ignored).standard_error(:dead_time) {
       fits.push((truth, of(series, default_limit)))
     }
   }
@@ -214,7 +215,7 @@ test "a lesser peak isn't reported where the highest one is over the limit" {
     ),
   )
   series = input.parse(text.replace(";", "\n"))
-  expect (2.0 * search.most_likely(series).misfit).is_near(deviance, 0.01)
+  expect (2.0 * search.most_likely(Measurement(series, :ignored)).misfit).is_near(deviance, 0.01)
   expect of(series, default_limit) fails :ill_conditioned((:initial_rate, :half_life), _)
 }
 
@@ -318,7 +319,7 @@ test "a quote is the fitted source's rate at its time, with the reference's erro
   start = series.intervals[0].start
   time = start + F64(sixteenths) / 16.0 * fit.estimates.half_life
   quote = fit.quoted_at(time).quote
-  error = reference.fisher(series, fit.estimates).rate_error(fit.estimates, time - start)
+  error = reference.fisher(series, fit.estimates, :ignored).rate_error(fit.estimates, time - start)
   expect quote.time == time
   expect (quote.rate / samples.true_rate(fit.estimates, time - start)).is_near(1.0, 1e-12)
   expect (quote.standard_error / error).is_near(1.0, 1e-6)

@@ -1,19 +1,19 @@
 // Guesses a source from the counts alone, without taking any step.
-import ./background { Background }
 import ./estimate { Estimate }
 import ./landscape { Landscape }
 import ./likelihood
+import ./measurement { Measurement }
 import ./model { Parameters }
 import ./series { Series }
 
 // Returns guesses with little or no dead time. The most likely comes first, and any that overflowed
 // come last.
 pub fn unsaturated(landscape: Landscape) -> List<Estimate> {
-  (series, background) = (landscape.series, landscape.background)
-  if background.is_zero() { return [guess(series, log_undercount: 0.0)] }
+  measurement = landscape.measurement
+  if measurement.background.is_zero() { return [guess(measurement.series, log_undercount: 0.0)] }
 
-  at_each_time_scale(series, background)
-    .sorted_by(start => likelihood.misfit(series, start, background))
+  at_each_time_scale(measurement)
+    .sorted_by(start => likelihood.misfit(measurement, start))
     .map(start => landscape.estimate_of(start))
 }
 
@@ -25,7 +25,7 @@ const final_log_loads = [-2.0, 0.0, 2.0, 4.0, 6.0]
 // slope to follow. A start that beats the plateau can't step onto it, so this also tries the
 // half-lives at which the counts fall only after about `duration`, as the best cliff's do.
 pub fn best_guess(landscape: Landscape, duration: F64, log_undercount: F64) -> Estimate {
-  (series, background) = (landscape.series, landscape.background)
+  (series, background) = (landscape.measurement.series, landscape.measurement.background)
   var tries = List<Estimate>()
   if background.is_zero() { tries.push(guess(series, log_undercount)) }
   for final_log_load in final_log_loads {
@@ -37,7 +37,7 @@ pub fn best_guess(landscape: Landscape, duration: F64, log_undercount: F64) -> E
       if background.is_zero() {
         matching_total(series, half_life.ln(), log_undercount)
       } else {
-        start = above_background(series, background, half_life, log_undercount.expm1())
+        start = above_background(landscape.measurement, half_life, log_undercount.expm1())
         landscape.estimate_of(start)
       }
     )
@@ -72,7 +72,8 @@ fn matching_total(series: Series, log_half_life: F64, log_undercount: F64) -> Es
 // With a background, the mean time of the counts says little about the half-life, since most of
 // them may not come from the source. So this returns a guess for each time scale of the series,
 // from within its first interval to beyond its end. A weak source can have a peak at any of them.
-fn at_each_time_scale(series: Series, background: Background) -> List<Parameters<F64>> {
+fn at_each_time_scale(measurement: Measurement) -> List<Parameters<F64>> {
+  series = measurement.series
   var mean_lives: List<F64> = [series.intervals[0].live / 3.0]
   for interval in series.intervals {
     end = series.elapsed(interval) + interval.live
@@ -82,25 +83,20 @@ fn at_each_time_scale(series: Series, background: Background) -> List<Parameters
   mean_lives.push(4.0 * mean_lives[mean_lives.size - 1])
   mean_lives.map(mean_life => {
     decay = decay_of(series, mean_life * F64(2).ln(), load: 0.0)
-    free = decay.above_fitted(series, background)
-    held = background.held_rate() else return free
+    free = decay.above_fitted(measurement)
+    held = measurement.background.held_rate() else return free
 
     tries = [decay.above_held(series, held), lowered_to(free, held)]
-    tries.min_by(each => likelihood.misfit(series, each)) else panic("there are two")
+    tries.min_by(each => likelihood.misfit(measurement, each)) else panic("there are two")
   })
 }
 
 // `load` is what the source adds to the detector's undercount at the start, as a fraction of the
 // background's own undercount.
-fn above_background(
-  series: Series,
-  background: Background,
-  half_life: F64,
-  load: F64,
-) -> Parameters<F64> {
-  decay = decay_of(series, half_life, load)
-  held = background.held_rate() else return decay.above_fitted(series, background)
-  decay.above_held(series, held)
+fn above_background(measurement: Measurement, half_life: F64, load: F64) -> Parameters<F64> {
+  decay = decay_of(measurement.series, half_life, load)
+  held = measurement.background.held_rate() else return decay.above_fitted(measurement)
+  decay.above_held(measurement.series, held)
 }
 
 // The observed rate is a level floor from the background, and a decay above it. This is the decay's
@@ -146,12 +142,12 @@ fn lowered_to(free: Parameters<F64>, held: F64) -> Parameters<F64> {
 }
 
 // Shares the counts between the decay and a floor, in the most likely way.
-fn Decay.above_fitted(self, series: Series, background: Background) -> Parameters<F64> {
-  (total, live) = (background.total_count(series), background.total_live(series))
-  in_blank = background.blank_intervals().sum(interval => F64(interval.count))
+fn Decay.above_fitted(self, measurement: Measurement) -> Parameters<F64> {
+  (total, live) = (measurement.total_count(), measurement.total_live())
+  in_blank = measurement.background.blank_intervals().sum(interval => F64(interval.count))
   share = zero_of(total, share => {
     var slope = -in_blank / (1.0 - share)
-    for i, interval in series.intervals {
+    for i, interval in measurement.series.intervals {
       (of_decay, of_floor) = (@counts[i] / @total, interval.live / live)
       slope += F64(interval.count) * (of_decay - of_floor)
         / (share * of_decay + (1.0 - share) * of_floor)

@@ -1,9 +1,8 @@
 // How well a series determines the parameters, judged by its Fisher information matrix.
 import extra/dual { Dual }
-import ./background { Background }
 import ./eigen { Matrix, Mode }
+import ./measurement { Measurement }
 import ./model { Parameter, Parameters }
-import ./series { Series }
 
 // Each parameter is measured in a unit of its own size, so the unit of time doesn't change the
 // condition number. Scaling to a unit diagonal would do that too, but it would hide a parameter
@@ -23,17 +22,17 @@ pub spec fn Information.has_row(self, parameter: Parameter) -> Bool {
 }
 
 // Returns none if the matrix is beyond the range of floats.
-pub fn at(
-  series: Series,
-  estimates: Parameters<F64>,
-  background: Background = :ignored,
-) -> Information? {
-  claim if result is some(made) { made.has_row(:background) == (background is :fitted(_)) }
+pub fn at(measurement: Measurement, estimates: Parameters<F64>) -> Information? {
+  claim if result is some(made) {
+    made.has_row(:background) == (measurement.background is :fitted(_))
+  }
+
+  background = measurement.background
 
   // Otherwise intervals without counts would make a background of zero look exactly known.
   var parameters = copy estimates
   if background is :fitted(_) {
-    parameters.background = max(estimates.get(:background), 1.0 / background.total_live(series))
+    parameters.background = max(estimates.get(:background), 1.0 / measurement.total_live())
   }
 
   // The dead time may be zero, so its unit is the mean time between counts at the start.
@@ -45,7 +44,7 @@ pub fn at(
     between_counts,
     parameters.get(:background),
   ]
-  var matrix = expected_information(series, background, parameters, units)
+  var matrix = expected_information(measurement, parameters, units)
   if background is not :fitted(_) { return of_matrix(corner(matrix, 3), units) }
 
   // The background's own size would make a low one look ill-conditioned. So its unit is the one
@@ -67,8 +66,7 @@ fn corner(matrix: [[F64; 4]; 4], size: Size) -> Matrix {
 // Unlike the likelihood's Hessian, this can't have a negative eigenvalue when the best dead time
 // lies on its bound of zero.
 fn expected_information(
-  series: Series,
-  background: Background,
+  measurement: Measurement,
   parameters: Parameters<F64>,
   units: [F64; 4],
 ) -> [[F64; 4]; 4] {
@@ -80,6 +78,7 @@ fn expected_information(
     background: parameters.background.map(rate => rate + units[3] * changes[3]),
   }
 
+  (series, background) = (measurement.series, measurement.background)
   var matrix = [[0.0; 4]; 4]
   for interval in series.intervals {
     add_interval(edit matrix, variables.log_expected(series.elapsed(interval), interval.live))

@@ -6,7 +6,7 @@ fn of_finite(matrix: Matrix) -> Information {
 }
 
 fn of_source(truth: Parameters<F64>, size: Size, live: F64) -> Information {
-  at(samples.noiseless(truth, size, live), truth) else panic("it's finite")
+  at(Measurement(samples.noiseless(truth, size, live), :ignored), truth) else panic("it's finite")
 }
 
 test "a matrix that can be inverted by hand" {
@@ -112,7 +112,7 @@ test "with a background, the errors, the condition number and the pair match the
   background = samples.background_for(experiment, each(samples.ways_to_allow), seed)
   estimates = if each(true, false) { truth } else { with_background(truth, 0.0) }
 
-  actual = at(series, estimates, background) else panic("it's finite")
+  actual = at(Measurement(series, background), estimates) else panic("it's finite")
   expected = reference.fisher(series, estimates, background)
   expect (actual.condition_number() / expected.condition_number()).is_near(1.0, 1e-6)
   for parameter in background.fitted_parameters() {
@@ -130,7 +130,8 @@ test "a low background isn't ill-conditioned, and empty intervals don't make it 
   // One count in all 10,000 s would be a rate of 1e-4, and as uncertain as that.
   truth = with_background(source(1e4, 1.0, 1e-5), each(0.0, 1e-30, 1e-4))
   blank = samples.of_counts(9960.0, [0])
-  matrix = at(samples.noiseless(truth, 40, 1.0), truth, :fitted(blank)) else panic("it's finite")
+  matrix = at(Measurement(samples.noiseless(truth, 40, 1.0), :fitted(blank)), truth)
+    else panic("it's finite")
   expect matrix.condition_number() < 1e3
   expect matrix.standard_error(:background).is_near(1e-4, 1e-6)
 }
@@ -149,7 +150,7 @@ test "the rate's error at any time matches the reference's, however the backgrou
   experiment = samples.background_experiment(seed)
   samples.Experiment { truth, series } = experiment
   background = samples.background_for(experiment, each(samples.Way.all), seed)
-  actual = at(series, truth, background) else panic("it's finite")
+  actual = at(Measurement(series, background), truth) else panic("it's finite")
   expected = reference.fisher(series, truth, background)
   for half_lives in [-100.0, -1.5, 0.0, 0.3, 2.0, 7.0, 100.0] {
     elapsed = half_lives * truth.half_life

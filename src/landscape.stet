@@ -1,11 +1,10 @@
 // The misfit as the search sees it: a function of an estimate, along the axes that may move.
 import extra/dual { Dual, Elementary }
-import ./background { Background }
 import ./estimate { Axis, Estimate }
 import ./likelihood
+import ./measurement { Measurement }
 import ./model { Parameters }
 import ./newton { Expansion }
-import ./series { Series }
 
 // A fitted parameter that a refit keeps at one value.
 pub type Pin = half_life(F64) | background(F64)
@@ -16,26 +15,19 @@ type Floor = absent | held(true_rate: F64) | moving(unit: F64)
 // No step moves along an axis that `is_held`. A pinned half-life is kept here and not in the
 // estimate, whose logarithm would round it.
 pub type Landscape {
-  pub readonly series: read Series,
-  pub readonly background: read Background,
+  pub readonly measurement: read Measurement,
   floor: Floor,
   pinned_half_life: F64?,
   is_held: [Bool; 4],
 }
 
 // Every fitted parameter is free to move.
-pub fn Landscape.new(series: Series, background: Background) -> Landscape {
-  free = Landscape {
-    series,
-    background,
-    floor: :absent,
-    pinned_half_life: none,
-    is_held: [false; 4],
-  }
+pub fn Landscape.new(measurement: Measurement) -> Landscape {
+  free = Landscape { measurement, floor: :absent, pinned_half_life: none, is_held: [false; 4] }
 
-  if background is :fitted(_) {
-    Landscape { ..free, floor: :moving(floor_unit(series, background)) }
-  } else if background.held_rate() is some(rate) {
+  if measurement.background is :fitted(_) {
+    Landscape { ..free, floor: :moving(floor_unit(measurement)) }
+  } else if measurement.background.held_rate() is some(rate) {
     Landscape { ..free, floor: :held(rate) }
   } else {
     free
@@ -45,11 +37,11 @@ pub fn Landscape.new(series: Series, background: Background) -> Landscape {
 // Returns about the highest floor that the counts allow: the lowest rate of the blank together with
 // any tail of the series, if that had one more count. Below this the floor's valleys are straight,
 // and a logarithm would bend them.
-fn floor_unit(series: Series, background: Background) -> F64 {
-  blank = background.blank_intervals()
+fn floor_unit(measurement: Measurement) -> F64 {
+  blank = measurement.background.blank_intervals()
   var count = 1.0 + blank.sum(interval => F64(interval.count))
   var live = blank.sum(interval => interval.live), lowest = F64.infinity()
-  for interval in reverse series.intervals {
+  for interval in reverse measurement.series.intervals {
     count += F64(interval.count)
     live += interval.live
     lowest = min(lowest, count / live)
@@ -117,7 +109,7 @@ pub fn Landscape.estimate_of(self, parameters: Parameters<F64>) -> Estimate {
 }
 
 pub fn Landscape.misfit_at(self, at: Estimate) -> F64 {
-  likelihood.misfit(@series, @parameters_at(at.components()), @background)
+  likelihood.misfit(@measurement, @parameters_at(at.components()))
 }
 
 // A floor that doesn't move has no axis at all, since each derivative costs time.
@@ -134,7 +126,7 @@ fn Landscape.expand_along<n>(self, at: Estimate) -> Expansion {
     variables[i].d[i].v = 1.0
   }
 
-  misfit = likelihood.misfit(@series, @parameters_at(variables), @background)
+  misfit = likelihood.misfit(@measurement, @parameters_at(variables))
   var gradient = [0.0; 4], hessian = [[0.0; 4]; 4]
   for i in 0..n {
     // A held axis has no slope and no coupling to the others, so a step leaves it alone. It needs
@@ -150,7 +142,7 @@ fn Landscape.expand_along<n>(self, at: Estimate) -> Expansion {
     }
   }
 
-  rounding = rounding_error(@background.total_count(@series), misfit.real())
+  rounding = rounding_error(@measurement.total_count(), misfit.real())
   Expansion { at, misfit: misfit.real(), rounding, gradient, hessian }
 }
 

@@ -1,17 +1,14 @@
 // The Poisson likelihood of a series and any blank, and what follows from it.
 import extra/dual { Elementary }
-import ./background { Background }
+import ./measurement { Measurement }
 import ./model { Parameters }
 import ./series { Interval, Series }
 
 // Returns the negative log-likelihood, less that of a model that matches every count. That's half
 // of the deviance, and it stays small enough to compare precisely however large the counts are.
 // The search spends its time here, so the background's part is worked out before the loop.
-pub fn misfit<T: Elementary>(
-  series: Series,
-  parameters: Parameters<T>,
-  background: Background = :ignored,
-) -> T {
+pub fn misfit<T: Elementary>(measurement: Measurement, parameters: Parameters<T>) -> T {
+  (series, background) = (measurement.series, measurement.background)
   var sum = T(0.0)
   if parameters.background is none and background is not :fitted(_) {
     for interval in series.intervals {

@@ -5,7 +5,8 @@ test "the misfit falls by as much as the log-likelihood rises" {
   series = samples.of_counts(2.0, [90, 61, 0, 14, 1])
   (a, b) = (source(70.0, 2.0, 0.004), source(55.0, 3.0, 0.0))
   rise = samples.log_likelihood(series, b) - samples.log_likelihood(series, a)
-  expect (misfit(series, a) - misfit(series, b)).is_near(rise, 1e-10)
+  measurement = Measurement(series, :ignored)
+  expect (misfit(measurement, a) - misfit(measurement, b)).is_near(rise, 1e-10)
 }
 
 test "with a background too, the misfit falls by as much as the log-likelihood rises" {
@@ -13,13 +14,15 @@ test "with a background too, the misfit falls by as much as the log-likelihood r
   a = with_background(source(70.0, 2.0, 0.004), 3.0)
   b = with_background(source(55.0, 3.0, 0.0), 0.5)
   rise = samples.log_likelihood(series, b) - samples.log_likelihood(series, a)
-  expect (misfit(series, a) - misfit(series, b)).is_near(rise, 1e-10)
+  measurement = Measurement(series, :ignored)
+  expect (misfit(measurement, a) - misfit(measurement, b)).is_near(rise, 1e-10)
 }
 
 test "an empty interval long after the source is gone has a slope by a background of zero" {
   [initial_rate, half_life, dead_time, background] = Dual.variables([70.0, 1.0, 0.0, 0.0])
   parameters = Parameters { initial_rate, half_life, dead_time, background }
-  expect misfit(samples.of_counts(2000.0, [0, 0, 0]), parameters).d[3].is_near(6000.0, 1e-9)
+  empty = Measurement(samples.of_counts(2000.0, [0, 0, 0]), :ignored)
+  expect misfit(empty, parameters).d[3].is_near(6000.0, 1e-9)
 }
 
 test "residuals are deviance residuals, signed as count minus expected" {
@@ -53,7 +56,7 @@ test "real parameters come as near to the cliff as floats allow" {
   // The detector sees 5 counts a second until 4.6 s, which is 900 half-lives.
   steep = source(5.0 * F64(900).exp2(), 4.6 / 900.0, 0.2)
   series = samples.of_counts(2.0, [12, 8, 3, 0])
-  expect misfit(series, steep).is_near(cliff_misfit(series), 1e-9)
+  expect misfit(Measurement(series, :ignored), steep).is_near(cliff_misfit(series), 1e-9)
 }
 
 test "every interval of a blank joins the likelihood, and has a residual" (counts: List<u8>) {
@@ -70,13 +73,12 @@ test "every interval of a blank joins the likelihood, and has a residual" (count
 
   // A sum's rounding error grows with its size, and with its number of terms.
   rounding = 1e-12 * F64(counts.size + 5).powi(2)
-  expect (misfit(series, a, :fitted(blank)) - misfit(series, b, :fitted(blank))).is_near(
-    rise, rounding,
-  )
+  measurement = Measurement(series, :fitted(blank))
+  expect (misfit(measurement, a) - misfit(measurement, b)).is_near(rise, rounding)
 
   deviance =
     (compare(series, a) + compare_blank(blank.intervals, a)).sum(each => each.residual.powi(2))
-  expect deviance.is_near(2.0 * misfit(series, a, :fitted(blank)), rounding)
+  expect deviance.is_near(2.0 * misfit(measurement, a), rounding)
 }
 
 test "a blank without counts matches a background of zero" {

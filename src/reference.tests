@@ -14,11 +14,7 @@ fn square(size: Size, entry: fn(Int, Int) -> F64) -> Square {
 // The matrix is in the units that README.md gives for the condition number.
 pub type Fisher { units: [F64; 4], matrix: Square }
 
-pub fn fisher(
-  series: Series,
-  estimates: Parameters<F64>,
-  background: Background = :ignored,
-) -> Fisher {
+pub fn fisher(series: Series, estimates: Parameters<F64>, background: Background) -> Fisher {
   var source = copy estimates, size = 3
   if background is :fitted(blank) {
     live = (series.intervals + blank.intervals).sum(interval => interval.live)
@@ -44,7 +40,7 @@ pub fn score(
   series: Series,
   source: Parameters<F64>,
   parameter: Parameter,
-  background: Background = :ignored,
+  background: Background,
 ) -> F64 {
   var rise = 0.0, variance = 0.0
   for Term { count, mean, slopes } in terms(series, source, background) {

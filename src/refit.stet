@@ -3,19 +3,14 @@ import ./background { Background }
 import ./climb { Peak }
 import ./estimate { Estimate }
 import ./landscape { Landscape, Pin }
+import ./measurement { Measurement }
 import ./model { Parameters }
-import ./series { Series }
 
 // Pins one parameter, and climbs from a peak to the most likely values of the others.
-pub fn from_peak(
-  series: Series,
-  background: Background,
-  peak: Parameters<F64>,
-  pin: Pin,
-) -> Parameters<F64> {
-  claim keeps_pin(background, pin, result) and background.is_kept_by(result)
+pub fn from_peak(measurement: Measurement, peak: Parameters<F64>, pin: Pin) -> Parameters<F64> {
+  claim keeps_pin(measurement.background, pin, result) and measurement.background.is_kept_by(result)
 
-  pinned = Landscape(series, background).pinning(pin)
+  pinned = Landscape(measurement).pinning(pin)
   climb.to_peak(pinned, pinned.estimate_of(peak)).parameters
 }
 

@@ -4,6 +4,7 @@ import unicode
 import ./background { Background }
 import ./fit { ConditionLimit, Fit, Refusal }
 import ./likelihood { Comparison }
+import ./measurement { Measurement }
 import ./model { Parameter }
 import ./series { Interval, Series }
 import ./warning { Warning, errors_away, loose_percent }
@@ -43,7 +44,7 @@ fn estimates_table(fit: Fit, background: Background) -> Text {
 
 fn summary(series: Series, fit: Fit, background: Background, comparisons: [Comparison]) -> Text {
   deviance = comparisons.sum(each => each.residual * each.residual)
-  freedom = background.degrees_of_freedom(series).with_noun("degree", "degrees")
+  freedom = Measurement(series, background).degrees_of_freedom().with_noun("degree", "degrees")
 
   aside = if background is :ignored { "" } else { ", without the background" }
   var text = "The initial rate is the true rate at {fit.quote.time} s{aside}.\n"

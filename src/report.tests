@@ -114,7 +114,8 @@ test "each interval of a blank reads back with its textbook residual, and adds t
   experiment = samples.background_experiment(seed)
   (series, blank) = (experiment.series, samples.blank_for(experiment, seed))
   best = fit.of(series, 1e12, :fitted(blank)) catch _ {
-    expect not search.most_likely(series, :fitted(blank)).is_settled  // search.tests checks why.
+    // search.tests checks why.
+    expect not search.most_likely(Measurement(series, :fitted(blank))).is_settled
     return
   }
 
@@ -128,7 +129,7 @@ test "each interval of a blank reads back with its textbook residual, and adds t
 
   heading = lines.size - blank.intervals.size - 1
   expect lines[heading].words().first() == "blank"
-  var deviance = likelihood.misfit(series, best.estimates) * 2.0
+  var deviance = likelihood.misfit(Measurement(series, :ignored), best.estimates) * 2.0
   for i, interval in blank.intervals {
     mean = samples.mean_blank_count(best.estimates, interval.live)
     deviance += expect_residual(lines[heading + 1 + i], interval, mean)

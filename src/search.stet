@@ -1,14 +1,13 @@
 // Finds the most likely parameters, by Newton's method on exact derivatives. It climbs from each of
 // several starts, and takes the highest peak.
 import parallel
-import ./background { Background }
 import ./cliff
 import ./climb
 import ./landscape { Landscape, rounding_error }
 import ./likelihood
+import ./measurement { Measurement }
 import ./model { Parameters }
 import ./refit
-import ./series { Series }
 import ./starts
 
 // If it isn't settled, the likelihood was still rising, was flat or is higher toward a cliff, and
@@ -20,19 +19,18 @@ pub data Outcome {
   rivals: List<Parameters<F64>>,
 }
 
-pub fn most_likely(series: Series, background: Background = :ignored) -> Outcome {
-  require series.intervals.any(interval => interval.count > 0)
+pub fn most_likely(measurement: Measurement) -> Outcome {
+  require measurement.series.intervals.any(interval => interval.count > 0)
 
-  claim identical(result.misfit, likelihood.misfit(series, result.parameters, background))
-  claim background.is_kept_by(result.parameters)
+  claim identical(result.misfit, likelihood.misfit(measurement, result.parameters))
+  claim measurement.background.is_kept_by(result.parameters)
 
   // It only settles for a peak that beats the cliff by more than a tie.
-  spec margin =
-    1e-6 + 1e-12 * (result.misfit + (result.misfit * background.total_count(series)).sqrt())
-  claim if result.misfit - cliff.best(series, background).misfit > -margin { not result.is_settled }
+  spec margin = 1e-6 + 1e-12 * (result.misfit + (result.misfit * measurement.total_count()).sqrt())
+  claim if result.misfit - cliff.best(measurement).misfit > -margin { not result.is_settled }
 
-  (best_cliff, total_count) = (cliff.best(series, background), background.total_count(series))
-  landscape = Landscape(series, background)
+  (best_cliff, total_count) = (cliff.best(measurement), measurement.total_count())
+  landscape = Landscape(measurement)
   peaks =
     parallel.map(starts.of(landscape, best_cliff.end), start => climb.to_peak(landscape, start))
   var best = peaks[0]

@@ -3,6 +3,7 @@ import ./background { Background }
 import ./fit { Fit, is_physical, is_possible }
 import ./landscape { Pin }
 import ./likelihood
+import ./measurement { Measurement }
 import ./model { Parameters }
 import ./refit
 import ./series { Series }
@@ -13,8 +14,8 @@ pub type Warning = poor_fit | loose_fit | other_half_life | higher_background | 
 pub fn of(series: Series, fit: Fit, background: Background) -> List<Warning> {
   spec best = fit.estimates
   spec error_of = fit.standard_errors
-  spec lowest = 2.0 * likelihood.misfit(series, best, background)
-  spec is_poor = lowest > 2.0 * F64(background.degrees_of_freedom(series)) + 20.0
+  spec lowest = 2.0 * likelihood.misfit(Measurement(series, background), best)
+  spec is_poor = lowest > 2.0 * F64(Measurement(series, background).degrees_of_freedom()) + 20.0
   spec is_loose_fit =
     error_of.initial_rate / best.initial_rate > 0.1 or error_of.half_life / best.half_life > 0.1
   spec is_loose_quote = fit.quote.standard_error / fit.quote.rate > 0.1
@@ -50,7 +51,7 @@ pub fn of(series: Series, fit: Fit, background: Background) -> List<Warning> {
   }
 
   (estimates, errors) = (fit.estimates, fit.standard_errors)
-  highest_deviance = 2.0 * F64(background.degrees_of_freedom(series)) + 20.0
+  highest_deviance = 2.0 * F64(Measurement(series, background).degrees_of_freedom()) + 20.0
   if deviance(series, estimates, background) > highest_deviance { return [:poor_fit] }
 
   // This goes by the rate at the first start, since a precise quote doesn't mend a loose fit.
@@ -82,7 +83,7 @@ pub fn of(series: Series, fit: Fit, background: Background) -> List<Warning> {
 spec fn has_fit(series: Series, background: Background, lowest: F64, pin: Pin) -> Bool {
   any other: Parameters<F64> {
     is_possible(other)
-      and 2.0 * likelihood.misfit(series, other, background) < lowest + 8.0
+      and 2.0 * likelihood.misfit(Measurement(series, background), other) < lowest + 8.0
       and refit.keeps_pin(background, pin, other)
   }
 }
@@ -102,13 +103,14 @@ fn fits_nearly_as_well(series: Series, fit: Fit, background: Background, pin: Pi
     has_fit(series, background, deviance(series, fit.estimates, background), pin)
   }
 
+  measurement = Measurement(series, background)
   highest = deviance(series, fit.estimates, background) + small_rise
 
   // Once a parameter is pinned, a lesser peak may be the better one. But pinning can't raise it.
   for peak in [fit.estimates].list() + fit.rivals {
     if not (deviance(series, peak, background) < highest) { continue }
 
-    other = refit.from_peak(series, background, peak, pin)
+    other = refit.from_peak(measurement, peak, pin)
     if is_physical(other) and deviance(series, other, background) < highest { return true }
   }
 
@@ -116,5 +118,5 @@ fn fits_nearly_as_well(series: Series, fit: Fit, background: Background, pin: Pi
 }
 
 fn deviance(series: Series, parameters: Parameters<F64>, background: Background) -> F64 {
-  2.0 * likelihood.misfit(series, parameters, background)
+  2.0 * likelihood.misfit(Measurement(series, background), parameters)
 }

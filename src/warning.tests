@@ -387,7 +387,7 @@ test "a higher background is warned of though it only fits well from a lesser pe
   background: Background = :fitted(Series())
   best = fit.of(series, fit.default_limit, background)
   higher = best.estimates.get(:background) + 5.0 * best.standard_errors.get(:background)
-  from_best = refit.from_peak(series, background, best.estimates, :background(higher))
+  from_best = refit.from_peak(Measurement(series, background), best.estimates, :background(higher))
   expect deviance(series, from_best, background)
     > deviance(series, best.estimates, background) + 8.0
   expect fits_by_reference(series, best, background, :background, 5.0)
