@@ -1,10 +1,8 @@
 // Decides whether a series has a fit that may be reported.
-import ./background { Background }
 import ./information { Information }
 import ./measurement { Measurement }
 import ./model { Parameter, Parameters }
 import ./search
-import ./series { Series }
 
 // Beyond 1e12, rounding error is a noticeable part of a condition number.
 pub type ConditionLimit = F64 where 1.0 <= it <= 1e12, "must be from 1 to 1e12"
@@ -18,6 +16,7 @@ pub data Quote { time: F64, rate: F64, standard_error: F64 }
 // if it was fitted. The estimates' rate is always the one at the start of the first interval, and
 // the quote has the rate to report. The rivals are where the search's other climbs ended.
 pub type Fit {
+  pub readonly measurement: Measurement,
   pub readonly estimates: Parameters<F64>,
   pub readonly standard_errors: Parameters<F64>,
   pub readonly condition_number: F64,
@@ -58,91 +57,97 @@ spec fn carried_to(time: F64, start: F64, source: Parameters<F64>, matrix: Infor
   Quote { time, rate, standard_error: matrix.log_rate_variance(half_lives).sqrt() * rate }
 }
 
+// A refusal holds all that its message needs.
 pub type Refusal =
-  | no_counts
-  | ill_conditioned(pair: (Parameter, Parameter), condition_number: F64)
+  | no_counts(blank_has_counts: Bool)
+  | ill_conditioned(pair: (Parameter, Parameter), condition_number: F64, limit: ConditionLimit)
   | unsettled(pair: (Parameter, Parameter))
   | out_of_range
   | out_of_range_at(time: F64)
 
-pub fn of(series: Series, limit: ConditionLimit, background: Background = :ignored) -> Fit {
+pub fn of(measurement: Measurement, limit: ConditionLimit) -> Fit {
   // The limit is the caller's, and it's judged at the estimates that are returned.
   claim if succeeds {
     result.limit == limit
-      and information.at(Measurement(series, background), result.estimates) is some(matrix)
+      and information.at(measurement, result.estimates) is some(matrix)
       and matrix.condition_number() == result.condition_number
   }
 
   claim if succeeds {
-    is_fit_at(series, background, search.most_likely(Measurement(series, background)), result)
+    is_fit_at(measurement, search.most_likely(measurement), result)
   }
 
-  claim (fails :no_counts) == every interval in series.intervals { interval.count == 0 }
+  claim (fails :no_counts(_))
+    == every interval in measurement.series.intervals { interval.count == 0 }
+  claim if fails refusal and refusal is :no_counts(blank_has_counts) {
+    blank_has_counts
+      == any interval in measurement.background.blank_intervals() { interval.count != 0 }
+  }
 
   // A held background is used as it was given, and one that's ignored is zero.
-  claim if succeeds and background is :held(rate) { result.estimates.get(:background) == rate }
-  claim if succeeds and background is :ignored { result.estimates.background is none }
+  claim if succeeds and measurement.background is :held(rate) {
+    result.estimates.get(:background) == rate
+  }
+
+  claim if succeeds and measurement.background is :ignored { result.estimates.background is none }
 
   // A refusal names only parameters that were fitted.
-  claim if fails refusal and refusal is :ill_conditioned(pair, _) | :unsettled(pair) {
-    background is :fitted(_) or (pair.0 != :background and pair.1 != :background)
+  claim if fails refusal and refusal is :ill_conditioned(pair, _, _) | :unsettled(pair) {
+    measurement.background is :fitted(_) or (pair.0 != :background and pair.1 != :background)
   }
 
   // Every other refusal has a true reason too, so a fit that may be reported always is.
-  claim if fails refusal and refusal is not :no_counts {
-    is_reason_against(
-      series,
-      background,
-      search.most_likely(Measurement(series, background)),
-      limit,
-      refusal,
-    )
+  claim if fails refusal and refusal is not :no_counts(_) {
+    is_reason_against(measurement, search.most_likely(measurement), limit, refusal)
   }
 
-  if not series.intervals.any(interval => interval.count > 0) { fail Refusal.no_counts }
+  if not measurement.series.intervals.any(interval => interval.count > 0) {
+    blank = measurement.background.blank_intervals()
+    fail Refusal.no_counts(blank.any(interval => interval.count > 0))
+  }
 
-  judge(series, background, search.most_likely(Measurement(series, background)), limit)
+  judge(measurement, search.most_likely(measurement), limit)
 }
 
 // The search settled on the estimates, and each standard error is its own parameter's, from the
 // information matrix at those estimates. The rate is quoted at the start of the first interval.
-spec fn is_fit_at(series: Series, background: Background, found: search.Outcome, fit: Fit) -> Bool {
-  matrix = information.at(Measurement(series, background), fit.estimates) else return false
+spec fn is_fit_at(measurement: Measurement, found: search.Outcome, fit: Fit) -> Bool {
+  matrix = information.at(measurement, fit.estimates) else return false
   found.is_settled
+    and identical(fit.measurement, measurement)
     and identical(fit.estimates, found.parameters)
     and identical(fit.matrix, matrix)
-    and series.intervals.first() is some(first)
+    and measurement.series.intervals.first() is some(first)
     and fit.start == first.start
     and fit.quote.time == first.start
     and identical(fit.standard_errors.initial_rate, matrix.standard_error(:initial_rate))
     and identical(fit.standard_errors.half_life, matrix.standard_error(:half_life))
     and identical(fit.standard_errors.dead_time, matrix.standard_error(:dead_time))
     and match fit.standard_errors.background {
-      some(error) =>
-        background is :fitted(_) and identical(error, matrix.standard_error(:background))
-      none => background is not :fitted(_)
+      some(error) => measurement.background is :fitted(_)
+        and identical(error, matrix.standard_error(:background))
+      none => measurement.background is not :fitted(_)
     }
 }
 
 // What the refusal says is true of the place where the search ended.
 spec fn is_reason_against(
-  series: Series,
-  background: Background,
+  measurement: Measurement,
   found: search.Outcome,
   limit: ConditionLimit,
   refusal: Refusal,
 ) -> Bool {
-  matrix = information.at(Measurement(series, background), found.parameters)
-    else return refusal is :out_of_range
+  matrix = information.at(measurement, found.parameters) else return refusal is :out_of_range
   match refusal {
-    :ill_conditioned(pair, condition_number) => condition_number > limit
+    :ill_conditioned(pair, condition_number, named_limit) => named_limit == limit
+      and condition_number > limit
       and condition_number == matrix.condition_number()
       and matrix.is_most_alike(pair)
     :unsettled(pair) => not found.is_settled and matrix.is_most_alike(pair)
     :out_of_range => not is_possible(found.parameters) or any parameter in Parameter.all {
       matrix.has_row(parameter) and not is_usable_error(matrix.standard_error(parameter))
     }
-    :no_counts | :out_of_range_at(_) => false
+    :no_counts(_) | :out_of_range_at(_) => false
   }
 }
 
@@ -157,24 +162,17 @@ pub spec fn is_possible(source: Parameters<F64>) -> Bool {
     and source.get(:background).is_finite()
 }
 
-fn judge(
-  series: Series,
-  background: Background,
-  outcome: search.Outcome,
-  limit: ConditionLimit,
-) -> Fit {
-  claim if succeeds { is_fit_at(series, background, outcome, result) }
-  claim if fails refusal {
-    is_reason_against(series, background, outcome, limit, refusal)
-  }
+fn judge(measurement: Measurement, outcome: search.Outcome, limit: ConditionLimit) -> Fit {
+  claim if succeeds { is_fit_at(measurement, outcome, result) }
+  claim if fails refusal { is_reason_against(measurement, outcome, limit, refusal) }
 
   estimates = outcome.parameters
   if not is_physical(estimates) { fail Refusal.out_of_range }
 
-  matrix = information.at(Measurement(series, background), estimates) else fail Refusal.out_of_range
+  matrix = information.at(measurement, estimates) else fail Refusal.out_of_range
   condition_number = matrix.condition_number()
   if not (condition_number <= limit) {
-    fail Refusal.ill_conditioned(matrix.confounded_pair(), condition_number)
+    fail Refusal.ill_conditioned(matrix.confounded_pair(), condition_number, limit)
   }
 
   if not outcome.is_settled { fail Refusal.unsettled(matrix.confounded_pair()) }
@@ -183,15 +181,29 @@ fn judge(
     initial_rate: matrix.standard_error(:initial_rate),
     half_life: matrix.standard_error(:half_life),
     dead_time: matrix.standard_error(:dead_time),
-    background: if background is :fitted(_) { matrix.standard_error(:background) } else { none },
+    background: if measurement.background is :fitted(_) {
+      matrix.standard_error(:background)
+    } else {
+      none
+    },
   }
 
   if not is_in_range(standard_errors) { fail Refusal.out_of_range }
 
-  start = series.intervals[0].start
+  start = measurement.series.intervals[0].start
   quote = quote_at_start(start, estimates, standard_errors)
   rivals = outcome.rivals
-  Fit { estimates, standard_errors, condition_number, limit, quote, rivals, start, matrix }
+  Fit {
+    measurement,
+    estimates,
+    standard_errors,
+    condition_number,
+    limit,
+    quote,
+    rivals,
+    start,
+    matrix,
+  }
 }
 
 // The search keeps to these bounds, unless its floats overflow or underflow.

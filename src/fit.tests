@@ -1,9 +1,14 @@
 import random
-import ./background { Rate }
+import ./background { Background, Rate }
 import ./input
 import ./reference
 import ./samples { source, with_background }
-import ./series { Interval }
+import ./series { Interval, Series }
+
+// The fit keeps the background, so what's done with it later can't use another.
+pub fn fit_of(series: Series, limit: ConditionLimit, background: Background = :ignored) -> Fit {
+  of(Measurement(series, background), limit)
+}
 
 test "over repeated experiments, estimates scatter about the truth by their standard errors" {
   set_time_limit(120s)
@@ -11,7 +16,7 @@ test "over repeated experiments, estimates scatter about the truth by their stan
   truth = each(source(5e4, 153.0, 4e-6), source(2e3, 100.0, 2e-3))
   var fits = List<Fit>()
   for _ in 0..400 {
-    fits.push(of(samples.noisy(edit rng, truth, 20, 40.0), default_limit))
+    fits.push(fit_of(samples.noisy(edit rng, truth, 20, 40.0), default_limit))
   }
 
   for parameter in samples.first_three {
@@ -27,7 +32,7 @@ test "over repeated experiments, estimates scatter about the truth by their stan
 
 // A few experiments have no peak, or are over the limit by the reference's own account.
 fn fit_if_identified(series: Series) -> Fit? {
-  of(series, default_limit) catch _ {
+  fit_of(series, default_limit) catch _ {
     found = search.most_likely(Measurement(series, :ignored))
     expect not found.is_settled
       or reference.fisher(series, found.parameters, :ignored).condition_number() > default_limit
@@ -52,7 +57,7 @@ test "a refusal's condition number and pair match the reference's" (seed: u32) {
   series = samples.experiment(seed).series
   fit = fit_if_identified(series) else return
   expected = reference.fisher(series, fit.estimates, :ignored)
-  _ = of(series, 0.999 * expected.condition_number()) catch :ill_conditioned(pair, number) {
+  _ = fit_of(series, 0.999 * expected.condition_number()) catch :ill_conditioned(pair, number, _) {
     expect (number / expected.condition_number()).is_near(1.0, 1e-6)
     expect expected.likeness(pair.0, pair.1).is_near(expected.greatest_likeness(), 1e-9)
     return
@@ -63,37 +68,39 @@ test "a refusal's condition number and pair match the reference's" (seed: u32) {
 
 test "the limit is inclusive" {
   series = samples.noiseless(source(5e4, 153.0, 4e-6), 20, 40.0)
-  condition_number = of(series, default_limit).condition_number
-  expect of(series, condition_number).condition_number == condition_number
-  expect of(series, condition_number.nextafter(0.0)) fails :ill_conditioned(_, _)
+  condition_number = fit_of(series, default_limit).condition_number
+  expect fit_of(series, condition_number).condition_number == condition_number
+  expect fit_of(series, condition_number.nextafter(0.0)) fails :ill_conditioned(_, _, _)
 }
 
 test "a small part of one half-life can't tell the rate from the dead time" {
   series = samples.noiseless(source(1e8, 1000.0, 2e-9), 20, 2.0)
-  expect of(series, default_limit) fails :ill_conditioned((:initial_rate, :dead_time), _)
-  expect of(series, 1e12).estimates.half_life.is_near(1000.0, 0.1)
+  expect fit_of(series, default_limit) fails :ill_conditioned((:initial_rate, :dead_time), _, _)
+  expect fit_of(series, 1e12).estimates.half_life.is_near(1000.0, 0.1)
 }
 
 test "a detector that's saturated until near the end can't tell the rate from the half-life" {
   series = samples.noiseless(source(1e14, 10.0, 1e-9), 20, 7.0)
-  expect of(series, 100.0) fails :ill_conditioned((:initial_rate, :half_life), _)
+  expect fit_of(series, 100.0) fails :ill_conditioned((:initial_rate, :half_life), _, _)
 }
 
 test "counts that are too few, or that vanish at once, are ill-conditioned" {
   counts: List<Int> = each([900], [900, 400], [900, 0, 0, 0])
-  expect of(samples.of_counts(1.0, counts), default_limit) fails :ill_conditioned(_, _)
+  expect fit_of(samples.of_counts(1.0, counts), default_limit) fails :ill_conditioned(_, _, _)
 }
 
 test "rising counts are refused, since an ever more saturated detector explains them best" {
-  expect of(samples.of_counts(1.0, [1, 2, 4, 8]), default_limit) fails :ill_conditioned(
+  expect fit_of(samples.of_counts(1.0, [1, 2, 4, 8]), default_limit) fails :ill_conditioned(
     (:initial_rate, :dead_time),
+    _,
     _,
   )
 }
 
 test "constant counts can't tell the rate from the dead time" {
-  expect of(samples.of_counts(1.0, [500, 500, 500, 500]), default_limit) fails :ill_conditioned(
+  expect fit_of(samples.of_counts(1.0, [500, 500, 500, 500]), default_limit) fails :ill_conditioned(
     (:initial_rate, :dead_time),
+    _,
     _,
   )
 }
@@ -101,25 +108,26 @@ test "constant counts can't tell the rate from the dead time" {
 test "a source that doesn't decay is refused, whatever its noise looks like" {
   var rng = random.new(each(0..100))
   series = samples.noisy(edit rng, source(1e6, 1e9, 1e-7), 20, 1.0)
-  expect of(series, default_limit) fails :ill_conditioned(_, _)
+  expect fit_of(series, default_limit) fails :ill_conditioned(_, _, _)
 }
 
 test "a series without counts is refused" {
-  expect of(samples.of_counts(1.0, List.filled(each(0, 5), 0)), default_limit) fails :no_counts
+  expect fit_of(samples.of_counts(1.0, List.filled(each(0, 5), 0)), default_limit) fails :no_counts(
+    false
+  )
 }
 
 test "a drop from a plateau to nothing, somewhere in a gap, has no best fit" {
   var series = samples.of_counts(1.0, [100, 100, 100])
   series.add(Interval { start: 10.0, live: 1.0, count: 0 })
-  expect of(series, default_limit) fails :ill_conditioned((:initial_rate, :half_life), _)
+  expect fit_of(series, default_limit) fails :ill_conditioned((:initial_rate, :half_life), _, _)
 }
 
 test "a search that didn't settle, or that left the physical range, is refused" {
-  series = samples.of_counts(1.0, [900, 500, 260, 130])
-  found = search.most_likely(Measurement(series, :ignored))
+  measurement = Measurement(samples.of_counts(1.0, [900, 500, 260, 130]), :ignored)
+  found = search.most_likely(measurement)
   expect judge(
-    series,
-    :ignored,
+    measurement,
     search.Outcome { ..found, is_settled: false },
     default_limit,
   ) fails :unsettled(_)
@@ -131,8 +139,7 @@ test "a search that didn't settle, or that left the physical range, is refused" 
     with_background(found.parameters, -1e-9),
   )
   expect judge(
-    series,
-    :ignored,
+    measurement,
     search.Outcome { ..found, parameters },
     default_limit,
   ) fails :out_of_range
@@ -140,20 +147,21 @@ test "a search that didn't settle, or that left the physical range, is refused" 
 
 test "times beyond the range of floats are refused" {
   counts = [900, 500, 260, 130]
-  expect of(samples.of_counts(1e-300, counts), default_limit).condition_number.is_near(653.9, 0.1)
-  expect of(samples.of_counts(1e-310, counts), default_limit) fails :out_of_range
+  expect fit_of(samples.of_counts(1e-300, counts), default_limit).condition_number
+    .is_near(653.9, 0.1)
+  expect fit_of(samples.of_counts(1e-310, counts), default_limit) fails :out_of_range
 }
 
 test "a standard error that overflows is refused, though its estimate doesn't" {
-  expect of(samples.of_counts(1e-306, [53, 36, 22]), default_limit) fails :out_of_range
+  expect fit_of(samples.of_counts(1e-306, [53, 36, 22]), default_limit) fails :out_of_range
 }
 
 test "another unit of time gives the same fit, or at the ends of the range a refusal" {
   exponent = each(-307, -306, -305, -304, -300, -150, -9, 9, 150, 300, 305, 306, 307)
   unit = F64(10).powi(exponent)
   counts: List<Int> = each([53, 36, 22], [9, 5, 2, 1], [8200, 4000, 2000, 1000])
-  plain = of(samples.of_counts(1.0, counts), default_limit)
-  scaled = of(samples.of_counts(unit, counts), default_limit) catch refusal {
+  plain = fit_of(samples.of_counts(1.0, counts), default_limit)
+  scaled = fit_of(samples.of_counts(unit, counts), default_limit) catch refusal {
     // A search can't settle on a peak whose rate would overflow.
     expect exponent < -300 and refusal is :out_of_range | :unsettled(_)
     return
@@ -174,7 +182,7 @@ test "another unit of time gives the same fit, or at the ends of the range a ref
 }
 
 test "any counts get a refusal, or a fit with usable errors" (counts: List<u16>) {
-  fit = of(samples.of_counts(1.0, counts.map(count => Int(count))), 1e12) catch _ { return }
+  fit = fit_of(samples.of_counts(1.0, counts.map(count => Int(count))), 1e12) catch _ { return }
   for parameter in samples.first_three {
     expect 0.0 < fit.standard_errors.get(parameter) < F64.infinity()
   }
@@ -189,7 +197,7 @@ test "across sources and schedules, the standard errors cover the truth as often
     // Near its bound, the dead time's error is only a guide.
     if truth.dead_time
         > 5.0 * reference.fisher(series, truth, :ignored).standard_error(:dead_time) {
-      fits.push((truth, of(series, default_limit)))
+      fits.push((truth, fit_of(series, default_limit)))
     }
   }
 
@@ -216,7 +224,7 @@ test "a lesser peak isn't reported where the highest one is over the limit" {
   )
   series = input.parse(text.replace(";", "\n"))
   expect (2.0 * search.most_likely(Measurement(series, :ignored)).misfit).is_near(deviance, 0.01)
-  expect of(series, default_limit) fails :ill_conditioned((:initial_rate, :half_life), _)
+  expect fit_of(series, default_limit) fails :ill_conditioned((:initial_rate, :half_life), _, _)
 }
 
 test "with a background, estimates scatter about the truth by their standard errors" {
@@ -228,7 +236,7 @@ test "with a background, estimates scatter about the truth by their standard err
   for seed in 0..100 {
     series = samples.noisy(edit rng, truth, 10, 200.0)
     background = samples.background_for(samples.Experiment { truth, series }, way, u32(seed))
-    fit = of(series, default_limit, background)
+    fit = fit_of(series, default_limit, background)
     pulls.push(background.fitted_parameters().map(parameter => {
       (fit.estimates.get(parameter) - truth.get(parameter)) / fit.standard_errors.get(parameter)
     }))
@@ -243,20 +251,23 @@ test "with a background, estimates scatter about the truth by their standard err
 
 test "a peak is refused if a drop to the background is more likely" {
   series = samples.of_counts(1.0, [2000, 2050, 1980, 2010, 1000, 1020, 990, 1005])
-  expect of(series, 1e12, :held(1000.0)) fails :unsettled(_)
-  expect of(series, 10.0, :held(1000.0)) fails :ill_conditioned(_, _)
+  expect fit_of(series, 1e12, :held(1000.0)) fails :unsettled(_)
+  expect fit_of(series, 10.0, :held(1000.0)) fails :ill_conditioned(_, _, _)
 }
 
 test "fewer intervals than parameters are ill-conditioned, and a blank stands for just one" {
   blank: Background = :fitted(samples.of_counts(1.0, [20, 24, 17]))
-  expect of(
+  expect fit_of(
     samples.of_counts(1.0, [9000, 5000, 2600]),
     1e12,
     :fitted(Series()),
-  ) fails :ill_conditioned(_, _)
-  expect of(samples.of_counts(1.0, [9000, 5000]), 1e12, blank) fails :ill_conditioned(_, _)
-  expect of(samples.of_counts(1.0, [9000, 5000, 2600]), default_limit, blank).estimates.half_life
-    > 0.0
+  ) fails :ill_conditioned(_, _, _)
+  expect fit_of(samples.of_counts(1.0, [9000, 5000]), 1e12, blank) fails :ill_conditioned(_, _, _)
+  expect fit_of(
+    samples.of_counts(1.0, [9000, 5000, 2600]),
+    default_limit,
+    blank,
+  ).estimates.half_life > 0.0
 }
 
 test "another unit of time gives the same fit with a background" {
@@ -269,7 +280,7 @@ test "another unit of time gives the same fit with a background" {
       :fitted(samples.of_counts(live, [47]))
     }
 
-    of(samples.of_counts(live, [9000, 5000, 2600, 1350, 700, 380]), default_limit, background)
+    fit_of(samples.of_counts(live, [9000, 5000, 2600, 1350, 700, 380]), default_limit, background)
   }) else panic("there are two")
 
   expect (scaled.condition_number / plain.condition_number).is_near(1.0, 1e-6)
@@ -285,8 +296,8 @@ test "any counts and any held rate get a fit that keeps the rate, or a refusal t
   rate: Rate,
 ) {
   series = samples.of_counts(1.0, counts.map(count => Int(count)))
-  fit = of(series, 1e12, :held(rate)) catch refusal {
-    if refusal is :ill_conditioned(pair, _) | :unsettled(pair) {
+  fit = fit_of(series, 1e12, :held(rate)) catch refusal {
+    if refusal is :ill_conditioned(pair, _, _) | :unsettled(pair) {
       expect pair.0 != :background and pair.1 != :background
     }
 
@@ -302,7 +313,7 @@ test "any counts and any blank get a fit, or a refusal that names a pair" (
 ) {
   series = samples.of_counts(1.0, counts.map(count => Int(count)))
   blank = if in_blank is some(count) { samples.of_counts(1.0, [Int(count)]) } else { Series() }
-  fit = of(series, 1e12, :fitted(blank)) catch refusal {
+  fit = fit_of(series, 1e12, :fitted(blank)) catch refusal {
     expect refusal is not :out_of_range
     return
   }
@@ -330,14 +341,14 @@ test "a quote is the fitted source's rate at its time, with the reference's erro
 test "a quote before the run is what a fit that began then would give" {
   background: Background = each(:ignored, :held(50.0), :fitted(Series()))
   run = "0 1 9000\n1 1 5000\n2 1 2600\n3 1 1350\n4 1 700\n5 1 380\n"
-  quote = of(input.parse(run), default_limit, background).quoted_at(-2.5).quote
-  earlier = of(input.parse("-2.5 1e-15 0\n{run}"), default_limit, background)
+  quote = fit_of(input.parse(run), default_limit, background).quoted_at(-2.5).quote
+  earlier = fit_of(input.parse("-2.5 1e-15 0\n{run}"), default_limit, background)
   expect (quote.rate / earlier.estimates.initial_rate).is_near(1.0, 1e-6)
   expect (quote.standard_error / earlier.standard_errors.initial_rate).is_near(1.0, 1e-6)
 }
 
 test "a quote at the first start is the fit's own" {
-  fit = of(input.parse("7 1 900\n8 1 500\n9 1 260\n10 1 130\n"), default_limit)
+  fit = fit_of(input.parse("7 1 900\n8 1 500\n9 1 260\n10 1 130\n"), default_limit)
   own = Quote {
     time: 7.0,
     rate: fit.estimates.initial_rate,
@@ -350,7 +361,7 @@ test "a quote at the first start is the fit's own" {
 
 test "a time whose rate or error would overflow, or lose its digits, is refused" {
   // The rate starts at about 2^10.7. Some 1,000 half-lives away, its error is 100 times its size.
-  fit = of(samples.of_counts(1.0, [900, 500, 260, 130]), default_limit)
+  fit = fit_of(samples.of_counts(1.0, [900, 500, 260, 130]), default_limit)
   for half_lives in [-1000.0, 1025.0] {
     quote = fit.quoted_at(half_lives * fit.estimates.half_life).quote
     expect quote.rate.log2().is_near(fit.estimates.initial_rate.log2() - half_lives, 1e-9)
@@ -368,7 +379,7 @@ test "a quote is right though the time since the start overflows" {
     series.add(Interval { start: 1e308 + F64(i) * 1e306, live: 1e306, count })
   }
 
-  fit = of(series, default_limit)
+  fit = fit_of(series, default_limit)
   doublings = (fit.quoted_at(-1e308).quote.rate / fit.estimates.initial_rate).log2()
   expect doublings.is_near(1e308 / fit.estimates.half_life * 2.0, 1e-9)
 }
@@ -377,7 +388,7 @@ test "over repeated experiments, quotes scatter about the truth by their standar
   set_time_limit(120s)
   var rng = random.new(2)
   truth = source(5e4, 153.0, 4e-6)
-  fits = List.filled_by(400, _ => of(samples.noisy(edit rng, truth, 8, 100.0), default_limit))
+  fits = List.filled_by(400, _ => fit_of(samples.noisy(edit rng, truth, 8, 100.0), default_limit))
   for time in [-600.0, 250.0, 500.0, 3000.0] {
     pulls = fits.map(fit => {
       quote = fit.quoted_at(time).quote

@@ -4,6 +4,7 @@ import system
 import ./background { Background, Rate }
 import ./fit
 import ./input
+import ./measurement { Measurement }
 import ./report
 import ./series { Series }
 
@@ -154,9 +155,9 @@ fn fit_and_print(bytes: [u8], options: Options) -> u8 {
   claim if result == 0 {
     any background_of(_) returned background {
       input.parse(bytes) returns series
-        and fit.of(series, options.max_condition, background) returns best
+        and fit.of(Measurement(series, background), options.max_condition) returns best
         and best.quoted_at(options.at) returns quoted
-        and io.printed() == report.of_fit(series, quoted, background).bytes
+        and io.printed() == report.of_fit(quoted).bytes
     }
   }
 
@@ -184,15 +185,15 @@ fn fit_and_print(bytes: [u8], options: Options) -> u8 {
   // A series that's refused gets the same words, whatever time was chosen.
   claim after background_of(_) returned background {
     if input.parse(bytes) returns series {
-      if fit.of(series, options.max_condition, background) fails refusal {
-        result == 3 and io.with_stdout never called and any stop(_, message) returned _ {
-          message == "no fit: {report.of_refusal(refusal, options.max_condition, background)}"
-        }
-      } else if fit.of(series, options.max_condition, background) returns best
+      if fit.of(Measurement(series, background), options.max_condition) fails refusal {
+        result == 3
+          and io.with_stdout never called
+          and any stop(_, message) returned _ { message == "no fit: {report.of_refusal(refusal)}" }
+      } else if fit.of(Measurement(series, background), options.max_condition) returns best
           and best.quoted_at(options.at) fails refusal {
-        result == 3 and io.with_stdout never called and any stop(_, message) returned _ {
-          message == "no fit: {report.of_refusal(refusal, options.max_condition, background)}"
-        }
+        result == 3
+          and io.with_stdout never called
+          and any stop(_, message) returned _ { message == "no fit: {report.of_refusal(refusal)}" }
       } else {
         io.with_stdout called
       }
@@ -203,11 +204,12 @@ fn fit_and_print(bytes: [u8], options: Options) -> u8 {
   if series.intervals.is_empty() { return stop(:bad_series, "there are no intervals") }
 
   background = background_of(options) catch e { return stop(e.failure, e.message) }
-  best = fit.of(series, options.max_condition, background).quoted_at(options.at) catch refusal {
-    return stop(:no_fit, "no fit: {report.of_refusal(refusal, options.max_condition, background)}")
+  best = fit.of(Measurement(series, background), options.max_condition)
+      .quoted_at(options.at) catch refusal {
+    return stop(:no_fit, "no fit: {report.of_refusal(refusal)}")
   }
 
-  io.with_stdout(add => add(report.of_fit(series, best, background))) catch e {
+  io.with_stdout(add => add(report.of_fit(best))) catch e {
     return stop(:output_lost, "the output is incomplete: {e}")
   }
 

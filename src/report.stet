@@ -1,21 +1,19 @@
 // Puts a fit, or the reason that there's none, into words.
 import printf
 import unicode
-import ./background { Background }
 import ./fit { ConditionLimit, Fit, Refusal }
 import ./likelihood { Comparison }
-import ./measurement { Measurement }
 import ./model { Parameter }
-import ./series { Interval, Series }
+import ./series { Interval }
 import ./warning { Warning, errors_away, loose_percent }
 
-pub fn of_fit(series: Series, fit: Fit, background: Background = :ignored) -> Text {
-  blank = background.blank_intervals()
+pub fn of_fit(fit: Fit) -> Text {
+  (series, blank) = (fit.measurement.series, fit.measurement.background.blank_intervals())
   of_series = likelihood.compare(series, fit.estimates)
   of_blank = likelihood.compare_blank(blank, fit.estimates)
   var sections: List<Text> = [
-    estimates_table(fit, background),
-    summary(series, fit, background, of_series + of_blank),
+    estimates_table(fit),
+    summary(fit, of_series + of_blank),
     residuals_table("start", series.intervals, of_series),
   ]
 
@@ -23,7 +21,8 @@ pub fn of_fit(series: Series, fit: Fit, background: Background = :ignored) -> Te
   sections.join("\n")
 }
 
-fn estimates_table(fit: Fit, background: Background) -> Text {
+fn estimates_table(fit: Fit) -> Text {
+  background = fit.measurement.background
   var rows: List<List<Text>> = [["parameter", "estimate", "standard error", "unit"]]
   for parameter in background.fitted_parameters() {
     (estimate, error) = if parameter == :initial_rate {
@@ -42,9 +41,10 @@ fn estimates_table(fit: Fit, background: Background) -> Text {
   unicode.format_table(rows, [:left, :right, :right, :left])
 }
 
-fn summary(series: Series, fit: Fit, background: Background, comparisons: [Comparison]) -> Text {
+fn summary(fit: Fit, comparisons: [Comparison]) -> Text {
+  background = fit.measurement.background
   deviance = comparisons.sum(each => each.residual * each.residual)
-  freedom = Measurement(series, background).degrees_of_freedom().with_noun("degree", "degrees")
+  freedom = fit.measurement.degrees_of_freedom().with_noun("degree", "degrees")
 
   aside = if background is :ignored { "" } else { ", without the background" }
   var text = "The initial rate is the true rate at {fit.quote.time} s{aside}.\n"
@@ -54,7 +54,7 @@ fn summary(series: Series, fit: Fit, background: Background, comparisons: [Compa
     }
   }
 
-  for each in warning.of(series, fit, background) { text += "{warning_text(each, fit)}\n" }
+  for each in warning.of(fit) { text += "{warning_text(each, fit)}\n" }
   text += "The condition number is {condition_text(fit.condition_number, fit.limit)}, and the limit is {fit.limit}.\n"
   text + "The deviance is {deviance.to_fixed(2)}, with {freedom} of freedom.\n"
 }
@@ -94,18 +94,13 @@ fn residual_text(residual: F64) -> Text {
   if text == "-0.00" { "0.00" } else { text }
 }
 
-pub fn of_refusal(
-  refusal: Refusal,
-  limit: ConditionLimit,
-  background: Background = :ignored,
-) -> Text {
+pub fn of_refusal(refusal: Refusal) -> Text {
   match refusal {
-    :no_counts => {
-      has_counts = background.blank_intervals().any(interval => interval.count > 0)
-      aside = if has_counts { ", apart from the blank's" } else { "" }
+    :no_counts(blank_has_counts) => {
+      aside = if blank_has_counts { ", apart from the blank's" } else { "" }
       "{cannot_tell((:half_life, :dead_time))}: every count is zero{aside}"
     }
-    :ill_conditioned(pair, condition_number) => {
+    :ill_conditioned(pair, condition_number, limit) => {
       number = condition_text(condition_number, limit)
       "{cannot_tell(pair)}: the condition number is {number}, and the limit is {limit}"
     }

@@ -1,7 +1,11 @@
+import ./background { Background }
+import ./fit { fit_of }
+import ./measurement { Measurement }
 import ./readback { says_loose, warnings_in }
 import ./reference
 import ./samples
 import ./search
+import ./series { Series }
 
 test "an estimate shows enough digits for its standard error" {
   expect measured(153.21432, 0.185) == "153.214"
@@ -12,7 +16,7 @@ test "an estimate shows enough digits for its standard error" {
 
 test "a dead time on its bound is pointed out" {
   series = samples.of_counts(10.0, [8200, 4000, 2000, 1000])
-  text = of_fit(series, fit.of(series, fit.default_limit))
+  text = of_fit(fit_of(series, fit.default_limit))
   expect text.contains("The dead time is at its bound of zero")
   expect text.contains("with 1 degree of freedom")
 }
@@ -22,34 +26,34 @@ test "a fitted background on its bound is pointed out after the dead time, and a
   remark = "is at its bound of zero, so the standard errors are only a guide.\n"
   poor = "The model fits the counts poorly, so the standard errors may all be far too small.\n"
   fitted: Background = :fitted(Series())
-  expect of_fit(series, fit.of(series, fit.default_limit, fitted), fitted)
+  expect of_fit(fit_of(series, fit.default_limit, fitted))
     .contains("background.\nThe dead time {remark}The background {remark}{poor}The condition")
-  expect of_fit(series, fit.of(series, fit.default_limit, :held(0.0)), :held(0.0))
+  expect of_fit(fit_of(series, fit.default_limit, :held(0.0)))
     .contains("background.\nThe dead time {remark}{poor}The condition")
 }
 
 test "a fit through every point has residuals that are numbers" (extra: u8) {
   series = samples.of_counts(10.0, [7000 + Int(extra), 4000, 2000])
-  text = of_fit(series, fit.of(series, fit.default_limit))
+  text = of_fit(fit_of(series, fit.default_limit))
   expect text.contains("The deviance is 0.00, with 0 degrees of freedom")
   expect text.count(" 0.00\n") == 3
 }
 
 test "a refusal names its pair" {
-  expect of_refusal(:ill_conditioned((:initial_rate, :half_life), 2.5e7), 1e6)
+  expect of_refusal(:ill_conditioned((:initial_rate, :half_life), 2.5e7, 1e6))
     == "the data can't tell the initial rate from the half-life: "
       + "the condition number is 2.5e+07, and the limit is 1000000"
-  expect of_refusal(:unsettled((:half_life, :dead_time)), 1e6)
+  expect of_refusal(:unsettled((:half_life, :dead_time)))
     == "the data can't tell the half-life from the dead time: "
       + "the search found no peak in the likelihood"
 }
 
 test "a condition number is never rounded to the other side of the limit" {
   series = samples.of_counts(1.0, [900, 500, 260, 130])
-  expect of_fit(series, fit.of(series, 653.895)).contains("is 653.89, and the limit is 653.895.")
+  expect of_fit(fit_of(series, 653.895)).contains("is 653.89, and the limit is 653.895.")
 
   (number, limit, shown) = each((286.54, 286.52, "286.54"), (1000000.5, 1e6, "1000000.5"))
-  expect of_refusal(:ill_conditioned((:initial_rate, :dead_time), number), limit)
+  expect of_refusal(:ill_conditioned((:initial_rate, :dead_time), number, limit))
     .ends_with("the condition number is {shown}, and the limit is {limit}")
 }
 
@@ -67,8 +71,8 @@ fn numbers_in(line: Str) -> List<F64> {
 
 test "the report reads back as the fit, with the textbook residual for each interval" (seed: u32) {
   series = samples.experiment(seed).series
-  best = fit.of(series, fit.default_limit) catch _ { return }  // fit.tests checks these refusals.
-  text = of_fit(series, best)
+  best = fit_of(series, fit.default_limit) catch _ { return }  // fit.tests checks these refusals.
+  text = of_fit(best)
   lines = text.lines()
 
   (estimates, errors) = (best.estimates, best.standard_errors)
@@ -113,13 +117,13 @@ test "each interval of a blank reads back with its textbook residual, and adds t
 ) {
   experiment = samples.background_experiment(seed)
   (series, blank) = (experiment.series, samples.blank_for(experiment, seed))
-  best = fit.of(series, 1e12, :fitted(blank)) catch _ {
+  best = fit_of(series, 1e12, :fitted(blank)) catch _ {
     // search.tests checks why.
     expect not search.most_likely(Measurement(series, :fitted(blank))).is_settled
     return
   }
 
-  lines = of_fit(series, best, :fitted(blank)).lines()
+  lines = of_fit(best).lines()
   expect_row(
     lines[4],
     "background",
@@ -149,10 +153,10 @@ test "a chosen time changes only the rate's row, its sentence and the warning" (
   experiment = samples.background_experiment(seed)
   series = experiment.series
   background = samples.background_for(experiment, samples.way_for(seed, samples.Way.all), seed)
-  best = fit.of(series, 1e12, background) catch _ { return }  // fit.tests checks these refusals.
+  best = fit_of(series, 1e12, background) catch _ { return }  // fit.tests checks these refusals.
   quoted = best.quoted_at(F64(quarters) / 4.0 * best.estimates.half_life)
-  text = of_fit(series, quoted, background)
-  expect words_of_the_rest(text) == words_of_the_rest(of_fit(series, best, background))
+  text = of_fit(quoted)
+  expect words_of_the_rest(text) == words_of_the_rest(of_fit(best))
 
   // This series starts at 0 s.
   lines = text.lines()

@@ -1,21 +1,19 @@
 // Decides what a report says against its own standard errors.
-import ./background { Background }
 import ./fit { Fit, is_physical, is_possible }
 import ./landscape { Pin }
 import ./likelihood
 import ./measurement { Measurement }
 import ./model { Parameters }
 import ./refit
-import ./series { Series }
 
 pub type Warning = poor_fit | loose_fit | other_half_life | higher_background | loose_quote
 
 // Returns the warnings in the order that they're printed. One that doubts every error comes alone.
-pub fn of(series: Series, fit: Fit, background: Background) -> List<Warning> {
+pub fn of(fit: Fit) -> List<Warning> {
   spec best = fit.estimates
   spec error_of = fit.standard_errors
-  spec lowest = 2.0 * likelihood.misfit(Measurement(series, background), best)
-  spec is_poor = lowest > 2.0 * F64(Measurement(series, background).degrees_of_freedom()) + 20.0
+  spec lowest = 2.0 * likelihood.misfit(fit.measurement, best)
+  spec is_poor = lowest > 2.0 * F64(fit.measurement.degrees_of_freedom()) + 20.0
   spec is_loose_fit =
     error_of.initial_rate / best.initial_rate > 0.1 or error_of.half_life / best.half_life > 0.1
   spec is_loose_quote = fit.quote.standard_error / fit.quote.rate > 0.1
@@ -28,13 +26,13 @@ pub fn of(series: Series, fit: Fit, background: Background) -> List<Warning> {
   claim if result.has(:loose_fit) { is_loose_fit }
   claim if result.has(:loose_quote) { is_loose_quote }
   claim if result.has(:other_half_life) {
-    has_fit(series, background, lowest, :half_life(best.half_life - 5.0 * error_of.half_life))
-      or has_fit(series, background, lowest, :half_life(best.half_life + 5.0 * error_of.half_life))
+    has_fit(fit.measurement, lowest, :half_life(best.half_life - 5.0 * error_of.half_life))
+      or has_fit(fit.measurement, lowest, :half_life(best.half_life + 5.0 * error_of.half_life))
   }
 
   claim if result.has(:higher_background) {
     error_of.background is some(error)
-      and has_fit(series, background, lowest, :background(best.get(:background) + 5.0 * error))
+      and has_fit(fit.measurement, lowest, :background(best.get(:background) + 5.0 * error))
   }
 
   // Nothing that's poor or loose goes without a warning, and the gravest one hides the others.
@@ -51,8 +49,8 @@ pub fn of(series: Series, fit: Fit, background: Background) -> List<Warning> {
   }
 
   (estimates, errors) = (fit.estimates, fit.standard_errors)
-  highest_deviance = 2.0 * F64(Measurement(series, background).degrees_of_freedom()) + 20.0
-  if deviance(series, estimates, background) > highest_deviance { return [:poor_fit] }
+  highest_deviance = 2.0 * F64(fit.measurement.degrees_of_freedom()) + 20.0
+  if deviance(fit.measurement, estimates) > highest_deviance { return [:poor_fit] }
 
   // This goes by the rate at the first start, since a precise quote doesn't mend a loose fit.
   if is_loose(estimates.initial_rate, errors.initial_rate)
@@ -62,17 +60,15 @@ pub fn of(series: Series, fit: Fit, background: Background) -> List<Warning> {
 
   // The half-life isn't loose, so the shorter one is still positive.
   reach = errors_away * errors.half_life
-  if fits_nearly_as_well(series, fit, background, :half_life(estimates.half_life - reach))
-      or fits_nearly_as_well(series, fit, background, :half_life(estimates.half_life + reach)) {
+  if fits_nearly_as_well(fit, :half_life(estimates.half_life - reach))
+      or fits_nearly_as_well(fit, :half_life(estimates.half_life + reach)) {
     return [:other_half_life]
   }
 
   var warnings = List<Warning>()
   if errors.background is some(error) {
     higher = estimates.get(:background) + errors_away * error
-    if fits_nearly_as_well(series, fit, background, :background(higher)) {
-      warnings.push(:higher_background)
-    }
+    if fits_nearly_as_well(fit, :background(higher)) { warnings.push(:higher_background) }
   }
 
   if is_loose(fit.quote.rate, fit.quote.standard_error) { warnings.push(:loose_quote) }
@@ -80,11 +76,11 @@ pub fn of(series: Series, fit: Fit, background: Background) -> List<Warning> {
 }
 
 // Some source within the bounds has the pinned value, and a deviance under 8 above the lowest.
-spec fn has_fit(series: Series, background: Background, lowest: F64, pin: Pin) -> Bool {
+spec fn has_fit(measurement: Measurement, lowest: F64, pin: Pin) -> Bool {
   any other: Parameters<F64> {
     is_possible(other)
-      and 2.0 * likelihood.misfit(Measurement(series, background), other) < lowest + 8.0
-      and refit.keeps_pin(background, pin, other)
+      and 2.0 * likelihood.misfit(measurement, other) < lowest + 8.0
+      and refit.keeps_pin(measurement.background, pin, other)
   }
 }
 
@@ -98,25 +94,24 @@ fn is_loose(estimate: F64, error: F64) -> Bool { error / estimate > loose_percen
 pub const errors_away = 5.0
 const small_rise = 8.0
 
-fn fits_nearly_as_well(series: Series, fit: Fit, background: Background, pin: Pin) -> Bool {
+fn fits_nearly_as_well(fit: Fit, pin: Pin) -> Bool {
   claim if result {
-    has_fit(series, background, deviance(series, fit.estimates, background), pin)
+    has_fit(fit.measurement, deviance(fit.measurement, fit.estimates), pin)
   }
 
-  measurement = Measurement(series, background)
-  highest = deviance(series, fit.estimates, background) + small_rise
+  highest = deviance(fit.measurement, fit.estimates) + small_rise
 
   // Once a parameter is pinned, a lesser peak may be the better one. But pinning can't raise it.
   for peak in [fit.estimates].list() + fit.rivals {
-    if not (deviance(series, peak, background) < highest) { continue }
+    if not (deviance(fit.measurement, peak) < highest) { continue }
 
-    other = refit.from_peak(measurement, peak, pin)
-    if is_physical(other) and deviance(series, other, background) < highest { return true }
+    other = refit.from_peak(fit.measurement, peak, pin)
+    if is_physical(other) and deviance(fit.measurement, other) < highest { return true }
   }
 
   false
 }
 
-fn deviance(series: Series, parameters: Parameters<F64>, background: Background) -> F64 {
-  2.0 * likelihood.misfit(Measurement(series, background), parameters)
+fn deviance(measurement: Measurement, parameters: Parameters<F64>) -> F64 {
+  2.0 * likelihood.misfit(measurement, parameters)
 }

@@ -1,12 +1,14 @@
 // These tests read the warnings from the report, as its user does.
 import random
+import ./background { Background }
+import ./fit { fit_of }
 import ./input
 import ./model { Parameter }
 import ./readback { notes_in, says_loose, warnings_in }
 import ./reference
 import ./report
 import ./samples { Experiment }
-import ./series { Interval }
+import ./series { Interval, Series }
 
 const poor_fit =
   "The model fits the counts poorly, so the standard errors may all be far too small."
@@ -17,9 +19,7 @@ const other_half_life =
 const higher_background =
   "A background 5 errors higher fits nearly as well, so its standard error is too small."
 
-fn warnings_of(series: Series, best: Fit, background: Background) -> List<Text> {
-  warnings_in(report.of_fit(series, best, background))
-}
+fn warnings_of(best: Fit) -> List<Text> { warnings_in(report.of_fit(best)) }
 
 fn is_precise(best: Fit) -> Bool {
   best.standard_errors.initial_rate <= 0.1 * best.estimates.initial_rate
@@ -27,20 +27,15 @@ fn is_precise(best: Fit) -> Bool {
 }
 
 // Returns whether every estimate is within 5 standard errors of the truth.
-fn covers(best: Fit, truth: Parameters<F64>, background: Background) -> Bool {
-  background.fitted_parameters().all(each => {
+fn covers(best: Fit, truth: Parameters<F64>) -> Bool {
+  best.measurement.background.fitted_parameters().all(each => {
     best.estimates.get(each).is_near(truth.get(each), 5.0 * best.standard_errors.get(each))
   })
 }
 
 // Returns whether the deviance rises by under 8, with a parameter held this many errors higher.
-fn fits_by_reference(
-  series: Series,
-  best: Fit,
-  background: Background,
-  held: Parameter,
-  errors: F64,
-) -> Bool {
+fn fits_by_reference(best: Fit, held: Parameter, errors: F64) -> Bool {
+  (series, background) = (best.measurement.series, best.measurement.background)
   value = best.estimates.get(held) + errors * best.standard_errors.get(held)
   var moved = copy best.estimates
   if held == :half_life { moved.half_life = value } else { moved.background = value }
@@ -86,11 +81,11 @@ test "damage to a series or a blank is warned of, and alone, just when the devia
       series = damaged(edit rng, series)
     }
 
-    best = fit.of(series, 1e12, background) catch _ { continue }
+    best = fit_of(series, 1e12, background) catch _ { continue }
     freedom = series.intervals.size
       + background.blank_intervals().size
       - if background is :fitted(_) { 4 } else { 3 }
-    warnings = warnings_of(series, best, background)
+    warnings = warnings_of(best)
     if reference.deviance(series, best.estimates, background) > F64(2 * freedom + 20) {
       expect warnings == [poor_fit]
       warned += 1
@@ -121,7 +116,7 @@ test "the deviance's limit is twice the degrees of freedom, plus 20" {
     series.add(Interval { start: 90.0 * F64(i), live: 60.0, count })
   }
 
-  text = report.of_fit(series, fit.of(series, fit.default_limit))
+  text = report.of_fit(fit_of(series, fit.default_limit))
   expect text.contains("The deviance is {deviance}, with 7 degrees of freedom.")
   expect text.contains(poor_fit) == is_poor
 }
@@ -133,9 +128,9 @@ test "a fit that's many standard errors from the truth comes with a warning" {
   counts: List<Int> =
     each([508, 463, 453, 424, 420, 396, 320, 264], [500, 505, 533, 505, 485, 519, 478, 456])
   series = samples.of_counts(10.0, counts)
-  best = fit.of(series, fit.default_limit)
+  best = fit_of(series, fit.default_limit)
   expect best.estimates.dead_time - 1e-3 > 15.0 * best.standard_errors.dead_time
-  expect not warnings_of(series, best, :ignored).is_empty()
+  expect not warnings_of(best).is_empty()
 }
 
 test "however few the counts or short the run, errors without a warning cover the truth" {
@@ -146,8 +141,8 @@ test "however few the counts or short the run, errors without a warning cover th
     truth = samples.source(rate, 1.0, F64(10).pow(3.0 * rng.float() - 2.0) / rate)
     (size, half_lives) = (rng.between(4, 12), F64(10).pow(2.0 * rng.float() - 1.0))
     series = samples.noisy(edit rng, truth, size, half_lives / F64(size))
-    best = fit.of(series, fit.default_limit) catch _ { continue }
-    (text, estimates, errors) = (report.of_fit(series, best), best.estimates, best.standard_errors)
+    best = fit_of(series, fit.default_limit) catch _ { continue }
+    (text, estimates, errors) = (report.of_fit(best), best.estimates, best.standard_errors)
     expect warnings_in(text).any(line => says_loose(line)) != is_precise(best)
     if not notes_in(text).is_empty() { continue }
 
@@ -168,9 +163,9 @@ test "a precise fit gets the warning at a time where its rate is uncertain by ov
   series = samples.noiseless(samples.source(5e4, 153.0, 4e-6), 10, 60.0)
   (half_lives, is_far) =
     each((-300.0, true), (-30.0, false), (0.0, false), (30.0, false), (300.0, true))
-  quoted = fit.of(series, fit.default_limit).quoted_at(153.0 * half_lives)
+  quoted = fit_of(series, fit.default_limit).quoted_at(153.0 * half_lives)
   expect (quoted.quote.standard_error > 0.1 * quoted.quote.rate) == is_far
-  text = report.of_fit(series, quoted)
+  text = report.of_fit(quoted)
   expect if is_far {
     warnings_in(text).any(line => says_loose(line))
   } else {
@@ -180,10 +175,10 @@ test "a precise fit gets the warning at a time where its rate is uncertain by ov
 
 test "a loose fit keeps its warning at a time where its rate looks precise" {
   series = samples.of_counts(10.0, [7000, 4000, 2100])
-  quoted = fit.of(series, fit.default_limit).quoted_at(25.0)
+  quoted = fit_of(series, fit.default_limit).quoted_at(25.0)
   expect quoted.quote.standard_error < 0.1 * quoted.quote.rate
   expect quoted.standard_errors.half_life < 0.1 * quoted.estimates.half_life
-  expect warnings_of(series, quoted, :ignored).any(line => says_loose(line))
+  expect warnings_of(quoted).any(line => says_loose(line))
 }
 
 test "however near or far the time, a rate's error without a warning covers the truth" {
@@ -194,12 +189,12 @@ test "however near or far the time, a rate's error without a warning covers the 
     truth = samples.source(rate, 1.0, F64(10).pow(3.0 * rng.float() - 2.0) / rate)
     (size, half_lives) = (rng.between(4, 12), F64(10).pow(rng.float()))
     series = samples.noisy(edit rng, truth, size, half_lives / F64(size))
-    best = fit.of(series, fit.default_limit) catch _ { continue }
+    best = fit_of(series, fit.default_limit) catch _ { continue }
 
     var pulls = List<F64>()
     for time in [-300.0, -30.0, -3.0, 0.5 * half_lives, half_lives, 30.0, 300.0] {
       quoted = best.quoted_at(time) catch :out_of_range_at(_) { continue }
-      if not notes_in(report.of_fit(series, quoted)).is_empty() { continue }
+      if not notes_in(report.of_fit(quoted)).is_empty() { continue }
 
       miss = quoted.quote.rate - samples.true_rate(truth, time)
       pulls.push(miss.abs() / quoted.quote.standard_error)
@@ -227,10 +222,10 @@ test "at any time, each warning about a loose rate is true, and no loose fit goe
       series.add(Interval { ..interval, start: start + interval.start })
     }
 
-    best = fit.of(series, fit.default_limit) catch _ { continue }
+    best = fit_of(series, fit.default_limit) catch _ { continue }
     for time in [start, start + 3.0, 0.0, -40.0] {
       quoted = best.quoted_at(time) catch :out_of_range_at(_) { continue }
-      warnings = warnings_of(series, quoted, :ignored)
+      warnings = warnings_of(quoted)
       loose = "is uncertain by over 10%, so"
       doubt = "or the half-life {loose} the standard errors may all be far too small."
       (kind, expected) = if warnings == [poor_fit]
@@ -262,11 +257,11 @@ test "however long the gap after a short run, errors without a warning cover the
   for seed in u32(0)..600 {
     experiment = samples.gapped_experiment(seed)
     background = samples.background_for(experiment, samples.way_for(seed), seed)
-    best = fit.of(experiment.series, fit.default_limit, background) catch _ { continue }
-    if not warnings_of(experiment.series, best, background).is_empty() { continue }
+    best = fit_of(experiment.series, fit.default_limit, background) catch _ { continue }
+    if not warnings_of(best).is_empty() { continue }
 
     trusted += 1
-    if not covers(best, experiment.truth, background) { misses.push(seed) }
+    if not covers(best, experiment.truth) { misses.push(seed) }
   }
 
   expect misses == []
@@ -280,14 +275,12 @@ test "a precise fit is warned of just when the reference fits a half-life 5 erro
     experiment = samples.gapped_experiment(seed)
     (series, background) =
       (experiment.series, samples.background_for(experiment, samples.way_for(seed), seed))
-    best = fit.of(series, 1e12, background) catch _ { continue }
+    best = fit_of(series, 1e12, background) catch _ { continue }
     if not is_precise(best) { continue }
 
-    is_near = [-5.0, 5.0].any(errors => {
-      fits_by_reference(series, best, background, :half_life, errors)
-    })
+    is_near = [-5.0, 5.0].any(errors => { fits_by_reference(best, :half_life, errors) })
 
-    expect (seed, warnings_of(series, best, background).has(other_half_life)) == (seed, is_near)
+    expect (seed, warnings_of(best).has(other_half_life)) == (seed, is_near)
     if is_near { warned += 1 } else { trusted += 1 }
   }
 
@@ -307,15 +300,15 @@ test "a longer half-life is tried too" {
     7045.47 21.8081 120
     """)
   background: Background = :fitted(samples.of_counts(159.603, [1174]))
-  expect warnings_of(series, fit.of(series, 1e12, background), background) == [other_half_life]
+  expect warnings_of(fit_of(series, 1e12, background)) == [other_half_life]
 }
 
 test "the chosen time never hides or changes a warning about the half-life" {
   series =
     input.parse("0 20 165510\n20 20 162722\n40 20 160310\n60 20 157804\n80 20 153986\n7200 600 327")
-  quoted = fit.of(series, fit.default_limit, :held(0.5)).quoted_at(-2000.0)
+  quoted = fit_of(series, fit.default_limit, :held(0.5)).quoted_at(-2000.0)
   expect quoted.quote.standard_error > 0.1 * quoted.quote.rate
-  expect warnings_of(series, quoted, :held(0.5)) == [other_half_life]
+  expect warnings_of(quoted) == [other_half_life]
 }
 
 // A higher background that fits nearly as well
@@ -331,11 +324,11 @@ test "however few counts a blank has, errors without a warning cover the truth" 
   for seed in u32(0)..200 {
     experiment = samples.quiet_experiment(seed)
     background = short_blank(experiment, seed)
-    best = fit.of(experiment.series, fit.default_limit, background)
-    if not warnings_of(experiment.series, best, background).is_empty() { continue }
+    best = fit_of(experiment.series, fit.default_limit, background)
+    if not warnings_of(best).is_empty() { continue }
 
     trusted += 1
-    if not covers(best, experiment.truth, background) { misses.push(seed) }
+    if not covers(best, experiment.truth) { misses.push(seed) }
   }
 
   expect misses == []
@@ -359,14 +352,14 @@ test "a background is warned of just when the reference fits one 5 errors higher
       short_blank(experiment, seed)
     }
 
-    best = fit.of(series, 1e12, background) catch _ { continue }
-    warnings = warnings_of(series, best, background)
+    best = fit_of(series, 1e12, background) catch _ { continue }
+    warnings = warnings_of(best)
     if warnings.any(line => line.ends_with("may all be far too small.")) {
       expect warnings.size == 1
       continue
     }
 
-    is_near = fits_by_reference(series, best, background, :background, 5.0)
+    is_near = fits_by_reference(best, :background, 5.0)
     expect (seed, warnings == [higher_background]) == (seed, is_near)
     if is_near { warned += 1 } else { trusted += 1 }
   }
@@ -385,13 +378,12 @@ test "a higher background is warned of though it only fits well from a lesser pe
     15880    24.26946 0
     """)
   background: Background = :fitted(Series())
-  best = fit.of(series, fit.default_limit, background)
+  best = fit_of(series, fit.default_limit, background)
   higher = best.estimates.get(:background) + 5.0 * best.standard_errors.get(:background)
-  from_best = refit.from_peak(Measurement(series, background), best.estimates, :background(higher))
-  expect deviance(series, from_best, background)
-    > deviance(series, best.estimates, background) + 8.0
-  expect fits_by_reference(series, best, background, :background, 5.0)
-  expect warnings_of(series, best, background) == [higher_background]
+  from_best = refit.from_peak(best.measurement, best.estimates, :background(higher))
+  expect deviance(best.measurement, from_best) > deviance(best.measurement, best.estimates) + 8.0
+  expect fits_by_reference(best, :background, 5.0)
+  expect warnings_of(best) == [higher_background]
 }
 
 test "another unit of time gives the same warnings" {
@@ -399,9 +391,9 @@ test "another unit of time gives the same warnings" {
   var gapped = samples.of_counts(20.0 * unit, [165510, 162722, 160310, 157804, 153986])
   gapped.add(Interval { start: 7200.0 * unit, live: 600.0 * unit, count: 327 })
   held: Background = :held(0.5 / unit)
-  expect warnings_of(gapped, fit.of(gapped, fit.default_limit, held), held) == [other_half_life]
+  expect warnings_of(fit_of(gapped, fit.default_limit, held)) == [other_half_life]
 
   quiet = samples.of_counts(18.0 * unit, [641773, 207058, 66160, 21457, 6974, 2216, 674, 252])
   blank: Background = :fitted(samples.of_counts(unit, [0]))
-  expect warnings_of(quiet, fit.of(quiet, fit.default_limit, blank), blank) == [higher_background]
+  expect warnings_of(fit_of(quiet, fit.default_limit, blank)) == [higher_background]
 }
