@@ -9,23 +9,18 @@ pub type ConditionLimit = F64 where 1.0 <= it <= 1e12, "must be from 1 to 1e12"
 
 pub const default_limit: ConditionLimit = 1e6
 
-// The source's true rate, without any background, at a time on the series' clock.
-pub data Quote { time: F64, rate: F64, standard_error: F64 }
-
-// Only this module can make a Fit, and a report needs one. The background has a standard error only
-// if it was fitted. The estimates' rate is always the one at the start of the first interval, and
-// the quote has the rate to report. The rivals are where the search's other climbs ended.
+// Only this module can make a Fit, and a report needs one. Its rate is the one at the first start.
+// The background has a standard error only if it was fitted.
 pub type Fit {
   pub readonly measurement: Measurement,
   pub readonly estimates: Parameters<F64>,
   pub readonly standard_errors: Parameters<F64>,
   pub readonly condition_number: F64,
   pub readonly limit: ConditionLimit,
-  pub readonly quote: Quote,
-  pub readonly rivals: List<Parameters<F64>>,
-  pub readonly start: F64,
-  matrix: Information,
+  pub readonly matrix: Information,
+  lesser_peaks: List<Parameters<F64>>,
 }
+  claim @measurement.series.intervals.size > 0
   claim @estimates.dead_time >= 0.0 and @estimates.dead_time.is_finite()
   claim @estimates.half_life > 0.0 and @estimates.half_life.is_finite()
   claim @estimates.initial_rate > 0.0 and @estimates.initial_rate.is_finite()
@@ -36,26 +31,12 @@ pub type Fit {
     and is_usable_error(@standard_errors.dead_time)
   claim if @standard_errors.background is some(error) { is_usable_error(error) }
 
-  // The quote is the fitted source's rate at the time that it names, with that rate's own error.
-  claim if @quote.time == @start {
-    identical(@quote.rate, @estimates.initial_rate)
-      and identical(@quote.standard_error, @standard_errors.initial_rate)
-  } else {
-    identical(@quote, carried_to(@quote.time, @start, @estimates, @matrix))
-  }
+pub fn Fit.first_start(self) -> F64 { @measurement.series.intervals[0].start }
 
-  // However far off the time is, a source never reads as gone, as infinite or as exactly known.
-  claim @quote.rate > 0.0 and @quote.rate.is_finite() and is_usable_error(@quote.standard_error)
+// Returns the estimates, and then the other places where a climb ended, for a refit to start from.
+pub fn Fit.peaks(self) -> List<Parameters<F64>> { [@estimates].list() + @lesser_peaks }
 
-spec fn is_usable_error(error: F64) -> Bool { error > 0.0 and error.is_finite() }
-
-// The rate is the initial one times 2^(-(time - start) / half-life). It's worked out in halves, to
-// round as it has to where a part would overflow.
-spec fn carried_to(time: F64, start: F64, source: Parameters<F64>, matrix: Information) -> Quote {
-  half_lives = (time / 2.0 - start / 2.0) / source.half_life * 2.0
-  rate = source.initial_rate * (-half_lives / 2.0).exp2() * (-half_lives / 2.0).exp2()
-  Quote { time, rate, standard_error: matrix.log_rate_variance(half_lives).sqrt() * rate }
-}
+pub spec fn is_usable_error(error: F64) -> Bool { error > 0.0 and error.is_finite() }
 
 // A refusal holds all that its message needs.
 pub type Refusal =
@@ -110,16 +91,13 @@ pub fn of(measurement: Measurement, limit: ConditionLimit) -> Fit {
 }
 
 // The search settled on the estimates, and each standard error is its own parameter's, from the
-// information matrix at those estimates. The rate is quoted at the start of the first interval.
+// information matrix at those estimates.
 spec fn is_fit_at(measurement: Measurement, found: search.Outcome, fit: Fit) -> Bool {
   matrix = information.at(measurement, fit.estimates) else return false
   found.is_settled
     and identical(fit.measurement, measurement)
     and identical(fit.estimates, found.parameters)
     and identical(fit.matrix, matrix)
-    and measurement.series.intervals.first() is some(first)
-    and fit.start == first.start
-    and fit.quote.time == first.start
     and identical(fit.standard_errors.initial_rate, matrix.standard_error(:initial_rate))
     and identical(fit.standard_errors.half_life, matrix.standard_error(:half_life))
     and identical(fit.standard_errors.dead_time, matrix.standard_error(:dead_time))
@@ -163,6 +141,8 @@ pub spec fn is_possible(source: Parameters<F64>) -> Bool {
 }
 
 fn judge(measurement: Measurement, outcome: search.Outcome, limit: ConditionLimit) -> Fit {
+  require not measurement.series.intervals.is_empty()
+
   claim if succeeds { is_fit_at(measurement, outcome, result) }
   claim if fails refusal { is_reason_against(measurement, outcome, limit, refusal) }
 
@@ -190,20 +170,8 @@ fn judge(measurement: Measurement, outcome: search.Outcome, limit: ConditionLimi
 
   if not is_in_range(standard_errors) { fail Refusal.out_of_range }
 
-  start = measurement.series.intervals[0].start
-  quote = quote_at_start(start, estimates, standard_errors)
-  rivals = outcome.rivals
-  Fit {
-    measurement,
-    estimates,
-    standard_errors,
-    condition_number,
-    limit,
-    quote,
-    rivals,
-    start,
-    matrix,
-  }
+  lesser_peaks = outcome.rivals
+  Fit { measurement, estimates, standard_errors, condition_number, limit, matrix, lesser_peaks }
 }
 
 // The search keeps to these bounds, unless its floats overflow or underflow.
@@ -221,45 +189,3 @@ fn is_in_range(errors: Parameters<F64>) -> Bool {
     and 0.0 < errors.dead_time < F64.infinity()
     and (errors.background is none or 0.0 < errors.get(:background) < F64.infinity())
 }
-
-// Returns the same fit, with its rate quoted at the given time, or else at the start.
-pub fn Fit.quoted_at(self, chosen: F64?) -> Fit {
-  spec wanted = chosen else @start
-  claim if succeeds { result.quote.time == wanted }
-
-  // The time changes nothing else, and at the start it changes nothing at all.
-  claim if succeeds { identical(result, Fit { ..self, quote: result.quote }) }
-  claim if wanted == @start and @quote.time == @start { succeeds and result.quote == @quote }
-
-  // A time is refused only if its rate or its error is beyond the normal floats.
-  spec carried = carried_to(wanted, @start, @estimates, @matrix)
-  claim succeeds
-    == (wanted == @start or (is_normal(carried.rate) and is_normal(carried.standard_error)))
-  claim if fails refusal {
-    refusal is :out_of_range_at(named) and identical(named, wanted)
-  }
-
-  time = chosen else @start
-  if time == @start {
-    return Fit { ..self, quote: quote_at_start(@start, @estimates, @standard_errors) }
-  }
-
-  // The times are halved because their difference may overflow.
-  half_lives = (time / 2.0 - @start / 2.0) / @estimates.half_life * 2.0
-  rate = model.decayed(@estimates.initial_rate, half_lives)
-  standard_error = @matrix.relative_rate_error(half_lives) * rate
-  if not (has_all_digits(rate) and has_all_digits(standard_error)) {
-    fail Refusal.out_of_range_at(time)
-  }
-
-  Fit { ..self, quote: Quote { time, rate, standard_error } }
-}
-
-spec fn is_normal(x: F64) -> Bool { x >= 2.2250738585072014e-308 and x.is_finite() }
-
-fn quote_at_start(start: F64, estimates: Parameters<F64>, errors: Parameters<F64>) -> Quote {
-  Quote { time: start, rate: estimates.initial_rate, standard_error: errors.initial_rate }
-}
-
-// A rate that decays below the normal floats loses its digits before it reaches zero.
-fn has_all_digits(x: F64) -> Bool { F64.smallest_normal() <= x < F64.infinity() }

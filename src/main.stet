@@ -2,6 +2,7 @@ import cli
 import io
 import system
 import ./background { Background, Rate }
+import ./findings
 import ./fit
 import ./input
 import ./measurement { Measurement }
@@ -156,8 +157,8 @@ fn fit_and_print(bytes: [u8], options: Options) -> u8 {
     any background_of(_) returned background {
       input.parse(bytes) returns series
         and fit.of(Measurement(series, background), options.max_condition) returns best
-        and best.quoted_at(options.at) returns quoted
-        and io.printed() == report.of_fit(quoted).bytes
+        and findings.of(best, options.at) returns found
+        and io.printed() == report.of_findings(found).bytes
     }
   }
 
@@ -190,7 +191,7 @@ fn fit_and_print(bytes: [u8], options: Options) -> u8 {
           and io.with_stdout never called
           and any stop(_, message) returned _ { message == "no fit: {report.of_refusal(refusal)}" }
       } else if fit.of(Measurement(series, background), options.max_condition) returns best
-          and best.quoted_at(options.at) fails refusal {
+          and findings.of(best, options.at) fails refusal {
         result == 3
           and io.with_stdout never called
           and any stop(_, message) returned _ { message == "no fit: {report.of_refusal(refusal)}" }
@@ -204,12 +205,12 @@ fn fit_and_print(bytes: [u8], options: Options) -> u8 {
   if series.intervals.is_empty() { return stop(:bad_series, "there are no intervals") }
 
   background = background_of(options) catch e { return stop(e.failure, e.message) }
-  best = fit.of(Measurement(series, background), options.max_condition)
-      .quoted_at(options.at) catch refusal {
+  measurement = Measurement(series, background)
+  found = findings.of(fit.of(measurement, options.max_condition), options.at) catch refusal {
     return stop(:no_fit, "no fit: {report.of_refusal(refusal)}")
   }
 
-  io.with_stdout(add => add(report.of_fit(best))) catch e {
+  io.with_stdout(add => add(report.of_findings(found))) catch e {
     return stop(:output_lost, "the output is incomplete: {e}")
   }
 

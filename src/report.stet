@@ -1,19 +1,21 @@
 // Puts a fit, or the reason that there's none, into words.
 import printf
 import unicode
-import ./fit { ConditionLimit, Fit, Refusal }
+import ./findings { Findings }
+import ./fit { ConditionLimit, Refusal }
 import ./likelihood { Comparison }
 import ./model { Parameter }
 import ./series { Interval }
 import ./warning { Warning, errors_away, loose_percent }
 
-pub fn of_fit(fit: Fit) -> Text {
+pub fn of_findings(findings: Findings) -> Text {
+  fit = findings.fit
   (series, blank) = (fit.measurement.series, fit.measurement.background.blank_intervals())
   of_series = likelihood.compare(series, fit.estimates)
   of_blank = likelihood.compare_blank(blank, fit.estimates)
   var sections: List<Text> = [
-    estimates_table(fit),
-    summary(fit, of_series + of_blank),
+    estimates_table(findings),
+    summary(findings, of_series + of_blank),
     residuals_table("start", series.intervals, of_series),
   ]
 
@@ -21,12 +23,13 @@ pub fn of_fit(fit: Fit) -> Text {
   sections.join("\n")
 }
 
-fn estimates_table(fit: Fit) -> Text {
+fn estimates_table(findings: Findings) -> Text {
+  fit = findings.fit
   background = fit.measurement.background
   var rows: List<List<Text>> = [["parameter", "estimate", "standard error", "unit"]]
   for parameter in background.fitted_parameters() {
     (estimate, error) = if parameter == :initial_rate {
-      (fit.quote.rate, fit.quote.standard_error)
+      (findings.quote.rate, findings.quote.standard_error)
     } else {
       (fit.estimates.get(parameter), fit.standard_errors.get(parameter))
     }
@@ -41,36 +44,37 @@ fn estimates_table(fit: Fit) -> Text {
   unicode.format_table(rows, [:left, :right, :right, :left])
 }
 
-fn summary(fit: Fit, comparisons: [Comparison]) -> Text {
+fn summary(findings: Findings, comparisons: [Comparison]) -> Text {
+  fit = findings.fit
   background = fit.measurement.background
   deviance = comparisons.sum(each => each.residual * each.residual)
   freedom = fit.measurement.degrees_of_freedom().with_noun("degree", "degrees")
 
   aside = if background is :ignored { "" } else { ", without the background" }
-  var text = "The initial rate is the true rate at {fit.quote.time} s{aside}.\n"
+  var text = "The initial rate is the true rate at {findings.quote.time} s{aside}.\n"
   for parameter in background.fitted_parameters() {
     if fit.estimates.get(parameter) == 0.0 {
       text += "The {parameter.label} is at its bound of zero, so the standard errors are only a guide.\n"
     }
   }
 
-  for each in warning.of(fit) { text += "{warning_text(each, fit)}\n" }
+  for each in findings.warnings { text += "{warning_text(each, findings)}\n" }
   text += "The condition number is {condition_text(fit.condition_number, fit.limit)}, and the limit is {fit.limit}.\n"
   text + "The deviance is {deviance.to_fixed(2)}, with {freedom} of freedom.\n"
 }
 
-fn warning_text(warning: Warning, fit: Fit) -> Text {
+fn warning_text(warning: Warning, findings: Findings) -> Text {
+  (time, start) = (findings.quote.time, findings.fit.first_start())
   loose = "is uncertain by over {loose_percent}%"
   doubt = "so the standard errors may all be far too small."
   match warning {
     :poor_fit => "The model fits the counts poorly, {doubt}"
-    :loose_fit if fit.quote.time == fit.start =>
-      "The initial rate or the half-life {loose}, {doubt}"
-    :loose_fit => "The rate at {fit.start} s or the half-life {loose}, {doubt}"
+    :loose_fit if time == start => "The initial rate or the half-life {loose}, {doubt}"
+    :loose_fit => "The rate at {start} s or the half-life {loose}, {doubt}"
     :other_half_life => "A half-life {errors_away} errors away fits nearly as well, {doubt}"
     :higher_background => "A background {errors_away} errors higher fits nearly as well, "
       + "so its standard error is too small."
-    :loose_quote => "The rate at {fit.quote.time} s {loose}, so its standard error is only a guide."
+    :loose_quote => "The rate at {time} s {loose}, so its standard error is only a guide."
   }
 }
 

@@ -1,11 +1,14 @@
 import ./background { Background }
-import ./fit { fit_of }
+import ./fit { Fit, fit_of }
 import ./measurement { Measurement }
 import ./readback { says_loose, warnings_in }
 import ./reference
 import ./samples
 import ./search
 import ./series { Series }
+
+// Returns the report when no time is chosen.
+pub fn report_of(best: Fit) -> Text { of_findings(findings.of(best, none)) }
 
 test "an estimate shows enough digits for its standard error" {
   expect measured(153.21432, 0.185) == "153.214"
@@ -16,7 +19,7 @@ test "an estimate shows enough digits for its standard error" {
 
 test "a dead time on its bound is pointed out" {
   series = samples.of_counts(10.0, [8200, 4000, 2000, 1000])
-  text = of_fit(fit_of(series, fit.default_limit))
+  text = report_of(fit_of(series, fit.default_limit))
   expect text.contains("The dead time is at its bound of zero")
   expect text.contains("with 1 degree of freedom")
 }
@@ -26,15 +29,15 @@ test "a fitted background on its bound is pointed out after the dead time, and a
   remark = "is at its bound of zero, so the standard errors are only a guide.\n"
   poor = "The model fits the counts poorly, so the standard errors may all be far too small.\n"
   fitted: Background = :fitted(Series())
-  expect of_fit(fit_of(series, fit.default_limit, fitted))
+  expect report_of(fit_of(series, fit.default_limit, fitted))
     .contains("background.\nThe dead time {remark}The background {remark}{poor}The condition")
-  expect of_fit(fit_of(series, fit.default_limit, :held(0.0)))
+  expect report_of(fit_of(series, fit.default_limit, :held(0.0)))
     .contains("background.\nThe dead time {remark}{poor}The condition")
 }
 
 test "a fit through every point has residuals that are numbers" (extra: u8) {
   series = samples.of_counts(10.0, [7000 + Int(extra), 4000, 2000])
-  text = of_fit(fit_of(series, fit.default_limit))
+  text = report_of(fit_of(series, fit.default_limit))
   expect text.contains("The deviance is 0.00, with 0 degrees of freedom")
   expect text.count(" 0.00\n") == 3
 }
@@ -50,7 +53,7 @@ test "a refusal names its pair" {
 
 test "a condition number is never rounded to the other side of the limit" {
   series = samples.of_counts(1.0, [900, 500, 260, 130])
-  expect of_fit(fit_of(series, 653.895)).contains("is 653.89, and the limit is 653.895.")
+  expect report_of(fit_of(series, 653.895)).contains("is 653.89, and the limit is 653.895.")
 
   (number, limit, shown) = each((286.54, 286.52, "286.54"), (1000000.5, 1e6, "1000000.5"))
   expect of_refusal(:ill_conditioned((:initial_rate, :dead_time), number, limit))
@@ -72,7 +75,7 @@ fn numbers_in(line: Str) -> List<F64> {
 test "the report reads back as the fit, with the textbook residual for each interval" (seed: u32) {
   series = samples.experiment(seed).series
   best = fit_of(series, fit.default_limit) catch _ { return }  // fit.tests checks these refusals.
-  text = of_fit(best)
+  text = report_of(best)
   lines = text.lines()
 
   (estimates, errors) = (best.estimates, best.standard_errors)
@@ -123,7 +126,7 @@ test "each interval of a blank reads back with its textbook residual, and adds t
     return
   }
 
-  lines = of_fit(best).lines()
+  lines = report_of(best).lines()
   expect_row(
     lines[4],
     "background",
@@ -154,9 +157,9 @@ test "a chosen time changes only the rate's row, its sentence and the warning" (
   series = experiment.series
   background = samples.background_for(experiment, samples.way_for(seed, samples.Way.all), seed)
   best = fit_of(series, 1e12, background) catch _ { return }  // fit.tests checks these refusals.
-  quoted = best.quoted_at(F64(quarters) / 4.0 * best.estimates.half_life)
-  text = of_fit(quoted)
-  expect words_of_the_rest(text) == words_of_the_rest(of_fit(best))
+  quoted = findings.of(best, F64(quarters) / 4.0 * best.estimates.half_life)
+  text = of_findings(quoted)
+  expect words_of_the_rest(text) == words_of_the_rest(report_of(best))
 
   // This series starts at 0 s.
   lines = text.lines()

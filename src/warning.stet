@@ -4,19 +4,20 @@ import ./landscape { Pin }
 import ./likelihood
 import ./measurement { Measurement }
 import ./model { Parameters }
+import ./quote { Quote }
 import ./refit
 
 pub type Warning = poor_fit | loose_fit | other_half_life | higher_background | loose_quote
 
 // Returns the warnings in the order that they're printed. One that doubts every error comes alone.
-pub fn of(fit: Fit) -> List<Warning> {
+pub fn of(fit: Fit, quote: Quote) -> List<Warning> {
   spec best = fit.estimates
   spec error_of = fit.standard_errors
   spec lowest = 2.0 * likelihood.misfit(fit.measurement, best)
   spec is_poor = lowest > 2.0 * F64(fit.measurement.degrees_of_freedom()) + 20.0
   spec is_loose_fit =
     error_of.initial_rate / best.initial_rate > 0.1 or error_of.half_life / best.half_life > 0.1
-  spec is_loose_quote = fit.quote.standard_error / fit.quote.rate > 0.1
+  spec is_loose_quote = quote.standard_error / quote.rate > 0.1
 
   // Looking for warnings can't cost a fit its report. The search's recursion is one level deep.
   claim never panics except ["deep recursion"]
@@ -71,7 +72,7 @@ pub fn of(fit: Fit) -> List<Warning> {
     if fits_nearly_as_well(fit, :background(higher)) { warnings.push(:higher_background) }
   }
 
-  if is_loose(fit.quote.rate, fit.quote.standard_error) { warnings.push(:loose_quote) }
+  if is_loose(quote.rate, quote.standard_error) { warnings.push(:loose_quote) }
   warnings
 }
 
@@ -102,7 +103,7 @@ fn fits_nearly_as_well(fit: Fit, pin: Pin) -> Bool {
   highest = deviance(fit.measurement, fit.estimates) + small_rise
 
   // Once a parameter is pinned, a lesser peak may be the better one. But pinning can't raise it.
-  for peak in [fit.estimates].list() + fit.rivals {
+  for peak in fit.peaks() {
     if not (deviance(fit.measurement, peak) < highest) { continue }
 
     other = refit.from_peak(fit.measurement, peak, pin)

@@ -1,12 +1,13 @@
 // These tests read the warnings from the report, as its user does.
 import random
 import ./background { Background }
+import ./findings
 import ./fit { fit_of }
 import ./input
 import ./model { Parameter }
 import ./readback { notes_in, says_loose, warnings_in }
 import ./reference
-import ./report
+import ./report { report_of }
 import ./samples { Experiment }
 import ./series { Interval, Series }
 
@@ -19,7 +20,7 @@ const other_half_life =
 const higher_background =
   "A background 5 errors higher fits nearly as well, so its standard error is too small."
 
-fn warnings_of(best: Fit) -> List<Text> { warnings_in(report.of_fit(best)) }
+fn warnings_of(best: Fit) -> List<Text> { warnings_in(report_of(best)) }
 
 fn is_precise(best: Fit) -> Bool {
   best.standard_errors.initial_rate <= 0.1 * best.estimates.initial_rate
@@ -116,7 +117,7 @@ test "the deviance's limit is twice the degrees of freedom, plus 20" {
     series.add(Interval { start: 90.0 * F64(i), live: 60.0, count })
   }
 
-  text = report.of_fit(fit_of(series, fit.default_limit))
+  text = report_of(fit_of(series, fit.default_limit))
   expect text.contains("The deviance is {deviance}, with 7 degrees of freedom.")
   expect text.contains(poor_fit) == is_poor
 }
@@ -142,7 +143,7 @@ test "however few the counts or short the run, errors without a warning cover th
     (size, half_lives) = (rng.between(4, 12), F64(10).pow(2.0 * rng.float() - 1.0))
     series = samples.noisy(edit rng, truth, size, half_lives / F64(size))
     best = fit_of(series, fit.default_limit) catch _ { continue }
-    (text, estimates, errors) = (report.of_fit(best), best.estimates, best.standard_errors)
+    (text, estimates, errors) = (report_of(best), best.estimates, best.standard_errors)
     expect warnings_in(text).any(line => says_loose(line)) != is_precise(best)
     if not notes_in(text).is_empty() { continue }
 
@@ -163,9 +164,9 @@ test "a precise fit gets the warning at a time where its rate is uncertain by ov
   series = samples.noiseless(samples.source(5e4, 153.0, 4e-6), 10, 60.0)
   (half_lives, is_far) =
     each((-300.0, true), (-30.0, false), (0.0, false), (30.0, false), (300.0, true))
-  quoted = fit_of(series, fit.default_limit).quoted_at(153.0 * half_lives)
+  quoted = findings.of(fit_of(series, fit.default_limit), 153.0 * half_lives)
   expect (quoted.quote.standard_error > 0.1 * quoted.quote.rate) == is_far
-  text = report.of_fit(quoted)
+  text = report.of_findings(quoted)
   expect if is_far {
     warnings_in(text).any(line => says_loose(line))
   } else {
@@ -175,10 +176,10 @@ test "a precise fit gets the warning at a time where its rate is uncertain by ov
 
 test "a loose fit keeps its warning at a time where its rate looks precise" {
   series = samples.of_counts(10.0, [7000, 4000, 2100])
-  quoted = fit_of(series, fit.default_limit).quoted_at(25.0)
+  quoted = findings.of(fit_of(series, fit.default_limit), 25.0)
   expect quoted.quote.standard_error < 0.1 * quoted.quote.rate
-  expect quoted.standard_errors.half_life < 0.1 * quoted.estimates.half_life
-  expect warnings_of(quoted).any(line => says_loose(line))
+  expect quoted.fit.standard_errors.half_life < 0.1 * quoted.fit.estimates.half_life
+  expect warnings_in(report.of_findings(quoted)).any(line => says_loose(line))
 }
 
 test "however near or far the time, a rate's error without a warning covers the truth" {
@@ -193,8 +194,8 @@ test "however near or far the time, a rate's error without a warning covers the 
 
     var pulls = List<F64>()
     for time in [-300.0, -30.0, -3.0, 0.5 * half_lives, half_lives, 30.0, 300.0] {
-      quoted = best.quoted_at(time) catch :out_of_range_at(_) { continue }
-      if not notes_in(report.of_fit(quoted)).is_empty() { continue }
+      quoted = findings.of(best, time) catch :out_of_range_at(_) { continue }
+      if not notes_in(report.of_findings(quoted)).is_empty() { continue }
 
       miss = quoted.quote.rate - samples.true_rate(truth, time)
       pulls.push(miss.abs() / quoted.quote.standard_error)
@@ -224,8 +225,8 @@ test "at any time, each warning about a loose rate is true, and no loose fit goe
 
     best = fit_of(series, fit.default_limit) catch _ { continue }
     for time in [start, start + 3.0, 0.0, -40.0] {
-      quoted = best.quoted_at(time) catch :out_of_range_at(_) { continue }
-      warnings = warnings_of(quoted)
+      quoted = findings.of(best, time) catch :out_of_range_at(_) { continue }
+      warnings = warnings_in(report.of_findings(quoted))
       loose = "is uncertain by over 10%, so"
       doubt = "or the half-life {loose} the standard errors may all be far too small."
       (kind, expected) = if warnings == [poor_fit]
@@ -306,9 +307,9 @@ test "a longer half-life is tried too" {
 test "the chosen time never hides or changes a warning about the half-life" {
   series =
     input.parse("0 20 165510\n20 20 162722\n40 20 160310\n60 20 157804\n80 20 153986\n7200 600 327")
-  quoted = fit_of(series, fit.default_limit, :held(0.5)).quoted_at(-2000.0)
+  quoted = findings.of(fit_of(series, fit.default_limit, :held(0.5)), -2000.0)
   expect quoted.quote.standard_error > 0.1 * quoted.quote.rate
-  expect warnings_of(quoted) == [other_half_life]
+  expect warnings_in(report.of_findings(quoted)) == [other_half_life]
 }
 
 // A higher background that fits nearly as well
