@@ -55,7 +55,7 @@
   there's none). Each has the dead time, and any fitted background, that suit it best. A refusal of
   the series for any other reason comes first.
 - The level that drops to a held background may be any that the dead time allows, and needn't
-  saturate the detector, since counts that a step explains as well tell no half-life.
+  saturate the detector, since counts that a cliff explains as well tell no half-life.
 - A condition number is shown to four digits, or to more if it takes more to keep it on its own side
   of the limit.
 - A bad option is reported first, then a bad series, and then a blank that's bad or unreadable.

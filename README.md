@@ -215,8 +215,8 @@ fit gets one. Those are only tested, as the last list says.
 - The dead time and the background are zero or more. The half-life, the rate and the standard errors
   are positive, at a chosen time too. All are finite.
 - The computed condition number is within the limit, however the background is given.
-- The fit is more likely than the best step that was found, by over 1e-6 in the log-likelihood. A
-  step is a level rate that drops at once to the background, or to nothing if there's none.
+- The fit is more likely than the best cliff that was found, by over 1e-6 in the log-likelihood. A
+  cliff is a level rate that drops at once to the background, or to nothing if there's none.
 - A warning that another half-life or background fits nearly as well rests on a source that was
   found with that value, within the bounds, and with a computed deviance that's less than 8 higher.
 
@@ -230,8 +230,8 @@ fit gets one. Those are only tested, as the last list says.
   fits was off by more than 0.01 in the deviance. With a background, the tests check only that the
   peak is as likely as the truth. In one comparison on about 18,000 such series, it fell short by
   over 0.01 once, by 0.02, on a series that was over the condition limit.
-- **The best step.** Finding it is tested against grids, and cases worked by hand. So is counting
-  the background with no source as a step.
+- **The best cliff.** Finding it is tested against grids, and cases worked by hand. So is counting
+  the background with no source as a cliff.
 - **The information matrix.** It and its eigenvalues and eigenvectors decide the standard errors,
   the condition number and a refusal's pair. Those are tested against a separate reference, and the
   errors also against the scatter of simulated experiments. So are the rate at a chosen time and its

@@ -1,9 +1,12 @@
-// Finds the most likely cliff: a level rate that drops at once to the background. The model nears
-// one as the detector saturates. A background with no source is a cliff of no height.
+// Finds the most likely cliff: a level rate that drops at once to the background, or to nothing if
+// there's none. A background with no source is a cliff of no height.
+//
+// An ever more saturated detector and an ever shorter half-life come to give a cliff. No parameters
+// reach one, but they come as near as you like, so a peak has to beat it to be the best fit.
 import ./background { Background }
 import ./likelihood
 import ./measurement { Measurement }
-import ./series { Interval }
+import ./series { Interval, Series }
 
 // It drops during the interval that ends `end` seconds after the series starts.
 pub data Cliff { misfit: F64, end: F64 }
@@ -12,14 +15,17 @@ pub fn best(measurement: Measurement) -> Cliff {
   require measurement.series.intervals.any(interval => interval.count > 0)
 
   claim if measurement.background.is_zero() {
-    identical(result.misfit, likelihood.cliff_misfit(measurement.series))
+    identical(result.misfit, misfit_without_background(measurement.series))
   }
 
   (series, background) = (measurement.series, measurement.background)
   if background.is_zero() {
     last =
       series.intervals.last_where(interval => interval.count > 0) else panic("there are counts")
-    return Cliff { misfit: likelihood.cliff_misfit(series), end: series.elapsed(last) + last.live }
+    return Cliff {
+      misfit: misfit_without_background(series),
+      end: series.elapsed(last) + last.live,
+    }
   }
 
   // A blank counts as coming after any drop.
@@ -49,6 +55,22 @@ pub fn best(measurement: Measurement) -> Cliff {
   }
 
   cliffs.min_by(cliff => cliff.misfit) else panic("there's an interval")
+}
+
+// With no background, the best cliff drops during the last interval that has counts.
+pub fn misfit_without_background(series: Series) -> F64 {
+  last = series.intervals.find_last_where(interval => interval.count > 0) else return 0.0
+  (earlier, through_last) = (series.intervals[..last], series.intervals[..last + 1])
+
+  // If the last one has fewer counts than the level gives, a drop partway through matches it.
+  is_cut_short = last > 0 and mean_rate(through_last) < mean_rate(earlier)
+  level = if is_cut_short { earlier } else { through_last }
+  log_rate = mean_rate(level).ln()
+  level.sum(interval => likelihood.count_misfit(F64(interval.count), log_rate + interval.live.ln()))
+}
+
+fn mean_rate(intervals: [Interval]) -> F64 {
+  intervals.sum(interval => F64(interval.count)) / intervals.sum(interval => interval.live)
 }
 
 // Returns the observed rates before and after the drop, for each peak of their likelihood.

@@ -1,7 +1,6 @@
 import ./model { Parameters }
 import ./reference
 import ./samples
-import ./series { Series }
 
 fn misfit_of(counts: [Int], background: Background) -> F64 {
   best(Measurement(samples.of_counts(1.0, counts), background)).misfit
@@ -30,6 +29,24 @@ fn misfit_between(counts: [Int], level: F64, floor: F64) -> F64 {
   }
 
   least
+}
+
+test "the best cliff drops during the last interval with counts, or just after it" {
+  // The level is 10 each time.
+  uneven = 12.0 * F64(1.2).ln() + 8.0 * F64(0.8).ln()
+  expect misfit_without_background(samples.of_counts(2.0, [12, 8, 3, 0])).is_near(uneven, 1e-12)
+  expect misfit_without_background(samples.of_counts(2.0, [8, 12, 0, 0])).is_near(uneven, 1e-12)
+  expect misfit_without_background(samples.of_counts(2.0, [0, 20]))
+    .is_near(20.0 * F64(2).ln(), 1e-12)
+  expect misfit_without_background(samples.of_counts(2.0, [each(0, 10), 0])).is_near(0.0, 1e-12)
+}
+
+test "real parameters come as near to the cliff as floats allow" {
+  // The detector sees 5 counts a second until 4.6 s, which is 900 half-lives.
+  steep = samples.source(5.0 * F64(900).exp2(), 4.6 / 900.0, 0.2)
+  series = samples.of_counts(2.0, [12, 8, 3, 0])
+  expect likelihood.misfit(Measurement(series, :ignored), steep)
+    .is_near(misfit_without_background(series), 1e-9)
 }
 
 test "a held background with no source is matched by the dead time, if it's high enough" {

@@ -44,25 +44,6 @@ pub inline fn count_misfit<T: Elementary>(count: F64, log_expected: T) -> T {
   count * (log_ratio.expm1() - log_ratio)
 }
 
-// An ever more saturated detector and an ever shorter half-life come to give a level count rate
-// that drops to nothing at once. No parameters reach that cliff, but they come as near as you like.
-// This returns the misfit of the best one with no background, which drops during the last interval
-// that has counts.
-pub fn cliff_misfit(series: Series) -> F64 {
-  last = series.intervals.find_last_where(interval => interval.count > 0) else return 0.0
-  (earlier, through_last) = (series.intervals[..last], series.intervals[..last + 1])
-
-  // If the last one has fewer counts than the level gives, a drop partway through matches it.
-  is_cut_short = last > 0 and mean_rate(through_last) < mean_rate(earlier)
-  level = if is_cut_short { earlier } else { through_last }
-  log_rate = mean_rate(level).ln()
-  level.sum(interval => count_misfit(F64(interval.count), log_rate + interval.live.ln()))
-}
-
-fn mean_rate(intervals: [Interval]) -> F64 {
-  intervals.sum(interval => F64(interval.count)) / intervals.sum(interval => interval.live)
-}
-
 // `residual` is the deviance residual, which is positive if there were more counts than expected.
 pub data Comparison { expected: F64, residual: F64 }
 

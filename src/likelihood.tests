@@ -43,22 +43,6 @@ test "a count where almost none is expected has a finite residual" {
   expect late[2].residual.is_near(74.4, 0.1)
 }
 
-test "the best cliff drops during the last interval with counts, or just after it" {
-  // The level is 10 each time.
-  uneven = 12.0 * F64(1.2).ln() + 8.0 * F64(0.8).ln()
-  expect cliff_misfit(samples.of_counts(2.0, [12, 8, 3, 0])).is_near(uneven, 1e-12)
-  expect cliff_misfit(samples.of_counts(2.0, [8, 12, 0, 0])).is_near(uneven, 1e-12)
-  expect cliff_misfit(samples.of_counts(2.0, [0, 20])).is_near(20.0 * F64(2).ln(), 1e-12)
-  expect cliff_misfit(samples.of_counts(2.0, [each(0, 10), 0])).is_near(0.0, 1e-12)
-}
-
-test "real parameters come as near to the cliff as floats allow" {
-  // The detector sees 5 counts a second until 4.6 s, which is 900 half-lives.
-  steep = source(5.0 * F64(900).exp2(), 4.6 / 900.0, 0.2)
-  series = samples.of_counts(2.0, [12, 8, 3, 0])
-  expect misfit(Measurement(series, :ignored), steep).is_near(cliff_misfit(series), 1e-9)
-}
-
 test "every interval of a blank joins the likelihood, and has a residual" (counts: List<u8>) {
   series = samples.of_counts(2.0, [90, 61, 0, 14, 1])
   blank = samples.of_counts(30.0, counts.map(count => Int(count)))

@@ -92,7 +92,7 @@ fn expect_most_likely(experiment: samples.Experiment) {
 
   // Now and then, a run that ends while the detector is saturated looks most like a cliff.
   if not outcome.is_settled {
-    expect likelihood.cliff_misfit(series) <= outcome.misfit + 1e-6
+    expect cliff.misfit_without_background(series) <= outcome.misfit + 1e-6
     return
   }
 
@@ -102,7 +102,7 @@ fn expect_most_likely(experiment: samples.Experiment) {
 test "no source on a wide grid is more likely than the search's best, or the cliff" (seed: u32) {
   series = if each(true, false) { samples.batches(seed) } else { samples.experiment(seed).series }
   outcome = outcome_of(series)
-  cliff_gain = max(outcome.misfit - likelihood.cliff_misfit(series), 0.0)
+  cliff_gain = max(outcome.misfit - cliff.misfit_without_background(series), 0.0)
   highest = samples.log_likelihood(series, outcome.parameters) + cliff_gain
   expect reference.best_on_grid(series) <= highest + 0.005
 }
@@ -174,7 +174,7 @@ test "a saturated run whose last interval alone falls has no peak, and the searc
   series = experiment.series
   outcome = outcome_of(series)
   expect not outcome.is_settled
-  expect outcome.misfit.is_near(likelihood.cliff_misfit(series), 1e-4)
+  expect outcome.misfit.is_near(cliff.misfit_without_background(series), 1e-4)
 }
 
 test "recovers the source above a held background, however strong and at any load" {
