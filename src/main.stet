@@ -46,7 +46,7 @@ BackgroundOption is FromText {
 }
 
 table Failure | exit_code: u8 {
-  bad_series  | 1
+  bad_input   | 1
   unreadable  | 2
   no_fit      | 3
   output_lost | 4
@@ -57,8 +57,12 @@ fn stop(failure: Failure, message: Str) -> u8 {
   io.report(failure.exit_code, "deadtime: {system.unquoted_line(message)}")
 }
 
-// The parser keeps only an option's last value. It would keep them all in a List, but then the help
-// would say that --blank can be repeated. It never takes such a word as another option's value.
+// Counts how often --blank is given. The parser keeps only an option's last value. It would keep
+// them all in a List, but then the help would say that --blank can be repeated.
+//
+// Counting words is safe once the parser has accepted them. It takes no short form of --blank, and
+// refuses a separate value that looks like an option. So before any "--", each such word is the
+// option itself, and after it every word is a file's name.
 fn blanks_named() -> Size {
   words = Env.args()
   end = words.find_where(word => word == "--") else words.size
@@ -69,8 +73,6 @@ fn read_all(file: cli.FileOrDash?) -> List<u8> {
   reader = io.reader_or_stdin(file?.path())
   reader.read_all()
 }
-
-fn read_blank(file: cli.File) -> List<u8> { io.read(file.path()) }
 
 fn main() -> u8 {
   // Nothing but the help and a fit's report goes to standard output.
@@ -97,7 +99,21 @@ fn main() -> u8 {
   fit_and_print(bytes, options)
 }
 
-data BadBlank { failure: Failure, message: Text }
+// Why a series or a blank can't be used.
+data Unusable { failure: Failure, message: Text }
+
+// Reads the series or the blank. Any message begins with `prefix`, which says which of them it is.
+fn parse_intervals(prefix: Str, bytes: [u8]) -> Series {
+  series = input.parse(bytes) catch e {
+    fail Unusable { failure: :bad_input, message: "{prefix}line {e.number}: {e.reason}" }
+  }
+
+  if series.intervals.is_empty() {
+    fail Unusable { failure: :bad_input, message: "{prefix}there are no intervals" }
+  }
+
+  series
+}
 
 fn background_of(options: Options) -> Background {
   claim if options.blank is none {
@@ -109,21 +125,25 @@ fn background_of(options: Options) -> Background {
   }
 
   // The blank is all of the file that was named, or else its first bad line is reported.
-  claim before read_blank(named) { identical(some(named), options.blank) }
-  claim if options.blank is not none and succeeds { read_blank returned _ }
-  claim if read_blank failed _ { fails bad and bad.failure == :unreadable }
-  claim every read_blank(named) returned contents {
-    if input.parse(contents) fails rejected {
-      fails bad
-        and bad.failure == :bad_series
-        and bad.message == "{named.text()}: line {rejected.number}: {rejected.reason}"
-    } else if input.parse(contents) returns blank and not blank.intervals.is_empty() {
-      succeeds and result is :fitted(used) and identical(used, blank)
-    } else {
-      fails bad
-        and bad.failure == :bad_series
-        and bad.message == "{named.text()}: there are no intervals"
-    }
+  claim before io.read(path, _) {
+    options.blank is some(named) and identical(path, named.path())
+  }
+
+  claim if options.blank is not none and succeeds { io.read returned _ }
+  claim if io.read failed _ { fails bad and bad.failure == :unreadable }
+  claim every io.read(_, _) returned contents {
+    options.blank is some(named)
+      and if input.parse(contents) fails rejected {
+        fails bad
+          and bad.failure == :bad_input
+          and bad.message == "{named.text()}: line {rejected.number}: {rejected.reason}"
+      } else if input.parse(contents) returns blank and not blank.intervals.is_empty() {
+        succeeds and result is :fitted(used) and identical(used, blank)
+      } else {
+        fails bad
+          and bad.failure == :bad_input
+          and bad.message == "{named.text()}: there are no intervals"
+      }
   }
 
   file = options.blank else return match options.background {
@@ -132,20 +152,8 @@ fn background_of(options: Options) -> Background {
     none => :ignored
   }
 
-  bytes = read_blank(file) catch e { fail BadBlank { failure: :unreadable, message: "{e}" } }
-  :fitted(parse_blank(file.text(), bytes))
-}
-
-fn parse_blank(name: Str, bytes: [u8]) -> Series {
-  blank = input.parse(bytes) catch e {
-    fail BadBlank { failure: :bad_series, message: "{name}: line {e.number}: {e.reason}" }
-  }
-
-  if blank.intervals.is_empty() {
-    fail BadBlank { failure: :bad_series, message: "{name}: there are no intervals" }
-  }
-
-  blank
+  bytes = io.read(file.path()) catch e { fail Unusable { failure: :unreadable, message: "{e}" } }
+  :fitted(parse_intervals("{file.text()}: ", bytes))
 }
 
 // Returns the exit code.
@@ -201,9 +209,7 @@ fn fit_and_print(bytes: [u8], options: Options) -> u8 {
     }
   }
 
-  series = input.parse(bytes) catch e { return stop(:bad_series, "line {e.number}: {e.reason}") }
-  if series.intervals.is_empty() { return stop(:bad_series, "there are no intervals") }
-
+  series = parse_intervals("", bytes) catch e { return stop(e.failure, e.message) }
   background = background_of(options) catch e { return stop(e.failure, e.message) }
   measurement = Measurement(series, background)
   found = findings.of(fit.of(measurement, options.max_condition), options.at) catch refusal {

@@ -129,6 +129,24 @@ test "whatever the command line, every blank that it names is in the fit, or the
   })
 }
 
+// main counts the words that name a blank, which is safe only while the parser refuses these.
+test "--blank has no short form, and is never another option's value" with scenarios {
+  options = each(
+    "--bla blank",
+    "-b blank",
+    "--blank --blank",
+    "--blank -- blank",
+    "--at --blank",
+    "--background --blank=blank",
+    "--max-condition --blank",
+  )
+  with_tool(() => {
+    for name in ["blank", "--blank", "--"] { write_file("./{name}", blank_file) }
+    result = run_command("tube {options}")
+    expect result.exit_code == 2 and result.stdout == "" and not result.stderr.contains("only once")
+  })
+}
+
 test "a file that's called --blank isn't a second blank" with scenarios {
   with_tool(() => {
     write_file("blank", blank_file)
