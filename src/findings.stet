@@ -1,5 +1,5 @@
 // Works out all that a report says of a fit, so that the report has only to put it into words.
-import ./fit { Fit, is_usable_error }
+import ./fit { Fit, is_usable_error_spec }
 import ./quote { Quote }
 import ./warning { Warning }
 
@@ -12,7 +12,9 @@ pub type Findings {
   claim @quote.is_of(@fit)
 
   // However far off the time is, a source never reads as gone, as infinite or as exactly known.
-  claim @quote.rate > 0.0 and @quote.rate.is_finite() and is_usable_error(@quote.standard_error)
+  claim @quote.rate > 0.0
+    and @quote.rate.is_finite()
+    and is_usable_error_spec(@quote.standard_error)
 
 // Quotes the rate at the chosen time, or else at the first start. This can take a while, since some
 // warnings rest on refits.

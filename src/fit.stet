@@ -26,17 +26,15 @@ pub type Fit {
   claim @estimates.initial_rate > 0.0 and @estimates.initial_rate.is_finite()
   claim @estimates.get(:background) >= 0.0 and @estimates.get(:background).is_finite()
   claim @condition_number <= @limit
-  claim is_usable_error(@standard_errors.initial_rate)
-    and is_usable_error(@standard_errors.half_life)
-    and is_usable_error(@standard_errors.dead_time)
-  claim if @standard_errors.background is some(error) { is_usable_error(error) }
+  claim is_usable_error_spec(@standard_errors.initial_rate)
+    and is_usable_error_spec(@standard_errors.half_life)
+    and is_usable_error_spec(@standard_errors.dead_time)
+  claim if @standard_errors.background is some(error) { is_usable_error_spec(error) }
 
 pub fn Fit.first_start(self) -> F64 { @measurement.series.intervals[0].start }
 
 // Returns the estimates, and then the other places where a climb ended, for a refit to start from.
 pub fn Fit.peaks(self) -> List<Parameters<F64>> { [@estimates].list() + @lesser_peaks }
-
-pub spec fn is_usable_error(error: F64) -> Bool { error > 0.0 and error.is_finite() }
 
 // A refusal holds all that its message needs.
 pub type Refusal =
@@ -122,22 +120,11 @@ spec fn is_reason_against(
       and condition_number == matrix.condition_number()
       and matrix.is_most_alike(pair)
     :unsettled(pair) => not found.is_settled and matrix.is_most_alike(pair)
-    :out_of_range => not is_possible(found.parameters) or any parameter in Parameter.all {
-      matrix.has_row(parameter) and not is_usable_error(matrix.standard_error(parameter))
+    :out_of_range => not is_physical_spec(found.parameters) or any parameter in Parameter.all {
+      matrix.has_row(parameter) and not is_usable_error_spec(matrix.standard_error(parameter))
     }
     :no_counts(_) | :out_of_range_at(_) => false
   }
-}
-
-pub spec fn is_possible(source: Parameters<F64>) -> Bool {
-  source.initial_rate > 0.0
-    and source.half_life > 0.0
-    and source.dead_time >= 0.0
-    and source.get(:background) >= 0.0
-    and source.initial_rate.is_finite()
-    and source.half_life.is_finite()
-    and source.dead_time.is_finite()
-    and source.get(:background).is_finite()
 }
 
 fn judge(measurement: Measurement, outcome: search.Outcome, limit: ConditionLimit) -> Fit {
@@ -168,7 +155,7 @@ fn judge(measurement: Measurement, outcome: search.Outcome, limit: ConditionLimi
     },
   }
 
-  if not is_in_range(standard_errors) { fail Refusal.out_of_range }
+  if not are_usable(standard_errors) { fail Refusal.out_of_range }
 
   lesser_peaks = outcome.rivals
   Fit { measurement, estimates, standard_errors, condition_number, limit, matrix, lesser_peaks }
@@ -176,16 +163,39 @@ fn judge(measurement: Measurement, outcome: search.Outcome, limit: ConditionLimi
 
 // The search keeps to these bounds, unless its floats overflow or underflow.
 pub fn is_physical(estimates: Parameters<F64>) -> Bool {
+  claim result == is_physical_spec(estimates)
+
   0.0 < estimates.initial_rate < F64.infinity()
     and 0.0 < estimates.half_life < F64.infinity()
     and 0.0 <= estimates.dead_time < F64.infinity()
     and 0.0 <= estimates.get(:background) < F64.infinity()
 }
 
-// An error can be many times its estimate, so it may overflow where the estimate doesn't.
-fn is_in_range(errors: Parameters<F64>) -> Bool {
-  0.0 < errors.initial_rate < F64.infinity()
-    and 0.0 < errors.half_life < F64.infinity()
-    and 0.0 < errors.dead_time < F64.infinity()
-    and (errors.background is none or 0.0 < errors.get(:background) < F64.infinity())
+// The twin that checks is_physical. They stay apart, so that one slip can't change both.
+pub spec fn is_physical_spec(source: Parameters<F64>) -> Bool {
+  source.initial_rate > 0.0
+    and source.half_life > 0.0
+    and source.dead_time >= 0.0
+    and source.get(:background) >= 0.0
+    and source.initial_rate.is_finite()
+    and source.half_life.is_finite()
+    and source.dead_time.is_finite()
+    and source.get(:background).is_finite()
 }
+
+fn are_usable(errors: Parameters<F64>) -> Bool {
+  is_usable_error(errors.initial_rate)
+    and is_usable_error(errors.half_life)
+    and is_usable_error(errors.dead_time)
+    and (errors.background is none or is_usable_error(errors.get(:background)))
+}
+
+// An error can be many times its estimate, so it may overflow where the estimate doesn't.
+fn is_usable_error(error: F64) -> Bool {
+  claim result == is_usable_error_spec(error)
+
+  0.0 < error < F64.infinity()
+}
+
+// The twin that checks is_usable_error. They stay apart, so that one slip can't change both.
+pub spec fn is_usable_error_spec(error: F64) -> Bool { error > 0.0 and error.is_finite() }

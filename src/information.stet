@@ -154,31 +154,34 @@ pub fn Information.confounded_pair(self) -> (Parameter, Parameter) {
 pub spec fn Information.is_most_alike(self, pair: (Parameter, Parameter)) -> Bool {
   if not (Int(pair.0) < Int(pair.1) and @has_row(pair.1)) { return false }
 
-  named = @cosine(pair.0, pair.1)
-  named >= @cosine(:initial_rate, :half_life)
-    and named >= @cosine(:initial_rate, :dead_time)
-    and named >= @cosine(:half_life, :dead_time)
+  named = @likeness_spec(pair.0, pair.1)
+  named >= @likeness_spec(:initial_rate, :half_life)
+    and named >= @likeness_spec(:initial_rate, :dead_time)
+    and named >= @likeness_spec(:half_life, :dead_time)
     and if @has_row(:background) {
-      named >= @cosine(:initial_rate, :background)
-        and named >= @cosine(:half_life, :background)
-        and named >= @cosine(:dead_time, :background)
+      named >= @likeness_spec(:initial_rate, :background)
+        and named >= @likeness_spec(:half_life, :background)
+        and named >= @likeness_spec(:dead_time, :background)
     } else {
       true
     }
 }
 
 // The matrix holds the inner products of the parameters' effects on the counts, so this is the
-// cosine of the angle between two effects, without its sign.
-spec fn Information.cosine(self, a: Parameter, b: Parameter) -> F64 {
-  lengths = @matrix[Int(a)][Int(a)].sqrt() * @matrix[Int(b)][Int(b)].sqrt()
-  if lengths > 0.0 { @matrix[Int(a)][Int(b)].abs() / lengths } else { 1.0 }
-}
-
-// This runs from 0 to 1. A parameter that has no effect can't be told from any other.
+// cosine of the angle between two effects, without its sign. A parameter that has no effect can't
+// be told from any other.
 fn Information.likeness(self, pair: (Parameter, Parameter)) -> F64 {
+  claim identical(result, @likeness_spec(pair.0, pair.1))
+
   (i, j) = (Int(pair.0), Int(pair.1))
   size = @matrix[i][i].sqrt() * @matrix[j][j].sqrt()
   if size > 0.0 { @matrix[i][j].abs() / size } else { 1.0 }
+}
+
+// The twin that checks likeness. They stay apart, so that one slip can't change both.
+spec fn Information.likeness_spec(self, a: Parameter, b: Parameter) -> F64 {
+  lengths = @matrix[Int(a)][Int(a)].sqrt() * @matrix[Int(b)][Int(b)].sqrt()
+  if lengths > 0.0 { @matrix[Int(a)][Int(b)].abs() / lengths } else { 1.0 }
 }
 
 // Returns the square root of the parameter's entry on the diagonal of the inverse matrix.

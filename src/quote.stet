@@ -30,7 +30,7 @@ pub fn at(fit: Fit, time: F64) -> Quote {
   spec carried = carried_to(fit, time)
   claim succeeds
     == (time == fit.first_start()
-      or (is_normal(carried.rate) and is_normal(carried.standard_error)))
+      or (has_all_digits_spec(carried.rate) and has_all_digits_spec(carried.standard_error)))
   claim if fails refusal {
     refusal is :out_of_range_at(named) and identical(named, time)
   }
@@ -52,7 +52,12 @@ pub fn at(fit: Fit, time: F64) -> Quote {
   Quote { time, rate, standard_error }
 }
 
-spec fn is_normal(x: F64) -> Bool { x >= 2.2250738585072014e-308 and x.is_finite() }
-
 // A rate that decays below the normal floats loses its digits before it reaches zero.
-fn has_all_digits(x: F64) -> Bool { F64.smallest_normal() <= x < F64.infinity() }
+fn has_all_digits(x: F64) -> Bool {
+  claim result == has_all_digits_spec(x)
+
+  F64.smallest_normal() <= x < F64.infinity()
+}
+
+// The twin that checks has_all_digits. They stay apart, so that one slip can't change both.
+spec fn has_all_digits_spec(x: F64) -> Bool { x >= 2.2250738585072014e-308 and x.is_finite() }

@@ -1,5 +1,5 @@
 // Decides what a report says against its own standard errors.
-import ./fit { Fit, is_physical, is_possible }
+import ./fit { Fit, is_physical, is_physical_spec }
 import ./landscape { Pin }
 import ./likelihood
 import ./measurement { Measurement }
@@ -11,6 +11,7 @@ pub type Warning = poor_fit | loose_fit | other_half_life | higher_background | 
 
 // Returns the warnings in the order that they're printed. One that doubts every error comes alone.
 pub fn of(fit: Fit, quote: Quote) -> List<Warning> {
+  // The claims spell out each threshold, so that they check the constants below.
   spec best = fit.estimates
   spec error_of = fit.standard_errors
   spec lowest = 2.0 * likelihood.misfit(fit.measurement, best)
@@ -50,8 +51,7 @@ pub fn of(fit: Fit, quote: Quote) -> List<Warning> {
   }
 
   (estimates, errors) = (fit.estimates, fit.standard_errors)
-  highest_deviance = 2.0 * F64(fit.measurement.degrees_of_freedom()) + 20.0
-  if deviance(fit.measurement, estimates) > highest_deviance { return [:poor_fit] }
+  if deviance(fit.measurement, estimates) > deviance_limit(fit.measurement) { return [:poor_fit] }
 
   // This goes by the rate at the first start, since a precise quote doesn't mend a loose fit.
   if is_loose(estimates.initial_rate, errors.initial_rate)
@@ -79,10 +79,21 @@ pub fn of(fit: Fit, quote: Quote) -> List<Warning> {
 // Some source within the bounds has the pinned value, and a deviance under 8 above the lowest.
 spec fn has_fit(measurement: Measurement, lowest: F64, pin: Pin) -> Bool {
   any other: Parameters<F64> {
-    is_possible(other)
+    is_physical_spec(other)
       and 2.0 * likelihood.misfit(measurement, other) < lowest + 8.0
       and refit.keeps_pin(measurement.background, pin, other)
   }
+}
+
+// Where the model holds, the deviance averages about one for each degree of freedom. Allowing twice
+// that lets a long series scatter up to 1.4 times as much as it should.
+const deviance_per_degree = 2.0
+
+// With few degrees of freedom, chance alone often doubles the deviance, but seldom adds this much.
+const deviance_margin = 20.0
+
+fn deviance_limit(measurement: Measurement) -> F64 {
+  deviance_per_degree * F64(measurement.degrees_of_freedom()) + deviance_margin
 }
 
 // The information matrix describes only the top of the peak. In simulations, errors beyond this
