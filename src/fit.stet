@@ -18,7 +18,7 @@ pub type Fit {
   pub readonly condition_number: F64,
   pub readonly limit: ConditionLimit,
   pub readonly matrix: Information,
-  lesser_peaks: List<Parameters<F64>>,
+  rivals: List<Parameters<F64>>,
 }
   claim @measurement.series.intervals.size > 0
   claim @estimates.dead_time >= 0.0 and @estimates.dead_time.is_finite()
@@ -31,10 +31,14 @@ pub type Fit {
     and is_usable_error_spec(@standard_errors.dead_time)
   claim if @standard_errors.background is some(error) { is_usable_error_spec(error) }
 
-pub fn Fit.first_start(self) -> F64 { @measurement.series.intervals[0].start }
+pub fn Fit.first_start(self) -> F64 {
+  claim @measurement.series.intervals.first() is some(first) and result == first.start
+
+  @measurement.series.intervals[0].start
+}
 
 // Returns the estimates, and then the other places where a climb ended, for a refit to start from.
-pub fn Fit.peaks(self) -> List<Parameters<F64>> { [@estimates].list() + @lesser_peaks }
+pub fn Fit.peaks(self) -> List<Parameters<F64>> { [@estimates].list() + @rivals }
 
 // A refusal holds all that its message needs.
 pub type Refusal =
@@ -157,8 +161,15 @@ fn judge(measurement: Measurement, outcome: search.Outcome, limit: ConditionLimi
 
   if not are_usable(standard_errors) { fail Refusal.out_of_range }
 
-  lesser_peaks = outcome.rivals
-  Fit { measurement, estimates, standard_errors, condition_number, limit, matrix, lesser_peaks }
+  Fit {
+    measurement,
+    estimates,
+    standard_errors,
+    condition_number,
+    limit,
+    matrix,
+    rivals: outcome.rivals,
+  }
 }
 
 // The search keeps to these bounds, unless its floats overflow or underflow.

@@ -2,7 +2,7 @@ import ./samples
 import ./series { Series }
 
 test "a step leaves a held axis alone, and moves along the others" {
-  axis: Axis = each(:rate, :half_life, :saturation)
+  axis = each(Axis.all)
   truth = samples.with_background(samples.source(2e4, 153.0, 1e-4), 40.0)
   measurement = Measurement(samples.noiseless(truth, 10, 200.0), :fitted(Series()))
   landscape = Landscape(measurement).holding(axis)

@@ -5,6 +5,8 @@ import ./series { Series }
 pub type Measurement { pub readonly series: Series, pub readonly background: Background }
 
 pub fn Measurement.new(take series: Series, take background: Background) -> Measurement {
+  claim identical(result.series, old series) and identical(result.background, old background)
+
   Measurement { series, background }
 }
 
