@@ -23,16 +23,9 @@
 
 ## Other rules
 
-- The limit on the condition number is 1e6 unless `--max-condition` gives another.
-- The live time is the time that the counter was switched on, so an interval runs from its start to
-  its start plus its live time. If an instrument has already taken its dead time off that figure,
-  the fit will find little or none.
-- "Initial" means at the start of the first interval, wherever the clock's zero is.
 - A time is refused if the rate then, or its error, is over 1.8e308, or is under 2.2e-308, where
   floats begin to lose digits. The message names the time. Any other refusal comes first, and the
   first interval's start is never refused.
-- Times are read as floats, which at 1.8e9 s are 0.24 µs apart. So on a Unix clock, an overlap of up
-  to 1.8 µs passes as rounding, even between intervals of 2 µs.
 - The warnings go by the numbers before they're rounded, so a deviance that's printed as just its
   limit may be warned of.
 - Line numbers count blank lines and comments.
@@ -50,16 +43,13 @@
   no pair.
 - If every count of the series is zero, it's refused whatever the blank holds, and the pair that's
   named is always the half-life and the dead time.
-- The search counts as having found no peak if either of these is as likely as its best fit: the
-  background with no source, or a level rate that drops at once to the background (or to nothing, if
-  there's none). Each has the dead time, and any fitted background, that suit it best. A refusal of
-  the series for any other reason comes first.
-- The level that drops to a held background may be any that the dead time allows, and needn't
-  saturate the detector, since counts that a cliff explains as well tell no half-life.
+- If a cliff is as likely as the best fit, the refusal says that the search found no peak. A refusal
+  of the series for any other reason comes first.
+- A cliff has the dead time, and any fitted background, that suit it best. The level that drops to a
+  held background may be any that the dead time allows, and needn't saturate the detector, since
+  counts that a cliff explains as well tell no half-life.
 - A condition number is shown to four digits, or to more if it takes more to keep it on its own side
   of the limit.
 - A bad option is reported first, then a bad series, and then a blank that's bad or unreadable.
 - `--background 0` gives the numbers that no option gives, in a report that has a background's row
   and wording. `-0` is 0.
-- For the matrix alone, and for its units, a fitted background is taken as at least one count in the
-  total live time, blanks included.

@@ -11,6 +11,13 @@ test "fits a series from a file or standard input" with scenarios {
   })
 }
 
+const readme: [u8] = embed "../../README.md"
+
+test "README.md shows the whole of that report" {
+  lines = report_file.utf8_lossy().lines()
+  expect readme.contains(lines.map(line => if line == "" { "" } else { "    {line}" }).join("\n"))
+}
+
 test "a file may have a header, comments, commas, CR LF and counts that are written as floats"
     with scenarios {
   with_tool(() => {
